@@ -1,0 +1,21 @@
+# Notes
+
+## Open questions
+- The spec doesn't say whether lateness is measured from an event's time or from its window's end.
+  It speaks of "an event behind the watermark", so it's the event's own time. Such an event is
+  handed back even if its window is still open. (Flink and Beam would count it.)
+- The spec doesn't say whether two events that are exactly one gap apart share a session. They
+  don't. Otherwise an event that's just within the allowed lateness could join a finished session.
+
+## Rules that must always hold
+1. **Arrival order doesn't change my totals.** If merging is associative and commutative, the final
+   results are those of sorting and grouping the accepted events in one batch.
+2. **No event is silently lost.** Each is either counted in all of its windows or handed back. One
+   that's behind the watermark by more than the allowed lateness is handed back and changes nothing.
+3. **Final means final.** Each window with an event gets one final result, and nothing after it.
+4. **Nothing is counted twice.** Applying every output in order leaves just the latest results. A
+   retraction repeats exactly a result that's standing, and comes before what replaces it.
+5. **A restart goes unnoticed.** Windows restored from a checkpoint give the same outputs, in the
+   same order, as if nothing had stopped.
+6. **Memory follows the open windows.** Nothing is kept for a finished window, or for a key that has
+   no open one.

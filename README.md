@@ -1,0 +1,3 @@
+# windows
+
+Keyed tumbling, hopping and session windows over events that arrive out of order.

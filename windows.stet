@@ -1,0 +1,3 @@
+// Keyed tumbling, hopping and session windows over events that arrive out of order.
+
+pub module
