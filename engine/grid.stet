@@ -1,0 +1,42 @@
+// Where tumbling and hopping windows lie.
+//
+// Times here are microseconds in a plain Int, because a Moment's arithmetic clamps at the ends of
+// its range, which would give two windows the same bounds.
+
+// The range of a Duration that's longer than nothing.
+pub type Length = Int where 1 <= it <= 1 << 60
+
+// Any Moment, with room on each side for a watermark's limits and the allowed lateness.
+pub type Time = Int where -(1 << 62) <= it <= 1 << 62
+
+// Includes its start, and not its end.
+pub data Span { start: Int, end: Int }
+
+// A window of this size starts at the phase, and at every hop before and after it.
+pub data Grid { size: Length, hop: Length, phase: Int } where 0 <= phase < hop
+
+// Returns the grid that has a window starting at `origin`.
+pub fn Grid.through(origin: Time, size: Length, hop: Length) -> Grid {
+  Grid { size, hop, phase: origin.floor_mod(hop) }
+}
+
+// Returns the last window that starts at or before this time. It may have ended already, if the
+// grid has gaps.
+pub fn Grid.last_started(self, time: Time) -> Span {
+  start = time - (time - @phase).floor_mod(@hop)
+  Span { start, end: start + @size }
+}
+
+// Returns the first window that ends after this time.
+pub fn Grid.first_ending_after(self, time: Time) -> Span {
+  end = time - (time - @phase - @size).floor_mod(@hop) + @hop
+  Span { start: end - @size, end }
+}
+
+// Returns the slice that has this time. Time is cut into slices at every window's start and end, so
+// each window is a run of whole slices, and there are at most two slices for each hop.
+pub fn Grid.slice_at(self, time: Time) -> Span {
+  last_start = @last_started(time).start
+  next_end = @first_ending_after(time).end
+  Span { start: max(last_start, next_end - @hop), end: min(last_start + @hop, next_end) }
+}
