@@ -1,0 +1,34 @@
+// What differs between the kinds of window.
+
+import ./grid { Grid, Span, Time }
+import ./slices { Slices }
+
+pub type Layout = grid(Grid)
+
+// Returns the span of the windows that an event at this time would open, or none if it's in a gap
+// between them.
+pub fn Layout.reach(self, time: Time) -> Span? {
+  match self {
+    :grid(grid) => {
+      end = grid.last_started(time).end
+      if time < end { Span { start: grid.first_ending_after(time).start, end } } else { none }
+    }
+  }
+}
+
+// Returns the first window that has an event and ends after this time.
+pub fn Layout.next_window<Acc: Owned + Copy>(self, slices: Slices<Acc>, time: Time) -> Span? {
+  match self {
+    :grid(grid) => {
+      slice = try slices.first_from(grid.first_ending_after(time).start)
+      grid.first_ending_after(max(time, slice.start))
+    }
+  }
+}
+
+// Returns the time before which no window that follows this one has a slice.
+pub fn Layout.next_start(self, window: Span) -> Int {
+  match self {
+    :grid(grid) => window.start + grid.hop
+  }
+}

@@ -1,0 +1,63 @@
+// One key's events, merged into slices of time that don't overlap. An event is merged once, however
+// many windows cover it, and a window's total is merged from its slices when it's needed.
+
+import sorted { SortedMap }
+import ./grid { Span }
+
+// Some events' accumulator, and how many they are.
+pub data Total<Acc: Owned + Copy> { count: Int, value: Acc }
+
+pub data Slice<Acc: Owned + Copy> { end: Int, total: Total<Acc> }
+
+pub type Slices<Acc: Owned + Copy> { by_start: SortedMap<Int, Slice<Acc>> }
+
+fn Total.absorb(edit self, other: Total<Acc>, merge: fn(edit Acc, Acc)) {
+  @count += other.count
+  merge(edit @value, other.value)
+}
+
+pub fn Slices.new() -> Slices<Acc> { Slices { by_start: SortedMap.new() } }
+
+// Adds an event's value to a slice of a grid. Returns true if the slice is new.
+pub fn Slices.add(edit self, span: Span, take value: Acc, merge: fn(edit Acc, Acc)) -> Bool {
+  total = Total { count: 1, value }
+  if edit @by_start.get(span.start) is some(slice) {
+    slice.total.absorb(total, merge)
+    return false
+  }
+
+  _ = @by_start.put(span.start, Slice { end: span.end, total })
+  true
+}
+
+// Returns the first slice that starts at or after this time.
+pub fn Slices.first_from(self, time: Int) -> Span? {
+  var later = @by_start.iter().at_least(time)
+  entry = try later.next()
+  Span { start: entry.key, end: entry.value.end }
+}
+
+// Merges a window's slices, and releases those that start before `keep_from`. The window has to be
+// the earliest that has an event.
+pub fn Slices.close(
+  edit self,
+  window: Span,
+  keep_from: Int,
+  merge: fn(edit Acc, Acc),
+) -> Total<Acc> {
+  // The first slice is moved if it can be, so a window that shares nothing is never copied.
+  first = @by_start.first() else panic("an open window has an event")
+  start = first.key
+  var total = if start < keep_from { @pop_first() } else { first.value.total }
+  for entry in @by_start.iter().greater_than(start).less_than(window.end) {
+    total.absorb(entry.value.total, merge)
+  }
+
+  while @by_start.first() is some(entry) and entry.key < keep_from { _ = @pop_first() }
+  total
+}
+
+fn Slices.pop_first(edit self) -> Total<Acc> {
+  entry = @by_start.pop_first() else panic("there's a first slice")
+  take entry.value.total
+}

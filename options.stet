@@ -1,0 +1,29 @@
+// What a user chooses.
+
+part of windows
+
+// For a Duration that comes from outside, `Length.of(d)` returns none if it's out of range.
+pub type Length = Duration where it > 0s
+pub type Lateness = Duration where it >= 0s
+
+// - Tumbling windows follow one another, so each event is in one.
+// - Hopping windows start once every hop. They overlap if the hop is shorter than the size, and
+//   leave gaps if it's longer.
+pub type Shape = tumbling(size: Length) | hopping(size: Length, hop: Length)
+
+pub data Options {
+  shape: Shape,
+
+  // How far behind the watermark an event may be, and still count.
+  allowed_lateness: Lateness = 0s,
+
+  // A time at which a tumbling or hopping window starts, such as a local midnight.
+  origin: Moment = Moment.epoch(),
+}
+
+fn Options.layout(self) -> Layout {
+  match @shape {
+    :tumbling(size) => :grid(Grid.through(@origin.micros(), size.micros(), size.micros()))
+    :hopping(size, hop) => :grid(Grid.through(@origin.micros(), size.micros(), hop.micros()))
+  }
+}

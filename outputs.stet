@@ -1,0 +1,33 @@
+// What a user gets back.
+
+part of windows
+
+// Includes its start, and not its end.
+pub data Window { start: Moment, end: Moment }
+
+// What the events of one key in one window add up to, and how many they are.
+pub data Result<K: Owned + Copy, Acc: Owned + Copy> {
+  key: K,
+  window: Window,
+  value: Acc,
+  count: Int,
+}
+
+pub type Output<K: Owned + Copy, Acc: Owned + Copy> = result(Result<K, Acc>)
+
+// Why an event was handed back.
+pub table Reason  | message: Str {
+  too_late        | "it's behind the watermark by more than the allowed lateness"
+  between_windows | "it's in a gap between two hopping windows"
+  out_of_range    | "its window would reach past the range of a Moment"
+}
+
+pub type Admission<Event: Owned + Copy> = accepted | handed_back(event: Event, reason: Reason)
+
+// Returns none if a Moment can't hold the span's bounds.
+fn window_of(span: Span) -> Window? {
+  Window {
+    start: try Moment.checked_from_micros(span.start),
+    end: try Moment.checked_from_micros(span.end),
+  }
+}

@@ -1,0 +1,76 @@
+import windows { Options }
+import ./helpers { add, at, sums, taken }
+
+test "tumbling windows close in order of their ends, each key apart" {
+  var totals = sums(Options { shape: :tumbling(10s) })
+  add(edit totals, "a", 10, 1)
+  add(edit totals, "b", 3, 2)
+  add(edit totals, "a", 9, 4)
+  add(edit totals, "a", 0, 8)
+  add(edit totals, "b", -1, 16)
+  totals.advance_watermark(at(9))
+  expect taken(edit totals) == ["b -10..0 = 16"]
+  totals.advance_watermark(at(10))
+  expect taken(edit totals) == ["a 0..10 = 12", "b 0..10 = 2"]
+  expect totals.key_count() == 1
+  totals.finish()
+  expect taken(edit totals) == ["a 10..20 = 1"]
+  expect totals.key_count() == 0
+}
+
+test "an event counts in each hopping window that covers it, and empty ones are skipped" {
+  var totals = sums(Options { shape: :hopping(10s, 4s) })
+  add(edit totals, "a", 1000, 4)
+  add(edit totals, "a", 10, 2)
+  add(edit totals, "a", 9, 1)
+  totals.finish()
+  expect taken(edit totals) == [
+    "a 0..10 = 1",
+    "a 4..14 = 3",
+    "a 8..18 = 3",
+    "a 992..1002 = 4",
+    "a 996..1006 = 4",
+    "a 1000..1010 = 4",
+  ]
+}
+
+test "the origin moves the grid" {
+  var totals = sums(Options { shape: :tumbling(10s), origin: at(103) })
+  add(edit totals, "a", 2, 1)
+  add(edit totals, "a", 3, 2)
+  totals.finish()
+  expect taken(edit totals) == ["a -7..3 = 1", "a 3..13 = 2"]
+}
+
+test "an event may be late by the allowed lateness, and no more" {
+  var totals = sums(Options { shape: :tumbling(10s), allowed_lateness: 5s })
+  totals.advance_watermark(at(12))
+  totals.advance_watermark(at(0))
+  add(edit totals, "a", 7, 1)
+  expect totals.add("a", at(7) - 1us, 2) == :handed_back(2, :too_late)
+  totals.advance_watermark(at(15) - 1us)
+  expect taken(edit totals).is_empty()
+  totals.advance_watermark(at(15))
+  expect taken(edit totals) == ["a 0..10 = 1"]
+}
+
+test "an event between two windows is handed back" {
+  var totals = sums(Options { shape: :hopping(2s, 10s) })
+  expect totals.add("a", at(2), 1) == :handed_back(1, :between_windows)
+  expect totals.key_count() == 0
+}
+
+test "windows stop at the ends of time" {
+  first = Moment.epoch() - Duration.from_seconds(Int.max_value())
+  last = Moment.epoch() + Duration.from_seconds(Int.max_value())
+  var totals = sums(Options { shape: :tumbling(1us), allowed_lateness: last - first })
+  expect totals.add("a", first, 1) == :accepted
+  expect totals.add("a", last - 1us, 2) == :accepted
+  expect totals.add("a", last, 4) == :handed_back(4, :out_of_range)
+  totals.finish()
+  expect totals.take_outputs().size == 2
+  expect totals.add("a", last - 1us, 8) == :handed_back(8, :too_late)
+
+  var overlapping = sums(Options { shape: :hopping(2us, 1us) })
+  expect overlapping.add("a", first, 1) == :handed_back(1, :out_of_range)
+}
