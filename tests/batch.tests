@@ -1,0 +1,103 @@
+// Compares final results with a model that sorts and groups the accepted events in one batch.
+
+import random
+import windows { Result }
+import ./scenarios { Animal, Lists, NearStep, Setup, Step, finished, long_stream, take_step }
+
+pub data Event { id: Int, animal: Animal, time: Int }
+pub data Bounds { animal: Animal, start: Int, end: Int }
+pub type Groups = Map<Bounds, List<Int>>
+
+// Returns each window that has an event, with its events' ids in order.
+pub fn group(setup: Setup, events: [Event]) -> Groups {
+  var groups = Groups()
+  for event in events {
+    for bounds in windows_around(setup, event) { groups.get_or_insert(bounds, []).push(event.id) }
+  }
+
+  groups
+}
+
+fn windows_around(setup: Setup, event: Event) -> List<Bounds> {
+  hop = if setup.kind == :hopping { setup.hop } else { setup.size }
+  starts = List.filled_by(setup.size, back => event.time - back)
+  on_grid = starts.filter(start => (start - setup.origin) % hop == 0)
+  on_grid.map(start => Bounds { animal: event.animal, start, end: start + setup.size })
+}
+
+// What the spec says has happened so far.
+pub data Model { setup: Setup, watermark: Int = -1_000_000, events: List<Event> = [] }
+
+// Returns false if the step is an event that has to be handed back.
+pub fn Model.take_step(edit self, id: Int, step: Step) -> Bool {
+  match step {
+    :add(animal, time) => {
+      event = Event { id, animal, time }
+      if @watermark - time > @setup.lateness or group(@setup, [event]).is_empty() { return false }
+      @events.push(event)
+    }
+    :watermark(time) => @watermark = max(@watermark, Int(time))
+    :finish => @watermark = 1_000_000
+  }
+
+  true
+}
+
+pub fn Model.is_finished(self, bounds: Bounds) -> Bool {
+  bounds.end + @setup.lateness <= @watermark
+}
+
+pub fn bounds_of(given: Result<Animal, List<Int>>) -> Bounds {
+  Bounds { animal: given.key, start: given.window.start.micros(), end: given.window.end.micros() }
+}
+
+fn collect_finals(edit lists: Lists, edit finals: Groups) {
+  for output in lists.take_outputs() {
+    :result(given) = output
+    expect given.count == given.value.size
+    expect finals.put(bounds_of(given), given.value) is none
+  }
+}
+
+// After each step, the final results so far have to be those of the finished windows, each once.
+fn check_finals(setup: Setup, steps: [Step]) {
+  var lists = setup.start(), model = Model { setup }, finals = Groups()
+  for id, step in steps {
+    expect take_step(edit lists, id, step) == model.take_step(id, step)
+    collect_finals(edit lists, edit finals)
+
+    groups = group(setup, model.events)
+    expect finals == groups.filter((bounds, _) => model.is_finished(bounds))
+
+    open = groups.keys().filter(bounds => not model.is_finished(bounds))
+    expect lists.key_count() == Set.of(open.map(bounds => bounds.animal)).size
+  }
+}
+
+test "final results match a batch" (setup: Setup, steps: List<NearStep>) {
+  check_finals(setup, finished(steps))
+}
+
+test "final results match a batch in a long stream" (setup: Setup, seed: u64) {
+  check_finals(setup, long_stream(seed))
+}
+
+// Each watermark is as far on as it can be without making a later event too late.
+test "any arrival order gives the same final results" (setup: Setup, seed: u64) {
+  var rng = random.new(seed)
+  var events = List.filled_by(30, id => Event { id, animal: :fox, time: rng.below(90) })
+  expected = group(setup, events)
+  for _ in 0..4 {
+    var lists = setup.start(), finals = Groups()
+    rng.shuffle(edit events)
+    for position, event in events {
+      earliest = events[position..].map(later => later.time).min() else panic("there's an event")
+      _ = take_step(edit lists, 0, :watermark(i16(earliest + setup.lateness)))
+      _ = take_step(edit lists, event.id, :add(event.animal, i16(event.time)))
+    }
+
+    lists.finish()
+    collect_finals(edit lists, edit finals)
+    expect finals == expected
+  }
+}

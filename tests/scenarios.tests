@@ -1,0 +1,84 @@
+// Generated streams. Times are small numbers of microseconds, so that events often fall on a bound.
+
+import random
+import windows { Length, Options, Shape, Windows }
+
+// A variant has no order, which shows that keys don't need one.
+pub type Animal = fox | hare | owl
+
+pub type Short = Int where 1 <= it <= 7
+pub type Slack = Int where 0 <= it <= 12
+pub type Near = Int where -15 <= it <= 15
+pub type Kind = tumbling | hopping
+
+pub data Setup { kind: Kind, size: Short, hop: Short, origin: Near, lateness: Slack }
+
+pub type Step = add(Animal, i16) | watermark(i16) | finish
+
+// A step for Stet to generate and shrink.
+pub type NearStep = add(Animal, Near) | watermark(Near)
+
+// An event is its step's position, and an accumulator lists its events in order. So a result shows
+// exactly which events were counted, and how often.
+pub type Lists = Windows<Animal, Int, List<Int>>
+
+pub fn only(id: Int) -> List<Int> { [id] }
+
+pub fn merge_lists(edit ids: List<Int>, others: List<Int>) {
+  ids.extend(others)
+  ids.sort()
+}
+
+pub fn moment(micros: Int) -> Moment { Moment.epoch() + micros * 1us }
+
+fn length(micros: Short) -> Length { micros * 1us }
+
+pub fn Setup.start(self) -> Lists {
+  shape: Shape = match @kind {
+    :tumbling => :tumbling(length(@size))
+    :hopping => :hopping(length(@size), length(@hop))
+  }
+
+  options = Options { shape, allowed_lateness: @lateness * 1us, origin: moment(@origin) }
+  Windows.new(options, only, merge_lists)
+}
+
+// Returns false if the step is an event that's handed back.
+pub fn take_step(edit lists: Lists, id: Int, step: Step) -> Bool {
+  match step {
+    :add(animal, time) => if lists.add(animal, moment(time), id) is :handed_back(event, _) {
+      expect event == id
+      return false
+    }
+    :watermark(time) => lists.advance_watermark(moment(time))
+    :finish => lists.finish()
+  }
+
+  true
+}
+
+pub fn finished(steps: [NearStep]) -> List<Step> {
+  var all = List<Step>()
+  for step in steps {
+    all.push(match step {
+      :add(animal, time) => :add(animal, i16(time))
+      :watermark(time) => :watermark(i16(time))
+    })
+  }
+
+  all + [:finish]
+}
+
+// A longer stream than Stet generates, whose time moves on, with quiet spells and stragglers.
+pub fn long_stream(seed: u64) -> List<Step> {
+  var rng = random.new(seed), now = -40, steps = List<Step>()
+  for _ in 0..120 {
+    now += if rng.below(25) == 0 { rng.below(30) } else { rng.below(2) }
+    steps.push(match rng.below(8) {
+      0..=1 => :watermark(i16(now - rng.below(6)))
+      else => :add(Animal.all[rng.below(3)], i16(now + 6 - rng.below(22)))
+    })
+  }
+
+  steps + [:finish]
+}
