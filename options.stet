@@ -9,7 +9,9 @@ pub type Lateness = Duration where it >= 0s
 // - Tumbling windows follow one another, so each event is in one.
 // - Hopping windows start once every hop. They overlap if the hop is shorter than the size, and
 //   leave gaps if it's longer.
-pub type Shape = tumbling(size: Length) | hopping(size: Length, hop: Length)
+// - A session is a run of one key's events, each less than the gap after the one before. It starts
+//   at its first event, and ends one gap after its last.
+pub type Shape = tumbling(size: Length) | hopping(size: Length, hop: Length) | session(gap: Length)
 
 pub data Options {
   shape: Shape,
@@ -25,5 +27,6 @@ fn Options.layout(self) -> Layout {
   match @shape {
     :tumbling(size) => :grid(Grid.through(@origin.micros(), size.micros(), size.micros()))
     :hopping(size, hop) => :grid(Grid.through(@origin.micros(), size.micros(), hop.micros()))
+    :session(gap) => :sessions(gap.micros())
   }
 }

@@ -26,7 +26,8 @@ pub type Windows<K: Key + Owned + Copy, Event: Owned + Copy, Acc: Owned + Copy> 
   lanes: Map<K, Lane<Acc>>,
   next_rank: Int,
 
-  // Each key's alarm is at or before the end of its first open window.
+  // Each key's alarm is at or before the end of its first open window. It isn't put back when a
+  // session grows, since most events would then have to move it.
   closing: Schedule<K>,
   outputs: List<Output<K, Acc>>,
 }
@@ -96,6 +97,10 @@ fn Windows.insert(edit self, key: read K, time: Time, take value: Acc) {
     :grid(grid) => if lane.slices.add(grid.slice_at(time), value, @merge) {
       @closing.bring_forward(edit lane.closing, key, grid.first_ending_after(time).end)
     }
+    :sessions(gap) => {
+      session = lane.slices.join(Span { start: time, end: time + gap }, value, @merge)
+      @closing.bring_forward(edit lane.closing, key, session.end)
+    }
   }
 }
 
@@ -105,10 +110,12 @@ fn Windows.advance(edit self, mark: Watermark) {
   while @closing.pop_due(@horizon()) is some(due) { @close(due.key, due.time) }
 }
 
-// Gives the final result of the key's window that ends at this time.
+// Gives the final result of the key's window that ends at this time, unless it has grown.
 fn Windows.close(edit self, key: read K, end: Time) {
   edit lane = @lanes.get(key) else panic("a key with an alarm has a lane")
   span = @layout.next_window(lane.slices, end - 1) else panic("a lane has an open window")
+  if span.end > end { return @closing.set(edit lane.closing, key, span.end) }
+
   total = lane.slices.close(span, @layout.next_start(span), @merge)
   window = window_of(span) else panic("an accepted event's windows are in range")
   @outputs.push(:result(Result { key, window, count: total.count, value: take total.value }))

@@ -1,9 +1,9 @@
 // What differs between the kinds of window.
 
-import ./grid { Grid, Span, Time }
+import ./grid { Grid, Length, Span, Time }
 import ./slices { Slices }
 
-pub type Layout = grid(Grid)
+pub type Layout = grid(Grid) | sessions(gap: Length)
 
 // Returns the span of the windows that an event at this time would open, or none if it's in a gap
 // between them.
@@ -13,6 +13,7 @@ pub fn Layout.reach(self, time: Time) -> Span? {
       end = grid.last_started(time).end
       if time < end { Span { start: grid.first_ending_after(time).start, end } } else { none }
     }
+    :sessions(gap) => Span { start: time, end: time + gap }
   }
 }
 
@@ -23,6 +24,11 @@ pub fn Layout.next_window<Acc: Owned + Copy>(self, slices: Slices<Acc>, time: Ti
       slice = try slices.first_from(grid.first_ending_after(time).start)
       grid.first_ending_after(max(time, slice.start))
     }
+    :sessions(_) => if slices.last_until(time) is some(session) and session.end > time {
+      session
+    } else {
+      slices.first_from(time + 1)
+    }
   }
 }
 
@@ -30,5 +36,6 @@ pub fn Layout.next_window<Acc: Owned + Copy>(self, slices: Slices<Acc>, time: Ti
 pub fn Layout.next_start(self, window: Span) -> Int {
   match self {
     :grid(grid) => window.start + grid.hop
+    :sessions(_) => window.end
   }
 }

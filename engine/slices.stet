@@ -1,5 +1,6 @@
 // One key's events, merged into slices of time that don't overlap. An event is merged once, however
-// many windows cover it, and a window's total is merged from its slices when it's needed.
+// many windows cover it, and a window's total is merged from its slices when it's needed. A
+// session is a single slice.
 
 import sorted { SortedMap }
 import ./grid { Span }
@@ -16,6 +17,14 @@ fn Total.absorb(edit self, other: Total<Acc>, merge: fn(edit Acc, Acc)) {
   merge(edit @value, other.value)
 }
 
+// The smaller total is merged into the larger, so that a session which keeps a list isn't copied
+// each time that it grows backwards.
+fn Total.combine(edit self, take other: Total<Acc>, merge: fn(edit Acc, Acc)) {
+  var smaller = other
+  if smaller.count > @count { swap(edit self, edit smaller) }
+  @absorb(smaller, merge)
+}
+
 pub fn Slices.new() -> Slices<Acc> { Slices { by_start: SortedMap.new() } }
 
 // Adds an event's value to a slice of a grid. Returns true if the slice is new.
@@ -28,6 +37,34 @@ pub fn Slices.add(edit self, span: Span, take value: Acc, merge: fn(edit Acc, Ac
 
   _ = @by_start.put(span.start, Slice { end: span.end, total })
   true
+}
+
+// Adds an event's value as a session with this span, joins it to those that it overlaps, and
+// returns the span of the whole. No session is shorter than this one, so it overlaps at most two.
+pub fn Slices.join(edit self, span: Span, take value: Acc, merge: fn(edit Acc, Acc)) -> Span {
+  var total = Total { count: 1, value }, end = span.end
+  if @first_from(span.start + 1) is some(later) and later.start < span.end {
+    slice = @by_start.remove(later.start) else panic("the slice was just found")
+    total.combine(take slice.total, merge)
+    end = later.end
+  }
+
+  if @last_until(span.start) is some(earlier) and earlier.end > span.start {
+    edit slice = @by_start.get(earlier.start) else panic("the slice was just found")
+    slice.total.combine(total, merge)
+    slice.end = max(slice.end, end)
+    return Span { start: earlier.start, end: slice.end }
+  }
+
+  _ = @by_start.put(span.start, Slice { end, total })
+  Span { start: span.start, end }
+}
+
+// Returns the last slice that starts at or before this time.
+pub fn Slices.last_until(self, time: Int) -> Span? {
+  var earlier = @by_start.iter().at_most(time).descending()
+  entry = try earlier.next()
+  Span { start: entry.key, end: entry.value.end }
 }
 
 // Returns the first slice that starts at or after this time.

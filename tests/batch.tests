@@ -10,9 +10,26 @@ pub type Groups = Map<Bounds, List<Int>>
 
 // Returns each window that has an event, with its events' ids in order.
 pub fn group(setup: Setup, events: [Event]) -> Groups {
+  if setup.kind == :session { return sessions(setup.size, events) }
   var groups = Groups()
   for event in events {
     for bounds in windows_around(setup, event) { groups.get_or_insert(bounds, []).push(event.id) }
+  }
+
+  groups
+}
+
+fn sessions(gap: Int, events: [Event]) -> Groups {
+  var groups = Groups()
+  for animal in Animal.all {
+    own = events.filter(event => event.animal == animal).sorted_by(event => event.time)
+    var first = 0
+    for last, event in own {
+      if own.get(last + 1) is some(next) and next.time - event.time < gap { continue }
+      bounds = Bounds { animal, start: own[first].time, end: event.time + gap }
+      groups[bounds] = own[first..last + 1].map(member => member.id).sorted()
+      first = last + 1
+    }
   }
 
   groups

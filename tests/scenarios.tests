@@ -9,8 +9,9 @@ pub type Animal = fox | hare | owl
 pub type Short = Int where 1 <= it <= 7
 pub type Slack = Int where 0 <= it <= 12
 pub type Near = Int where -15 <= it <= 15
-pub type Kind = tumbling | hopping
+pub type Kind = tumbling | hopping | session
 
+// A session's gap is the size.
 pub data Setup { kind: Kind, size: Short, hop: Short, origin: Near, lateness: Slack }
 
 pub type Step = add(Animal, i16) | watermark(i16) | finish
@@ -37,6 +38,7 @@ pub fn Setup.start(self) -> Lists {
   shape: Shape = match @kind {
     :tumbling => :tumbling(length(@size))
     :hopping => :hopping(length(@size), length(@hop))
+    :session => :session(length(@size))
   }
 
   options = Options { shape, allowed_lateness: @lateness * 1us, origin: moment(@origin) }
