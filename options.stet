@@ -13,6 +13,13 @@ pub type Lateness = Duration where it >= 0s
 //   at its first event, and ends one gap after its last.
 pub type Shape = tumbling(size: Length) | hopping(size: Length, hop: Length) | session(gap: Length)
 
+// When a window gives results before its final one. By default it gives none, and so nothing is
+// ever retracted.
+pub data Trigger {
+  // When the watermark reaches its end, and after each event that's added behind the watermark.
+  on_watermark: Bool = false,
+}
+
 pub data Options {
   shape: Shape,
 
@@ -21,6 +28,7 @@ pub data Options {
 
   // A time at which a tumbling or hopping window starts, such as a local midnight.
   origin: Moment = Moment.epoch(),
+  trigger: Trigger = Trigger {},
 }
 
 fn Options.layout(self) -> Layout {

@@ -5,15 +5,25 @@ part of windows
 // Includes its start, and not its end.
 pub data Window { start: Moment, end: Moment }
 
+// - early: the watermark hasn't reached the window's end.
+// - on_time: it has just done so.
+// - late: it had already done so, and the window has changed since.
+// - final: the allowed lateness has passed too. Every window gives one, as its last output.
+pub type Timing = early | on_time | late | final
+
 // What the events of one key in one window add up to, and how many they are.
 pub data Result<K: Owned + Copy, Acc: Owned + Copy> {
   key: K,
   window: Window,
   value: Acc,
   count: Int,
+  timing: Timing,
 }
 
-pub type Output<K: Owned + Copy, Acc: Owned + Copy> = result(Result<K, Acc>)
+// A retraction repeats an earlier result exactly, and comes just before the one that replaces it.
+pub type Output<K: Owned + Copy, Acc: Owned + Copy> =
+  | result(Result<K, Acc>)
+  | retraction(Result<K, Acc>)
 
 // Why an event was handed back.
 pub table Reason  | message: Str {

@@ -2,12 +2,13 @@
 
 pub module
 
-part options, outputs
+part options, outputs, triggers
 
 import ./engine/grid { Grid, Span, Time }
 import ./engine/layout { Layout }
+import ./engine/reports { Reports }
 import ./engine/schedule { Alarm, Schedule }
-import ./engine/slices { Slices }
+import ./engine/slices { Joined, Slices, Total }
 
 // The watermark before the first one is given, and after the stream has finished. No allowed
 // lateness is long enough to bring either within the range of a Moment.
@@ -23,17 +24,25 @@ pub type Windows<K: Key + Owned + Copy, Event: Owned + Copy, Acc: Owned + Copy> 
   make: fn(Event) -> Acc,
   merge: fn(edit Acc, Acc),
   mark: Watermark,
-  lanes: Map<K, Lane<Acc>>,
+  lanes: Map<K, Lane<K, Acc>>,
   next_rank: Int,
 
   // Each key's alarm is at or before the end of its first open window. It isn't put back when a
   // session grows, since most events would then have to move it.
   closing: Schedule<K>,
+
+  // The same for its first window that the watermark hasn't reached, if that's a trigger.
+  ending: Schedule<K>,
   outputs: List<Output<K, Acc>>,
 }
 
 // All that's kept for a key. It's dropped with the key's last open window.
-type Lane<Acc: Owned + Copy> { slices: Slices<Acc>, closing: Alarm }
+type Lane<K: Owned + Copy, Acc: Owned + Copy> {
+  slices: Slices<Acc>,
+  reports: Reports<Result<K, Acc>>,
+  closing: Alarm,
+  ending: Alarm,
+}
 
 // `make` returns the accumulator of a single event, and `merge` adds its second argument to its
 // first. Results don't depend on arrival order, provided that `merge` is associative and
@@ -52,6 +61,7 @@ pub fn Windows.new(
     lanes: Map(),
     next_rank: 0,
     closing: Schedule.new(),
+    ending: Schedule.new(),
     outputs: [],
   }
 }
@@ -87,42 +97,85 @@ fn Windows.refusal(self, time: Moment) -> Reason? {
   if window_of(reach) is none { :out_of_range } else { none }
 }
 
-fn Windows.insert(edit self, key: read K, time: Time, take value: Acc) {
-  edit lane = @lanes.get_or_insert_by(key, () => {
-    @next_rank += 1
-    Lane { slices: Slices.new(), closing: Alarm.new(@next_rank) }
-  })
+// Returns the position of a key's lane, which lasts until any lane is dropped.
+fn Windows.open_lane(edit self, key: read K) -> Int {
+  if @lanes.position(key) is some(position) { return position }
+  alarm = Alarm.new(@next_rank)
+  @next_rank += 1
+  lane = Lane<K, Acc> {
+    slices: Slices.new(),
+    reports: Reports.new(),
+    closing: alarm,
+    ending: alarm,
+  }
 
+  @lanes.position_or_insert(key, lane)
+}
+
+fn Windows.lane_of(self, key: read K) -> Int {
+  @lanes.position(key) else panic("a scheduled key has a lane")
+}
+
+fn Windows.insert(edit self, key: read K, time: Time, take value: Acc) {
   match @layout {
-    :grid(grid) => if lane.slices.add(grid.slice_at(time), value, @merge) {
-      @closing.bring_forward(edit lane.closing, key, grid.first_ending_after(time).end)
-    }
-    :sessions(gap) => {
-      session = lane.slices.join(Span { start: time, end: time + gap }, value, @merge)
-      @closing.bring_forward(edit lane.closing, key, session.end)
-    }
+    :grid(grid) => @insert_in_grid(key, grid, time, value)
+    :sessions(gap) => @insert_in_session(key, Span { start: time, end: time + gap }, value)
+  }
+}
+
+fn Windows.insert_in_grid(edit self, key: read K, grid: Grid, time: Time, take value: Acc) {
+  position = @open_lane(key)
+  var window = grid.first_ending_after(time)
+  if @lanes.value_at(position).slices.add(grid.slice_at(time), value, @merge) {
+    unended = grid.first_ending_after(max(time, @mark))
+    @set_alarms(key, position, window.end, if unended.start <= time { unended.end } else { none })
+  }
+
+  while window.start <= time and @watches(window) {
+    if @triggers(window) { @report(position, window, @timing(window)) }
+    window = Span { start: window.start + grid.hop, end: window.end + grid.hop }
+  }
+}
+
+fn Windows.insert_in_session(edit self, key: read K, span: Span, take value: Acc) {
+  position = @open_lane(key)
+  edit lane = @lanes.value_at(position)
+  Joined { session, is_bridge } = lane.slices.join(span, value, @merge)
+  is_replaced = is_bridge and lane.reports.has_standing(session)
+  @set_alarms(key, position, session.end, if session.end > @mark { session.end } else { none })
+  if @triggers(session) or is_replaced { @report(position, session, @timing(session)) }
+}
+
+// Takes the end of an event's first window, and of its first that the watermark hasn't reached.
+fn Windows.set_alarms(edit self, key: read K, position: Int, first_end: Int, unreached_end: Int?) {
+  edit lane = @lanes.value_at(position)
+  @closing.bring_forward(edit lane.closing, key, first_end)
+  if @options.trigger.on_watermark and unreached_end is some(end) {
+    @ending.bring_forward(edit lane.ending, key, end)
   }
 }
 
 fn Windows.advance(edit self, mark: Watermark) {
   if mark <= @mark { return }
   @mark = mark
+
+  // Closing comes first, so that a window doesn't give a result only to retract it in this call.
   while @closing.pop_due(@horizon()) is some(due) { @close(due.key, due.time) }
+  while @ending.pop_due(@mark) is some(due) { @report_on_time(due.key, due.time) }
 }
 
 // Gives the final result of the key's window that ends at this time, unless it has grown.
 fn Windows.close(edit self, key: read K, end: Time) {
-  edit lane = @lanes.get(key) else panic("a key with an alarm has a lane")
-  span = @layout.next_window(lane.slices, end - 1) else panic("a lane has an open window")
-  if span.end > end { return @closing.set(edit lane.closing, key, span.end) }
-
-  total = lane.slices.close(span, @layout.next_start(span), @merge)
-  window = window_of(span) else panic("an accepted event's windows are in range")
-  @outputs.push(:result(Result { key, window, count: total.count, value: take total.value }))
-
-  if @layout.next_window(lane.slices, end) is some(next) {
-    @closing.set(edit lane.closing, key, next.end)
-  } else {
-    @lanes.swap_remove(key)
+  position = @lane_of(key)
+  var next = @layout.next_window(@lanes.value_at(position).slices, end - 1)
+  if next is some(window) and window.end == end {
+    total = @lanes.value_at(position).slices.close(window, @layout.starts(window).end, @merge)
+    @publish(position, window, total, :final)
+    next = @layout.next_window(@lanes.value_at(position).slices, end)
   }
+
+  edit lane = @lanes.value_at(position)
+  if next is some(window) { return @closing.set(edit lane.closing, key, window.end) }
+  @ending.cancel(edit lane.ending)
+  @lanes.swap_remove(key)
 }

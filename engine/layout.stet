@@ -32,10 +32,11 @@ pub fn Layout.next_window<Acc: Owned + Copy>(self, slices: Slices<Acc>, time: Ti
   }
 }
 
-// Returns the time before which no window that follows this one has a slice.
-pub fn Layout.next_start(self, window: Span) -> Int {
+// Returns the times from this window's start until the next one could start. No later window has a
+// slice among them, and a session's include the start of each session that it has grown from.
+pub fn Layout.starts(self, window: Span) -> Span {
   match self {
-    :grid(grid) => window.start + grid.hop
-    :sessions(_) => window.end
+    :grid(grid) => Span { start: window.start, end: window.start + grid.hop }
+    :sessions(_) => window
   }
 }

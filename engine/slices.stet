@@ -12,6 +12,9 @@ pub data Slice<Acc: Owned + Copy> { end: Int, total: Total<Acc> }
 
 pub type Slices<Acc: Owned + Copy> { by_start: SortedMap<Int, Slice<Acc>> }
 
+// The session that an event ended up in, and whether it joined two that were apart.
+pub data Joined { session: Span, is_bridge: Bool }
+
 fn Total.absorb(edit self, other: Total<Acc>, merge: fn(edit Acc, Acc)) {
   @count += other.count
   merge(edit @value, other.value)
@@ -39,9 +42,9 @@ pub fn Slices.add(edit self, span: Span, take value: Acc, merge: fn(edit Acc, Ac
   true
 }
 
-// Adds an event's value as a session with this span, joins it to those that it overlaps, and
-// returns the span of the whole. No session is shorter than this one, so it overlaps at most two.
-pub fn Slices.join(edit self, span: Span, take value: Acc, merge: fn(edit Acc, Acc)) -> Span {
+// Adds an event's value as a session with this span, and joins it to those that it overlaps. No
+// session is shorter than this one, so it overlaps at most two.
+pub fn Slices.join(edit self, span: Span, take value: Acc, merge: fn(edit Acc, Acc)) -> Joined {
   var total = Total { count: 1, value }, end = span.end
   if @first_from(span.start + 1) is some(later) and later.start < span.end {
     slice = @by_start.remove(later.start) else panic("the slice was just found")
@@ -51,13 +54,14 @@ pub fn Slices.join(edit self, span: Span, take value: Acc, merge: fn(edit Acc, A
 
   if @last_until(span.start) is some(earlier) and earlier.end > span.start {
     edit slice = @by_start.get(earlier.start) else panic("the slice was just found")
+    is_bridge = total.count > 1
     slice.total.combine(total, merge)
     slice.end = max(slice.end, end)
-    return Span { start: earlier.start, end: slice.end }
+    return Joined { session: Span { start: earlier.start, end: slice.end }, is_bridge }
   }
 
   _ = @by_start.put(span.start, Slice { end, total })
-  Span { start: span.start, end }
+  Joined { session: Span { start: span.start, end }, is_bridge: false }
 }
 
 // Returns the last slice that starts at or before this time.
@@ -72,6 +76,15 @@ pub fn Slices.first_from(self, time: Int) -> Span? {
   var later = @by_start.iter().at_least(time)
   entry = try later.next()
   Span { start: entry.key, end: entry.value.end }
+}
+
+// Merges the slices of a window that has an event.
+pub fn Slices.total(self, window: Span, merge: fn(edit Acc, Acc)) -> Total<Acc> {
+  var inside = @by_start.iter().at_least(window.start).less_than(window.end)
+  first = inside.next() else panic("an open window has an event")
+  var total = copy first.value.total
+  while inside.next() is some(entry) { total.absorb(entry.value.total, merge) }
+  total
 }
 
 // Merges a window's slices, and releases those that start before `keep_from`. The window has to be

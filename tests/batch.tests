@@ -70,7 +70,8 @@ pub fn bounds_of(given: Result<Animal, List<Int>>) -> Bounds {
 
 fn collect_finals(edit lists: Lists, edit finals: Groups) {
   for output in lists.take_outputs() {
-    :result(given) = output
+    :result(given) = output else continue
+    if given.timing != :final { continue }
     expect given.count == given.value.size
     expect finals.put(bounds_of(given), given.value) is none
   }

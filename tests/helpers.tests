@@ -15,15 +15,18 @@ pub fn add(edit totals: Sums, key: Text, seconds: Int, amount: Int) {
   expect totals.add(key, at(seconds), amount) == :accepted
 }
 
-// Takes the waiting outputs, as in "a 0..10 = 3".
+// Takes the waiting outputs, as in "a 0..10 = 3" for a final result, or "retract a 0..10 = 1
+// early".
 pub fn taken(edit totals: Sums) -> List<Text> { totals.take_outputs().map(describe) }
 
 fn describe(output: Output<Text, Int>) -> Text {
   match output {
     :result(given) => summary(given)
+    :retraction(given) => "retract {summary(given)}"
   }
 }
 
 fn summary(given: Result<Text, Int>) -> Text {
-  "{given.key} {given.window.start.seconds()}..{given.window.end.seconds()} = {given.value}"
+  timing = if given.timing == :final { "" } else { " {given.timing}" }
+  "{given.key} {given.window.start.seconds()}..{given.window.end.seconds()} = {given.value}{timing}"
 }

@@ -1,7 +1,7 @@
 // Generated streams. Times are small numbers of microseconds, so that events often fall on a bound.
 
 import random
-import windows { Length, Options, Shape, Windows }
+import windows { Length, Options, Shape, Trigger, Windows }
 
 // A variant has no order, which shows that keys don't need one.
 pub type Animal = fox | hare | owl
@@ -12,7 +12,14 @@ pub type Near = Int where -15 <= it <= 15
 pub type Kind = tumbling | hopping | session
 
 // A session's gap is the size.
-pub data Setup { kind: Kind, size: Short, hop: Short, origin: Near, lateness: Slack }
+pub data Setup {
+  kind: Kind,
+  size: Short,
+  hop: Short,
+  origin: Near,
+  lateness: Slack,
+  on_watermark: Bool,
+}
 
 pub type Step = add(Animal, i16) | watermark(i16) | finish
 
@@ -41,7 +48,8 @@ pub fn Setup.start(self) -> Lists {
     :session => :session(length(@size))
   }
 
-  options = Options { shape, allowed_lateness: @lateness * 1us, origin: moment(@origin) }
+  trigger = Trigger { on_watermark: @on_watermark }
+  options = Options { shape, allowed_lateness: @lateness * 1us, origin: moment(@origin), trigger }
   Windows.new(options, only, merge_lists)
 }
 
