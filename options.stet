@@ -5,6 +5,7 @@ part of windows
 // For a Duration that comes from outside, `Length.of(d)` returns none if it's out of range.
 pub type Length = Duration where it > 0s
 pub type Lateness = Duration where it >= 0s
+pub type Count = Int where it > 0
 
 // - Tumbling windows follow one another, so each event is in one.
 // - Hopping windows start once every hop. They overlap if the hop is shorter than the size, and
@@ -18,6 +19,13 @@ pub type Shape = tumbling(size: Length) | hopping(size: Length, hop: Length) | s
 pub data Trigger {
   // When the watermark reaches its end, and after each event that's added behind the watermark.
   on_watermark: Bool = false,
+
+  // When it has had this many events since its last result.
+  every_events: Count? = none,
+
+  // When the time that's given to `advance_clock` enters another period of this length, if it has
+  // had an event since its last result.
+  every_period: Length? = none,
 }
 
 pub data Options {
@@ -30,6 +38,8 @@ pub data Options {
   origin: Moment = Moment.epoch(),
   trigger: Trigger = Trigger {},
 }
+
+fn Trigger.counts_events(self) -> Bool { @every_events is not none or @every_period is not none }
 
 fn Options.layout(self) -> Layout {
   match @shape {

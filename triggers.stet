@@ -2,16 +2,51 @@
 
 part of windows
 
-// Whether an event in this window matters to a trigger. If not, nor does one in a later window.
-fn Windows.watches(self, window: Span) -> Bool { @triggers(window) }
+// Tells the windows the time, for the trigger `every_period`, and does nothing without it. Periods
+// are counted from the start of 1970. If this is the first call, or the last was in another period,
+// each window that has had an event since its last result gives one. The clock never closes a
+// window, and may be set back.
+pub fn Windows.advance_clock(edit self, now: Moment) {
+  length = @options.trigger.every_period else return
+  period = now.micros().floor_div(length.micros())
+  if @period == period { return }
+  @period = period
 
-// Whether the event that was just added to this window calls for a result.
-fn Windows.triggers(self, window: Span) -> Bool {
+  while @changed.pop_first() is some(entry) {
+    position = @lane_of(entry.value)
+    for start in @lanes.value_at(position).reports.unreported_starts() {
+      @report_change(position, @layout.window_from(@lanes.value_at(position).slices, start))
+    }
+  }
+}
+
+// Lists a key for the clock's next period. This has to come before its event is counted.
+fn Windows.note_change(edit self, key: read K, position: Int) {
+  if @options.trigger.every_period is none { return }
+  lane = @lanes.value_at(position)
+  if not lane.reports.has_unreported() { _ = @changed.put(lane.rank, key) }
+}
+
+// Whether each event in this window revises its result at once.
+fn Windows.is_revising(self, window: Span) -> Bool {
   @options.trigger.on_watermark and window.end <= @mark
 }
 
-fn Windows.timing(self, window: Span) -> Timing {
-  if window.end > @mark { :early } else { :late }
+// Whether an event in this window matters to a trigger. If not, nor does one in a later window.
+fn Windows.watches(self, window: Span) -> Bool {
+  @options.trigger.counts_events() or @is_revising(window)
+}
+
+// Counts the event that was just added to this window, and returns whether a result is due.
+fn Windows.count_event(edit self, position: Int, window: Span) -> Bool {
+  if @is_revising(window) { return true }
+  if not @options.trigger.counts_events() { return false }
+  unreported = @lanes.value_at(position).reports.count_event(window.start)
+  @options.trigger.every_events is some(limit) and unreported >= limit
+}
+
+fn Windows.report_change(edit self, position: Int, window: Span) {
+  @report(position, window, if window.end > @mark { :early } else { :late })
 }
 
 // Reports the key's window that ends at this time, unless it has grown or closed.

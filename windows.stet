@@ -4,6 +4,7 @@ pub module
 
 part options, outputs, triggers
 
+import sorted { SortedMap }
 import ./engine/grid { Grid, Span, Time }
 import ./engine/layout { Layout }
 import ./engine/reports { Reports }
@@ -33,11 +34,17 @@ pub type Windows<K: Key + Owned + Copy, Event: Owned + Copy, Acc: Owned + Copy> 
 
   // The same for its first window that the watermark hasn't reached, if that's a trigger.
   ending: Schedule<K>,
+
+  // For `every_period`, the clock's last period, and each key with unreported events by its rank.
+  period: Int?,
+  changed: SortedMap<Int, K>,
   outputs: List<Output<K, Acc>>,
 }
 
 // All that's kept for a key. It's dropped with the key's last open window.
 type Lane<K: Owned + Copy, Acc: Owned + Copy> {
+  // Keys that are due together give their outputs in this order, which is the order they came in.
+  rank: Int,
   slices: Slices<Acc>,
   reports: Reports<Result<K, Acc>>,
   closing: Alarm,
@@ -62,6 +69,8 @@ pub fn Windows.new(
     next_rank: 0,
     closing: Schedule.new(),
     ending: Schedule.new(),
+    period: none,
+    changed: SortedMap.new(),
     outputs: [],
   }
 }
@@ -100,9 +109,11 @@ fn Windows.refusal(self, time: Moment) -> Reason? {
 // Returns the position of a key's lane, which lasts until any lane is dropped.
 fn Windows.open_lane(edit self, key: read K) -> Int {
   if @lanes.position(key) is some(position) { return position }
-  alarm = Alarm.new(@next_rank)
+  rank = @next_rank
   @next_rank += 1
+  alarm = Alarm.new(rank)
   lane = Lane<K, Acc> {
+    rank,
     slices: Slices.new(),
     reports: Reports.new(),
     closing: alarm,
@@ -131,8 +142,9 @@ fn Windows.insert_in_grid(edit self, key: read K, grid: Grid, time: Time, take v
     @set_alarms(key, position, window.end, if unended.start <= time { unended.end } else { none })
   }
 
+  @note_change(key, position)
   while window.start <= time and @watches(window) {
-    if @triggers(window) { @report(position, window, @timing(window)) }
+    if @count_event(position, window) { @report_change(position, window) }
     window = Span { start: window.start + grid.hop, end: window.end + grid.hop }
   }
 }
@@ -141,9 +153,11 @@ fn Windows.insert_in_session(edit self, key: read K, span: Span, take value: Acc
   position = @open_lane(key)
   edit lane = @lanes.value_at(position)
   Joined { session, is_bridge } = lane.slices.join(span, value, @merge)
+  lane.reports.inherit(session)
   is_replaced = is_bridge and lane.reports.has_standing(session)
   @set_alarms(key, position, session.end, if session.end > @mark { session.end } else { none })
-  if @triggers(session) or is_replaced { @report(position, session, @timing(session)) }
+  @note_change(key, position)
+  if @count_event(position, session) or is_replaced { @report_change(position, session) }
 }
 
 // Takes the end of an event's first window, and of its first that the watermark hasn't reached.
@@ -177,5 +191,6 @@ fn Windows.close(edit self, key: read K, end: Time) {
   edit lane = @lanes.value_at(position)
   if next is some(window) { return @closing.set(edit lane.closing, key, window.end) }
   @ending.cancel(edit lane.ending)
+  _ = @changed.remove(lane.rank)
   @lanes.swap_remove(key)
 }

@@ -17,6 +17,14 @@ pub fn Layout.reach(self, time: Time) -> Span? {
   }
 }
 
+// Returns the open window that has this start.
+pub fn Layout.window_from<Acc: Owned + Copy>(self, slices: Slices<Acc>, start: Int) -> Span {
+  match self {
+    :grid(grid) => Span { start, end: start + grid.size }
+    :sessions(_) => slices.first_from(start) else panic("a session starts here")
+  }
+}
+
 // Returns the first window that has an event and ends after this time.
 pub fn Layout.next_window<Acc: Owned + Copy>(self, slices: Slices<Acc>, time: Time) -> Span? {
   match self {

@@ -6,10 +6,37 @@
 import sorted { SortedMap }
 import ./grid { Span }
 
-// A result is standing from when it's given until it's retracted.
-pub type Reports<Result: Owned + Copy> { standing: SortedMap<Int, Result> }
+pub type Reports<Result: Owned + Copy> {
+  // A result is standing from when it's given until it's retracted.
+  standing: SortedMap<Int, Result>,
 
-pub fn Reports.new() -> Reports<Result> { Reports { standing: SortedMap.new() } }
+  // How many events a window has had since its last result, if any. They're only counted for the
+  // triggers that need it.
+  unreported: SortedMap<Int, Int>,
+}
+
+pub fn Reports.new() -> Reports<Result> {
+  Reports { standing: SortedMap.new(), unreported: SortedMap.new() }
+}
+
+// Counts one more event in a window, and returns how many it hasn't reported.
+pub fn Reports.count_event(edit self, start: Int) -> Int {
+  edit count = @unreported.get_or_insert(start, 0)
+  count += 1
+  count
+}
+
+// Gives a session the unreported events of those that it has grown from.
+pub fn Reports.inherit(edit self, session: Span) {
+  while pop_in(edit @unreported, Span { ..session, start: session.start + 1 }) is some(count) {
+    @unreported.get_or_insert(session.start, 0) += count
+  }
+}
+
+pub fn Reports.has_unreported(self) -> Bool { not @unreported.is_empty() }
+
+// Returns the start of each window that has unreported events, in order.
+pub fn Reports.unreported_starts(self) -> List<Int> { @unreported.keys() }
 
 pub fn Reports.has_standing(self, starts: Span) -> Bool { first_in(@standing, starts) is not none }
 
@@ -17,6 +44,7 @@ pub fn Reports.stand(edit self, start: Int, take given: Result) { _ = @standing.
 
 // Forgets a window, and passes each of its standing results to `retract`.
 pub fn Reports.withdraw(edit self, starts: Span, retract: fn(take Result)) {
+  _ = @unreported.remove(starts.start)
   while pop_in(edit @standing, starts) is some(given) { retract(given) }
 }
 

@@ -43,7 +43,12 @@ fn windows_around(setup: Setup, event: Event) -> List<Bounds> {
 }
 
 // What the spec says has happened so far.
-pub data Model { setup: Setup, watermark: Int = -1_000_000, events: List<Event> = [] }
+pub data Model {
+  setup: Setup,
+  watermark: Int = -1_000_000,
+  period: Int? = none,
+  events: List<Event> = [],
+}
 
 // Returns false if the step is an event that has to be handed back.
 pub fn Model.take_step(edit self, id: Int, step: Step) -> Bool {
@@ -54,6 +59,7 @@ pub fn Model.take_step(edit self, id: Int, step: Step) -> Bool {
       @events.push(event)
     }
     :watermark(time) => @watermark = max(@watermark, Int(time))
+    :clock(time) => @period = @setup.every_period.map(length => Int(time).floor_div(length))
     :finish => @watermark = 1_000_000
   }
 

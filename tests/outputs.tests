@@ -32,7 +32,10 @@ fn due_timing(
   if setup.on_watermark and has_ended and bounds.end > before.watermark { return :on_time }
 
   timing = if has_ended { Timing.late } else { :early }
+  unreported = ids.size - shown.values().sum(given => given.count)
+  if before.period != after.period and unreported > 0 { return timing }
   if not ids.has(id) { return none }
+  if setup.every_events is some(limit) and unreported >= limit { return timing }
   if setup.on_watermark and has_ended { return timing }
   if setup.kind != :session or shown.is_empty() { return none }
   sessions_joined = group(setup, before.events.filter(event => ids.has(event.id))).size

@@ -7,6 +7,7 @@ import windows { Length, Options, Shape, Trigger, Windows }
 pub type Animal = fox | hare | owl
 
 pub type Short = Int where 1 <= it <= 7
+pub type Few = Int where 1 <= it <= 4
 pub type Slack = Int where 0 <= it <= 12
 pub type Near = Int where -15 <= it <= 15
 pub type Kind = tumbling | hopping | session
@@ -19,12 +20,14 @@ pub data Setup {
   origin: Near,
   lateness: Slack,
   on_watermark: Bool,
+  every_events: Few?,
+  every_period: Short?,
 }
 
-pub type Step = add(Animal, i16) | watermark(i16) | finish
+pub type Step = add(Animal, i16) | watermark(i16) | clock(i16) | finish
 
 // A step for Stet to generate and shrink.
-pub type NearStep = add(Animal, Near) | watermark(Near)
+pub type NearStep = add(Animal, Near) | watermark(Near) | clock(Near)
 
 // An event is its step's position, and an accumulator lists its events in order. So a result shows
 // exactly which events were counted, and how often.
@@ -48,7 +51,12 @@ pub fn Setup.start(self) -> Lists {
     :session => :session(length(@size))
   }
 
-  trigger = Trigger { on_watermark: @on_watermark }
+  trigger = Trigger {
+    on_watermark: @on_watermark,
+    every_events: @every_events,
+    every_period: @every_period.map(period => length(period)),
+  }
+
   options = Options { shape, allowed_lateness: @lateness * 1us, origin: moment(@origin), trigger }
   Windows.new(options, only, merge_lists)
 }
@@ -61,6 +69,7 @@ pub fn take_step(edit lists: Lists, id: Int, step: Step) -> Bool {
       return false
     }
     :watermark(time) => lists.advance_watermark(moment(time))
+    :clock(time) => lists.advance_clock(moment(time))
     :finish => lists.finish()
   }
 
@@ -73,6 +82,7 @@ pub fn finished(steps: [NearStep]) -> List<Step> {
     all.push(match step {
       :add(animal, time) => :add(animal, i16(time))
       :watermark(time) => :watermark(i16(time))
+      :clock(time) => :clock(i16(time))
     })
   }
 
@@ -86,6 +96,7 @@ pub fn long_stream(seed: u64) -> List<Step> {
     now += if rng.below(25) == 0 { rng.below(30) } else { rng.below(2) }
     steps.push(match rng.below(8) {
       0..=1 => :watermark(i16(now - rng.below(6)))
+      2 => :clock(i16(now))
       else => :add(Animal.all[rng.below(3)], i16(now + 6 - rng.below(22)))
     })
   }

@@ -41,3 +41,41 @@ test "a session that grows past the watermark keeps its result until the next" {
   totals.advance_watermark(at(19))
   expect taken(edit totals) == ["retract a 0..10 = 1 on_time", "a 0..19 = 3 on_time"]
 }
+
+test "each overlapping window counts its own events" {
+  var totals = sums(Options { shape: :hopping(10s, 5s), trigger: Trigger { every_events: 2 } })
+  add(edit totals, "a", 4, 1)
+  expect taken(edit totals).is_empty()
+  add(edit totals, "a", 5, 2)
+  expect taken(edit totals) == ["a 0..10 = 3 early"]
+  add(edit totals, "a", 6, 4)
+  expect taken(edit totals) == ["a 5..15 = 6 early"]
+  add(edit totals, "a", 0, 8)
+  expect taken(edit totals)
+    == ["a -5..5 = 9 early", "retract a 0..10 = 3 early", "a 0..10 = 15 early"]
+}
+
+test "a merge replaces a standing result at once, before the count is reached" {
+  var totals = sums(Options { shape: :session(10s), trigger: Trigger { every_events: 3 } })
+  for second in 0..3 { add(edit totals, "a", second, 1) }
+  add(edit totals, "a", 18, 10)
+  expect taken(edit totals) == ["a 0..12 = 3 early"]
+  add(edit totals, "a", 10, 100)
+  expect taken(edit totals) == ["retract a 0..12 = 3 early", "a 0..28 = 113 early"]
+}
+
+test "each period of the clock reports just the windows that have changed" {
+  var totals = sums(Options { shape: :tumbling(10s), trigger: Trigger { every_period: 1m } })
+  totals.advance_clock(at(6000))
+  add(edit totals, "a", 1, 1)
+  add(edit totals, "b", 1, 2)
+  totals.advance_clock(at(6059))
+  expect taken(edit totals).is_empty()
+  totals.advance_clock(at(6060))
+  expect taken(edit totals) == ["a 0..10 = 1 early", "b 0..10 = 2 early"]
+
+  // A clock that's set back doesn't hold results up.
+  add(edit totals, "b", 2, 4)
+  totals.advance_clock(at(0))
+  expect taken(edit totals) == ["retract b 0..10 = 2 early", "b 0..10 = 6 early"]
+}
