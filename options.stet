@@ -2,9 +2,10 @@
 
 part of windows
 
-// For a Duration that comes from outside, `Length.of(d)` returns none if it's out of range.
-pub type Length = Duration where it > 0s
-pub type Lateness = Duration where it >= 0s
+// These are Durations, such as `5m`, that can be saved as JSON. For one that comes from outside,
+// `Length.of(d)` returns none if it's out of range.
+pub type Length = Seconds where it > 0s
+pub type Lateness = Seconds where it >= 0s
 pub type Count = Int where it > 0
 
 // - Tumbling windows follow one another, so each event is in one.

@@ -25,6 +25,8 @@ pub type Output<K: Owned + Copy, Acc: Owned + Copy> =
   | result(Result<K, Acc>)
   | retraction(Result<K, Acc>)
 
+pub type Watermark = not_set | at(Moment) | finished
+
 // Why an event was handed back.
 pub table Reason  | message: Str {
   too_late        | "it's behind the watermark by more than the allowed lateness"
@@ -41,3 +43,9 @@ fn window_of(span: Span) -> Window? {
     end: try Moment.checked_from_micros(span.end),
   }
 }
+
+fn open_window(span: Span) -> Window {
+  window_of(span) else panic("an accepted event's windows are in range")
+}
+
+fn Window.span(self) -> Span { Span { start: @start.micros(), end: @end.micros() } }

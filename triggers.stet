@@ -14,7 +14,7 @@ pub fn Windows.advance_clock(edit self, now: Moment) {
 
   while @changed.pop_first() is some(entry) {
     position = @lane_of(entry.value)
-    for start in @lanes.value_at(position).reports.unreported_starts() {
+    for start in @lanes.value_at(position).reports.unreported.keys() {
       @report_change(position, @layout.window_from(@lanes.value_at(position).slices, start))
     }
   }
@@ -24,7 +24,7 @@ pub fn Windows.advance_clock(edit self, now: Moment) {
 fn Windows.note_change(edit self, key: read K, position: Int) {
   if @options.trigger.every_period is none { return }
   lane = @lanes.value_at(position)
-  if not lane.reports.has_unreported() { _ = @changed.put(lane.rank, key) }
+  if lane.reports.unreported.is_empty() { _ = @changed.put(lane.rank, key) }
 }
 
 // Whether each event in this window revises its result at once.
@@ -52,10 +52,10 @@ fn Windows.report_change(edit self, position: Int, window: Span) {
 // Reports the key's window that ends at this time, unless it has grown or closed.
 fn Windows.report_on_time(edit self, key: read K, end: Time) {
   position = @lane_of(key)
-  var next = @layout.next_window(@lanes.value_at(position).slices, max(end - 1, @horizon()))
+  var next = @next_window(position, max(end - 1, @horizon()))
   if next is some(window) and window.end == end {
     @report(position, window, :on_time)
-    next = @layout.next_window(@lanes.value_at(position).slices, end)
+    next = @next_window(position, end)
   }
 
   edit lane = @lanes.value_at(position)
@@ -73,7 +73,7 @@ fn Windows.report(edit self, position: Int, window: Span, timing: Timing) {
 fn Windows.publish(edit self, position: Int, span: Span, take total: Total<Acc>, timing: Timing) {
   given = Result {
     key: copy @lanes.key_at(position),
-    window: window_of(span) else panic("an accepted event's windows are in range"),
+    window: open_window(span),
     count: total.count,
     value: take total.value,
     timing,

@@ -2,9 +2,12 @@
 
 pub module
 
-part options, outputs, triggers
+part checkpoint, options, outputs, triggers
 
+import bytes { Bytes }
+import json { Json }
 import sorted { SortedMap }
+import time { Seconds }
 import ./engine/grid { Grid, Span, Time }
 import ./engine/layout { Layout }
 import ./engine/reports { Reports }
@@ -16,7 +19,16 @@ import ./engine/slices { Joined, Slices, Total }
 const stream_start = -(1 << 61)
 const stream_end = 1 << 61
 
-type Watermark = Int where stream_start <= it <= stream_end
+// A watermark in microseconds.
+type Mark = Int where stream_start <= it <= stream_end
+
+fn Watermark.mark(self) -> Mark {
+  match self {
+    :not_set => stream_start
+    :at(time) => time.micros()
+    :finished => stream_end
+  }
+}
 
 // Groups events by key into windows, and keeps an accumulator in place of the events.
 pub type Windows<K: Key + Owned + Copy, Event: Owned + Copy, Acc: Owned + Copy> {
@@ -24,7 +36,7 @@ pub type Windows<K: Key + Owned + Copy, Event: Owned + Copy, Acc: Owned + Copy> 
   layout: Layout,
   make: fn(Event) -> Acc,
   merge: fn(edit Acc, Acc),
-  mark: Watermark,
+  mark: Mark,
   lanes: Map<K, Lane<K, Acc>>,
   next_rank: Int,
 
@@ -94,6 +106,11 @@ pub fn Windows.finish(edit self) { @advance(stream_end) }
 // Removes and returns the outputs that are waiting, oldest first.
 pub fn Windows.take_outputs(edit self) -> List<Output<K, Acc>> { replace(edit @outputs, []) }
 
+pub fn Windows.watermark(self) -> Watermark {
+  if Moment.checked_from_micros(@mark) is some(time) { return :at(time) }
+  if @mark < 0 { :not_set } else { :finished }
+}
+
 // The number of keys that have an open window.
 pub fn Windows.key_count(self) -> Int { @lanes.size }
 
@@ -125,6 +142,11 @@ fn Windows.open_lane(edit self, key: read K) -> Int {
 
 fn Windows.lane_of(self, key: read K) -> Int {
   @lanes.position(key) else panic("a scheduled key has a lane")
+}
+
+// Returns a lane's first window that has an event and ends after this time.
+fn Windows.next_window(self, position: Int, time: Time) -> Span? {
+  @layout.next_window(@lanes.value_at(position).slices, time)
 }
 
 fn Windows.insert(edit self, key: read K, time: Time, take value: Acc) {
@@ -169,7 +191,7 @@ fn Windows.set_alarms(edit self, key: read K, position: Int, first_end: Int, unr
   }
 }
 
-fn Windows.advance(edit self, mark: Watermark) {
+fn Windows.advance(edit self, mark: Mark) {
   if mark <= @mark { return }
   @mark = mark
 
@@ -181,11 +203,11 @@ fn Windows.advance(edit self, mark: Watermark) {
 // Gives the final result of the key's window that ends at this time, unless it has grown.
 fn Windows.close(edit self, key: read K, end: Time) {
   position = @lane_of(key)
-  var next = @layout.next_window(@lanes.value_at(position).slices, end - 1)
+  var next = @next_window(position, end - 1)
   if next is some(window) and window.end == end {
     total = @lanes.value_at(position).slices.close(window, @layout.starts(window).end, @merge)
     @publish(position, window, total, :final)
-    next = @layout.next_window(@lanes.value_at(position).slices, end)
+    next = @next_window(position, end)
   }
 
   edit lane = @lanes.value_at(position)

@@ -17,6 +17,14 @@ pub fn Layout.reach(self, time: Time) -> Span? {
   }
 }
 
+// Returns the span of the windows that cover a slice, or none if no events could make that slice.
+pub fn Layout.slice_reach(self, slice: Span) -> Span? {
+  match self {
+    :grid(grid) => if grid.slice_at(slice.start) == slice { @reach(slice.start) } else { none }
+    :sessions(gap) => if slice.end - slice.start >= gap { slice } else { none }
+  }
+}
+
 // Returns the open window that has this start.
 pub fn Layout.window_from<Acc: Owned + Copy>(self, slices: Slices<Acc>, start: Int) -> Span {
   match self {

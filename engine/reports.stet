@@ -8,11 +8,11 @@ import ./grid { Span }
 
 pub type Reports<Result: Owned + Copy> {
   // A result is standing from when it's given until it's retracted.
-  standing: SortedMap<Int, Result>,
+  pub readonly standing: SortedMap<Int, Result>,
 
   // How many events a window has had since its last result, if any. They're only counted for the
   // triggers that need it.
-  unreported: SortedMap<Int, Int>,
+  pub readonly unreported: SortedMap<Int, Int>,
 }
 
 pub fn Reports.new() -> Reports<Result> {
@@ -33,10 +33,10 @@ pub fn Reports.inherit(edit self, session: Span) {
   }
 }
 
-pub fn Reports.has_unreported(self) -> Bool { not @unreported.is_empty() }
-
-// Returns the start of each window that has unreported events, in order.
-pub fn Reports.unreported_starts(self) -> List<Int> { @unreported.keys() }
+// Returns false if the window already had a count.
+pub fn Reports.restore_count(edit self, start: Int, count: Int) -> Bool {
+  @unreported.put(start, count) is none
+}
 
 pub fn Reports.has_standing(self, starts: Span) -> Bool { first_in(@standing, starts) is not none }
 

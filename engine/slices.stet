@@ -64,6 +64,17 @@ pub fn Slices.join(edit self, span: Span, take value: Acc, merge: fn(edit Acc, A
   Joined { session: Span { start: span.start, end }, is_bridge: false }
 }
 
+// Adds a slice after all of the others, or returns false if it doesn't belong there.
+pub fn Slices.append(edit self, span: Span, take total: Total<Acc>) -> Bool {
+  if @by_start.last() is some(last) and last.value.end > span.start { return false }
+  _ = @by_start.put(span.start, Slice { end: span.end, total })
+  true
+}
+
+pub fn Slices.map<Acc: Owned + Copy, R: Owned>(self, f: fn(Span, Total<Acc>) -> R) -> List<R> {
+  @by_start.iter().map((start, slice) => f(Span { start, end: slice.end }, slice.total))
+}
+
 // Returns the last slice that starts at or before this time.
 pub fn Slices.last_until(self, time: Int) -> Span? {
   var earlier = @by_start.iter().at_most(time).descending()

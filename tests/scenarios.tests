@@ -1,10 +1,14 @@
 // Generated streams. Times are small numbers of microseconds, so that events often fall on a bound.
 
+import bytes { Bytes }
+import json { Json }
 import random
 import windows { Length, Options, Shape, Trigger, Windows }
 
 // A variant has no order, which shows that keys don't need one.
 pub type Animal = fox | hare | owl
+
+pub Animal is Json, Bytes
 
 pub type Short = Int where 1 <= it <= 7
 pub type Few = Int where 1 <= it <= 4

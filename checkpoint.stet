@@ -1,0 +1,151 @@
+// Saving and restoring. A checkpoint holds only what can't be worked out again, so the schedules
+// are rebuilt from it.
+
+part of windows
+
+// All of a Windows but its two functions. It can be written as JSON or bytes if K and Acc can.
+pub data Checkpoint<K: Owned + Copy, Acc: Owned + Copy> {
+  options: Options,
+  watermark: Watermark,
+
+  // The number of the period that the clock was last in.
+  period: Int?,
+
+  // In the order that they give their outputs.
+  keys: List<SavedKey<K, Acc>>,
+
+  // The outputs that hadn't been taken.
+  outputs: List<Output<K, Acc>>,
+}
+
+pub Checkpoint<K: Json + Owned + Copy, Acc: Json + Owned + Copy> is Json { is_saved = true }
+pub Checkpoint<K: Bytes<For> + Owned + Copy, Acc: Bytes<For> + Owned + Copy> is Bytes
+
+// Each list is in order of time.
+pub data SavedKey<K: Owned + Copy, Acc: Owned + Copy> {
+  key: K,
+  slices: List<SavedSlice<Acc>>,
+  standing: List<Result<K, Acc>>,
+  unreported: List<Unreported>,
+}
+
+// The events in a session, or between two neighboring bounds of tumbling or hopping windows.
+pub data SavedSlice<Acc: Owned + Copy> { span: Window, count: Count, value: Acc }
+
+// How many events the window with this start has had since its last result.
+pub data Unreported { start: Moment, count: Count }
+
+// A checkpoint that `checkpoint` couldn't have made. The position is in its `keys`.
+pub data BadCheckpoint { position: Int, problem: Problem }
+
+pub table Problem | message: Str {
+  repeated_key    | "is there twice"
+  no_slices       | "has no events"
+  too_many_events | "has more events than could have been added"
+  bad_slice       | "has a slice that's out of order, or isn't part of an open window"
+  bad_result      | "has a standing result that isn't for one of its open windows"
+  bad_unreported  | "has unreported events that aren't in one of its open windows"
+}
+
+BadCheckpoint is Shown {
+  fn text(self) -> Text { "key {@position} of the checkpoint {@problem.message}" }
+}
+
+// No stream gets this far, and a key's counts can't overflow if they start below it.
+const most_events = 1 << 62
+
+// Returns a copy of the state, and changes nothing.
+pub fn Windows.checkpoint(self) -> Checkpoint<K, Acc> {
+  var positions = List.filled_by(@lanes.size, position => position)
+  positions.sort_by_int(position => @lanes.value_at(position).rank)
+  Checkpoint {
+    options: @options,
+    watermark: @watermark(),
+    period: @period,
+    keys: positions.map(position => @lanes.value_at(position).saved(@lanes.key_at(position))),
+    outputs: @outputs,
+  }
+}
+
+// Continues from a checkpoint, with its options. Pass the functions that it was made with.
+pub fn Windows.restore(
+  take checkpoint: Checkpoint<K, Acc>,
+  take make: fn(Event) -> Acc,
+  take merge: fn(edit Acc, Acc),
+) -> Windows<K, Event, Acc> fails BadCheckpoint {
+  var restored = Windows<K, Event, Acc>.new(checkpoint.options, make, merge)
+  restored.mark = checkpoint.watermark.mark()
+  restored.period = checkpoint.period
+  restored.outputs = take checkpoint.outputs
+  for position, saved in take checkpoint.keys {
+    restored.restore_key(saved) catch problem { fail BadCheckpoint { position, problem } }
+  }
+
+  restored
+}
+
+fn Lane.saved(self, key: read K) -> SavedKey<K, Acc> {
+  SavedKey {
+    key,
+    slices: @slices.map((span, total) => {
+      SavedSlice { span: open_window(span), count: total.count, value: total.value }
+    }),
+    standing: @reports.standing.values(),
+    unreported: @reports.unreported.iter().map((start, count) => {
+      Unreported { start: open_window(Span { start, end: start }).start, count }
+    }),
+  }
+}
+
+fn Windows.restore_key(edit self, take saved: SavedKey<K, Acc>) fails Problem {
+  SavedKey { key, slices, standing, unreported } = take saved
+  if @lanes.has(key) { fail :repeated_key }
+  if slices.sum(slice => i128(slice.count)) > most_events { fail :too_many_events }
+  if unreported.sum(events => i128(events.count)) > most_events { fail :too_many_events }
+
+  position = @open_lane(key)
+  for slice in take slices { @restore_slice(position, slice) }
+  first = @next_window(position, @horizon()) else fail :no_slices
+  @set_alarms(key, position, first.end, @next_window(position, @mark)?.end)
+
+  for given in take standing { @restore_result(position, given) }
+  for events in unreported {
+    start = events.start.micros()
+    if @open_window_at(position, start)?.start != start { fail :bad_unreported }
+    @note_change(key, position)
+    if not @lanes.value_at(position).reports.restore_count(start, events.count) {
+      fail :bad_unreported
+    }
+  }
+}
+
+fn Windows.restore_slice(edit self, position: Int, take slice: SavedSlice<Acc>) fails Problem {
+  span = slice.span.span()
+  reach = @layout.slice_reach(span) else fail :bad_slice
+  if reach.end <= @horizon() or window_of(reach) is none { fail :bad_slice }
+  total = Total { count: Int(slice.count), value: take slice.value }
+  if not @lanes.value_at(position).slices.append(span, total) { fail :bad_slice }
+}
+
+// A session may have grown since it gave the result.
+fn Windows.restore_result(edit self, position: Int, take given: Result<K, Acc>) fails Problem {
+  span = given.window.span()
+  window = @open_window_at(position, span.start) else fail :bad_result
+  fits = if @layout is :sessions(_) { span.start < span.end <= window.end } else { span == window }
+  if not fits or given.key != @lanes.key_at(position) or given.timing == :final { fail :bad_result }
+
+  edit reports = @lanes.value_at(position).reports
+  if reports.has_standing(@layout.starts(window)) { fail :bad_result }
+  reports.stand(span.start, given)
+}
+
+// Returns the key's open window that has this time among its starts.
+fn Windows.open_window_at(self, position: Int, time: Time) -> Span? {
+  last_time = match @layout {
+    :grid(grid) => grid.last_started(time).end - 1
+    :sessions(_) => time
+  }
+
+  window = try @next_window(position, max(last_time, @horizon()))
+  if window.start <= time { window } else { none }
+}

@@ -1,0 +1,122 @@
+import bytes
+import json
+import windows { BadCheckpoint, Checkpoint, Options, Trigger, Windows }
+import ./helpers { Sums, add, add_to, at, itself, sums, taken }
+import ./scenarios {
+  Animal, Lists, NearStep, Setup, Slack, Step, finished, long_stream, merge_lists, only, take_step,
+}
+
+type Saved = Checkpoint<Animal, List<Int>>
+
+// One copy runs straight through, and the other is restarted before every `interval` steps, from
+// JSON and bytes by turns. Outputs are often left waiting at a restart.
+fn check_restarts(setup: Setup, steps: [Step], interval: Int) {
+  var steady = setup.start(), restarted = setup.start()
+  for id, step in steps {
+    if id % interval == 0 {
+      saved = restarted.checkpoint()
+      expect saved == steady.checkpoint()
+      read_back = if id % 2 == 0 {
+        json.decode<Saved>(json.encode(saved))
+      } else {
+        bytes.try_decode<Saved>(bytes.encode(saved)) else panic("it reads back")
+      }
+
+      restarted = Lists.restore(read_back, only, merge_lists)
+    }
+
+    expect take_step(edit restarted, id, step) == take_step(edit steady, id, step)
+    expect restarted.watermark() == steady.watermark()
+    if id % 3 == 0 { expect restarted.take_outputs() == steady.take_outputs() }
+  }
+
+  expect Lists.restore(restarted.checkpoint(), only, merge_lists).checkpoint()
+    == steady.checkpoint()
+}
+
+test "a restart goes unnoticed" (setup: Setup, steps: List<NearStep>) {
+  check_restarts(setup, finished(steps), 1)
+}
+
+test "a restart goes unnoticed in a long stream" (setup: Setup, seed: u64) {
+  check_restarts(setup, long_stream(seed), 7)
+}
+
+// This pins the format, which users have on their disks.
+const sample: [u8] = embed "checkpoint.json"
+
+fn sample_sums() -> Sums {
+  trigger = Trigger { on_watermark: true, every_period: 1500ms }
+  var totals = sums(Options { shape: :hopping(10s, 5s), allowed_lateness: 1m, trigger })
+  totals.advance_clock(at(3))
+  add(edit totals, "a", 1, 1)
+  add(edit totals, "a", 6, 2)
+  totals.advance_watermark(at(5))
+  totals
+}
+
+fn resume(text: [u8]) -> List<Text> {
+  var totals = Sums.restore(json.decode<Checkpoint<Text, Int>>(text), itself, add_to)
+  totals.finish()
+  taken(edit totals)
+}
+
+test "a checkpoint that was saved as JSON is still read" {
+  expect json.decode<Checkpoint<Text, Int>>(sample) == sample_sums().checkpoint()
+  expect resume(sample) == [
+    "a -5..5 = 1 on_time",
+    "retract a -5..5 = 1 on_time",
+    "a -5..5 = 1",
+    "a 0..10 = 3",
+    "a 5..15 = 2",
+  ]
+}
+
+fn problem_after(damage: fn(edit Checkpoint<Text, Int>)) -> windows.Problem? {
+  var saved = sample_sums().checkpoint()
+  damage(edit saved)
+  _ = Sums.restore(saved, itself, add_to) catch e { return e.problem }
+  none
+}
+
+test "a checkpoint that contradicts itself is refused" {
+  expect problem_after((edit _saved) => {}) is none
+  expect problem_after((edit saved) => saved.keys.push(saved.keys[0])) == :repeated_key
+  expect problem_after((edit saved) => saved.keys[0].slices.clear()) == :no_slices
+  expect problem_after((edit saved) => saved.keys[0].slices[0].count = Int.max_value())
+    == :too_many_events
+  expect problem_after((edit saved) => saved.keys[0].slices.reverse()) == :bad_slice
+  expect problem_after((edit saved) => saved.options.shape = :tumbling(7s)) == :bad_slice
+  expect problem_after((edit saved) => saved.watermark = :finished) == :bad_slice
+  expect problem_after((edit saved) => saved.keys[0].standing[0].key = "b") == :bad_result
+  expect problem_after((edit saved) => saved.keys[0].standing[0].timing = :final) == :bad_result
+  expect problem_after((edit saved) => saved.keys[0].standing[0].window.end = at(6)) == :bad_result
+  expect problem_after((edit saved) => saved.keys[0].unreported[0].start = at(10))
+    == :bad_unreported
+  expect problem_after((edit saved) => saved.keys[0].unreported[0].start = at(5)) == :bad_unreported
+}
+
+// The checkpoint is given other options, and an earlier watermark.
+test "a mismatched checkpoint is refused or runs on" (
+  setup: Setup,
+  other: Setup,
+  seed: u64,
+  back: Slack,
+) {
+  steps = long_stream(seed)
+  var lists = setup.start()
+  for id, step in steps[..40] { _ = take_step(edit lists, id, step) }
+
+  var saved = lists.checkpoint()
+  saved.options.trigger = other.start().checkpoint().options.trigger
+  saved.options.allowed_lateness = other.lateness * 1us
+  if seed % 2 == 0 {
+    saved.options.shape = other.start().checkpoint().options.shape
+  }
+
+  if saved.watermark is :at(time) { saved.watermark = :at(time - back * 1us) }
+
+  var restored = Lists.restore(saved, only, merge_lists) catch _ { return }
+  for id, step in steps[40..] { _ = take_step(edit restored, 40 + id, step) }
+  expect restored.key_count() == 0
+}
