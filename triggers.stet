@@ -32,17 +32,31 @@ fn Windows.is_revising(self, window: Span) -> Bool {
   @options.trigger.on_watermark and window.end <= @mark
 }
 
-// Whether an event in this window matters to a trigger. If not, nor does one in a later window.
-fn Windows.watches(self, window: Span) -> Bool {
-  @options.trigger.counts_events() or @is_revising(window)
+// Gives the results that are due because an event was added at this time, from its first window on.
+fn Windows.trigger_grid(edit self, position: Int, grid: Grid, first: Span, time: Time) {
+  var window = first
+  while window.start <= time and @is_revising(window) {
+    @report_change(position, window)
+    window = grid.window_from(window.start + grid.hop)
+  }
+
+  if not @options.trigger.counts_events() { return }
+  starts = Span { start: window.start, end: time + 1 }
+  limit = @options.trigger.every_events
+  for start in @lanes.value_at(position).reports.count_in_run(starts, grid.hop, limit) {
+    @report_change(position, grid.window_from(start))
+  }
 }
 
-// Counts the event that was just added to this window, and returns whether a result is due.
-fn Windows.count_event(edit self, position: Int, window: Span) -> Bool {
-  if @is_revising(window) { return true }
-  if not @options.trigger.counts_events() { return false }
-  unreported = @lanes.value_at(position).reports.count_event(window.start)
-  @options.trigger.every_events is some(limit) and unreported >= limit
+// Gives a result if one is due because an event was added to this session.
+fn Windows.trigger_session(edit self, position: Int, joined: Joined) {
+  edit reports = @lanes.value_at(position).reports
+  has_enough = @options.trigger.counts_events()
+    and reports.count_in_session(joined.session, @options.trigger.every_events)
+  is_outdated = joined.is_bridge and reports.has_standing(joined.session)
+  if has_enough or is_outdated or @is_revising(joined.session) {
+    @report_change(position, joined.session)
+  }
 }
 
 fn Windows.report_change(edit self, position: Int, window: Span) {

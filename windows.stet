@@ -150,36 +150,26 @@ fn Windows.next_window(self, position: Int, time: Time) -> Span? {
 }
 
 fn Windows.insert(edit self, key: read K, time: Time, take value: Acc) {
+  position = @open_lane(key)
+  @note_change(key, position)
+  edit slices = @lanes.value_at(position).slices
   match @layout {
-    :grid(grid) => @insert_in_grid(key, grid, time, value)
-    :sessions(gap) => @insert_in_session(key, Span { start: time, end: time + gap }, value)
-  }
-}
+    :grid(grid) => {
+      first = grid.first_ending_after(time)
+      if slices.add(grid.slice_at(time), value, @merge) {
+        ahead = grid.first_ending_after(max(time, @mark))
+        @set_alarms(key, position, first.end, if ahead.start <= time { ahead.end } else { none })
+      }
 
-fn Windows.insert_in_grid(edit self, key: read K, grid: Grid, time: Time, take value: Acc) {
-  position = @open_lane(key)
-  var window = grid.first_ending_after(time)
-  if @lanes.value_at(position).slices.add(grid.slice_at(time), value, @merge) {
-    unended = grid.first_ending_after(max(time, @mark))
-    @set_alarms(key, position, window.end, if unended.start <= time { unended.end } else { none })
+      @trigger_grid(position, grid, first, time)
+    }
+    :sessions(gap) => {
+      joined = slices.join(Span { start: time, end: time + gap }, value, @merge)
+      end = joined.session.end
+      @set_alarms(key, position, end, if end > @mark { end } else { none })
+      @trigger_session(position, joined)
+    }
   }
-
-  @note_change(key, position)
-  while window.start <= time and @watches(window) {
-    if @count_event(position, window) { @report_change(position, window) }
-    window = Span { start: window.start + grid.hop, end: window.end + grid.hop }
-  }
-}
-
-fn Windows.insert_in_session(edit self, key: read K, span: Span, take value: Acc) {
-  position = @open_lane(key)
-  edit lane = @lanes.value_at(position)
-  Joined { session, is_bridge } = lane.slices.join(span, value, @merge)
-  lane.reports.inherit(session)
-  is_replaced = is_bridge and lane.reports.has_standing(session)
-  @set_alarms(key, position, session.end, if session.end > @mark { session.end } else { none })
-  @note_change(key, position)
-  if @count_event(position, session) or is_replaced { @report_change(position, session) }
 }
 
 // Takes the end of an event's first window, and of its first that the watermark hasn't reached.

@@ -20,11 +20,12 @@ pub fn Grid.through(origin: Time, size: Length, hop: Length) -> Grid {
   Grid { size, hop, phase: origin.floor_mod(hop) }
 }
 
+pub fn Grid.window_from(self, start: Int) -> Span { Span { start, end: start + @size } }
+
 // Returns the last window that starts at or before this time. It may have ended already, if the
 // grid has gaps.
 pub fn Grid.last_started(self, time: Time) -> Span {
-  start = time - (time - @phase).floor_mod(@hop)
-  Span { start, end: start + @size }
+  @window_from(time - (time - @phase).floor_mod(@hop))
 }
 
 // Returns the first window that ends after this time.

@@ -28,7 +28,7 @@ pub fn Layout.slice_reach(self, slice: Span) -> Span? {
 // Returns the open window that has this start.
 pub fn Layout.window_from<Acc: Owned + Copy>(self, slices: Slices<Acc>, start: Int) -> Span {
   match self {
-    :grid(grid) => Span { start, end: start + grid.size }
+    :grid(grid) => grid.window_from(start)
     :sessions(_) => slices.first_from(start) else panic("a session starts here")
   }
 }

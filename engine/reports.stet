@@ -19,18 +19,40 @@ pub fn Reports.new() -> Reports<Result> {
   Reports { standing: SortedMap.new(), unreported: SortedMap.new() }
 }
 
-// Counts one more event in a window, and returns how many it hasn't reported.
-pub fn Reports.count_event(edit self, start: Int) -> Int {
-  edit count = @unreported.get_or_insert(start, 0)
-  count += 1
-  count
+// Counts one more event in a run of windows that start a hop apart, in one pass. Returns the start
+// of each that has now reached the limit, in order.
+pub fn Reports.count_in_run(edit self, starts: Span, hop: Int, limit: Int?) -> List<Int> {
+  var due = List<Int>(), missing = List<Int>(), next = starts.start
+  @unreported.update_range(starts.start, starts.end, (start, edit count) => {
+    while next < start {
+      missing.push(next)
+      next += hop
+    }
+
+    next = start + hop
+    count += 1
+    if limit is some(most) and count >= most { due.push(start) }
+  })
+
+  while next < starts.end {
+    missing.push(next)
+    next += hop
+  }
+
+  for start in missing { _ = @unreported.put(start, 1) }
+  if limit == 1 { (due + missing).sorted() } else { due }
 }
 
-// Gives a session the unreported events of those that it has grown from.
-pub fn Reports.inherit(edit self, session: Span) {
-  while pop_in(edit @unreported, Span { ..session, start: session.start + 1 }) is some(count) {
-    @unreported.get_or_insert(session.start, 0) += count
-  }
+// Counts one more event in a session, which takes over the counts of those that it has grown from.
+// Returns true if it has now reached the limit.
+pub fn Reports.count_in_session(edit self, session: Span, limit: Int?) -> Bool {
+  var added = 1
+  later = Span { ..session, start: session.start + 1 }
+  while pop_in(edit @unreported, later) is some(inherited) { added += inherited }
+
+  edit count = @unreported.get_or_insert(session.start, 0)
+  count += added
+  limit is some(most) and count >= most
 }
 
 // Returns false if the window already had a count.
@@ -44,7 +66,7 @@ pub fn Reports.stand(edit self, start: Int, take given: Result) { _ = @standing.
 
 // Forgets a window, and passes each of its standing results to `retract`.
 pub fn Reports.withdraw(edit self, starts: Span, retract: fn(take Result)) {
-  _ = @unreported.remove(starts.start)
+  while pop_in(edit @unreported, starts) is not none {}
   while pop_in(edit @standing, starts) is some(given) { retract(given) }
 }
 
