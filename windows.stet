@@ -40,6 +40,9 @@ pub type Windows<K: Key + Owned + Copy, Event: Owned + Copy, Acc: Owned + Copy> 
   lanes: Map<K, Lane<K, Acc>>,
   next_rank: Int,
 
+  // The most lanes that a watermark has found since their table was last shrunk.
+  most_lanes: Size,
+
   // Each key's alarm is at or before the end of its first open window. It isn't put back when a
   // session grows, since most events would then have to move it.
   closing: Schedule<K>,
@@ -79,6 +82,7 @@ pub fn Windows.new(
     mark: stream_start,
     lanes: Map(),
     next_rank: 0,
+    most_lanes: 0,
     closing: Schedule.new(),
     ending: Schedule.new(),
     period: none,
@@ -184,10 +188,17 @@ fn Windows.set_alarms(edit self, key: read K, position: Int, first_end: Int, unr
 fn Windows.advance(edit self, mark: Mark) {
   if mark <= @mark { return }
   @mark = mark
+  @most_lanes = max(@most_lanes, @lanes.size)
 
   // Closing comes first, so that a window doesn't give a result only to retract it in this call.
   while @closing.pop_due(@horizon()) is some(due) { @close(due.key, due.time) }
   while @ending.pop_due(@mark) is some(due) { @report_on_time(due.key, due.time) }
+
+  // A Map keeps its capacity, so a burst of keys would otherwise hold its memory for good.
+  if @lanes.size * 4 < @most_lanes {
+    @lanes.shrink_to_fit()
+    @most_lanes = @lanes.size
+  }
 }
 
 // Gives the final result of the key's window that ends at this time, unless it has grown.
