@@ -80,11 +80,16 @@ fn Windows.report_on_time(edit self, key: read K, end: Time) {
 }
 
 fn Windows.report(edit self, position: Int, window: Span, timing: Timing) {
+  proved require timing != :final
+
   @publish(position, window, @lanes.value_at(position).slices.total(window, @merge), timing)
 }
 
 // Every output is made here: a result, after the retractions of those that it replaces.
 fn Windows.publish(edit self, position: Int, span: Span, take total: Total<Acc>, timing: Timing) {
+  // A result is never called final while an event could still be accepted in its window.
+  proved require timing != :final or @is_too_late(span.end - 1)
+
   given = Result {
     key: copy @lanes.key_at(position),
     window: open_window(span),

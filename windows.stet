@@ -20,7 +20,7 @@ const stream_start = -(1 << 61)
 const stream_end = 1 << 61
 
 // A watermark in microseconds.
-type Mark = Int where stream_start <= it <= stream_end
+type Mark = Int where it == stream_start or it == stream_end or -(1 << 59) <= it <= 1 << 59
 
 fn Watermark.mark(self) -> Mark {
   match self {
@@ -94,6 +94,11 @@ pub fn Windows.new(
 // Counts an event in each of its key's windows that has this time, or else hands it back and
 // changes nothing.
 pub fn Windows.add(edit self, key: read K, time: Moment, event: Event) -> Admission<Event> {
+  claim (result is :handed_back(_, :too_late)) == (old self).is_too_late(time.micros())
+  claim if result is :handed_back(returned, _) {
+    identical(returned, event) and identical(self, old self)
+  }
+
   if @refusal(time) is some(reason) { return :handed_back(event, reason) }
   @insert(key, time.micros(), @make(event))
   :accepted
@@ -102,10 +107,22 @@ pub fn Windows.add(edit self, key: read K, time: Moment, event: Event) -> Admiss
 // Says that events before this time should have arrived by now. Windows that end at least the
 // allowed lateness before it give their final results, in order of their ends, and are released. A
 // watermark never goes back, so an earlier time does nothing.
-pub fn Windows.advance_watermark(edit self, time: Moment) { @advance(time.micros()) }
+pub fn Windows.advance_watermark(edit self, time: Moment) {
+  claim match (old self).watermark() {
+    :not_set => @watermark() == :at(time)
+    :at(mark) => @watermark() == :at(max(mark, time))
+    :finished => @watermark() == :finished
+  }
+
+  @advance(time.micros())
+}
 
 // Ends the stream. Every open window gives its final result, and any further event is too late.
-pub fn Windows.finish(edit self) { @advance(stream_end) }
+pub fn Windows.finish(edit self) {
+  claim @watermark() == :finished
+
+  @advance(stream_end)
+}
 
 // Removes and returns the outputs that are waiting, oldest first.
 pub fn Windows.take_outputs(edit self) -> List<Output<K, Acc>> { replace(edit @outputs, []) }
@@ -117,6 +134,15 @@ pub fn Windows.watermark(self) -> Watermark {
 
 // The number of keys that have an open window.
 pub fn Windows.key_count(self) -> Int { @lanes.size }
+
+// The spec's rule for lateness, for claims. The time is in microseconds.
+pub spec fn Windows.is_too_late(self, time: Int) -> Bool {
+  match @watermark() {
+    :not_set => false
+    :at(mark) => mark.micros() - time > @options.allowed_lateness.micros()
+    :finished => true
+  }
+}
 
 // Events before this time are too late, so a window that ends by it can't change.
 fn Windows.horizon(self) -> Time { @mark - @options.allowed_lateness.micros() }
@@ -186,6 +212,8 @@ fn Windows.set_alarms(edit self, key: read K, position: Int, first_end: Int, unr
 }
 
 fn Windows.advance(edit self, mark: Mark) {
+  claim @mark == max(old @mark, mark)
+
   if mark <= @mark { return }
   @mark = mark
   @most_lanes = max(@most_lanes, @lanes.size)
@@ -203,6 +231,8 @@ fn Windows.advance(edit self, mark: Mark) {
 
 // Gives the final result of the key's window that ends at this time, unless it has grown.
 fn Windows.close(edit self, key: read K, end: Time) {
+  proved require @is_too_late(end - 1)
+
   position = @lane_of(key)
   var next = @next_window(position, end - 1)
   if next is some(window) and window.end == end {

@@ -17,6 +17,8 @@ pub data Grid { size: Length, hop: Length, phase: Int } where 0 <= phase < hop
 
 // Returns the grid that has a window starting at `origin`.
 pub fn Grid.through(origin: Time, size: Length, hop: Length) -> Grid {
+  claim result.size == size and result.hop == hop and result.is_start(origin)
+
   Grid { size, hop, phase: origin.floor_mod(hop) }
 }
 
@@ -25,11 +27,15 @@ pub fn Grid.window_from(self, start: Int) -> Span { Span { start, end: start + @
 // Returns the last window that starts at or before this time. It may have ended already, if the
 // grid has gaps.
 pub fn Grid.last_started(self, time: Time) -> Span {
+  claim @is_window(result) and result.start <= time < result.start + @hop
+
   @window_from(time - (time - @phase).floor_mod(@hop))
 }
 
 // Returns the first window that ends after this time.
 pub fn Grid.first_ending_after(self, time: Time) -> Span {
+  claim @is_window(result) and result.end - @hop <= time < result.end
+
   end = time - (time - @phase - @size).floor_mod(@hop) + @hop
   Span { start: end - @size, end }
 }
@@ -37,7 +43,34 @@ pub fn Grid.first_ending_after(self, time: Time) -> Span {
 // Returns the slice that has this time. Time is cut into slices at every window's start and end, so
 // each window is a run of whole slices, and there are at most two slices for each hop.
 pub fn Grid.slice_at(self, time: Time) -> Span {
+  claim result.start <= time < result.end
+
   last_start = @last_started(time).start
   next_end = @first_ending_after(time).end
   Span { start: max(last_start, next_end - @hop), end: min(last_start + @hop, next_end) }
+}
+
+pub spec fn Grid.is_start(self, time: Int) -> Bool { (time - @phase).floor_mod(@hop) == 0 }
+
+pub spec fn Grid.is_window(self, span: Span) -> Bool {
+  @is_start(span.start) and span.end == span.start + @size
+}
+
+// Sharing never puts an event in the wrong window: one that has the event's time has all of its
+// slice, and any other has none of it.
+pub proof fn windows_hold_whole_slices(grid: Grid, window: Span, time: Time) {
+  require grid.is_window(window)
+
+  spec slice = grid.slice_at(time)
+  claim if window.start <= time < window.end {
+    window.start <= slice.start and slice.end <= window.end
+  } else {
+    slice.end <= window.start or window.end <= slice.start
+  }
+}
+
+// Slices don't overlap, so a slice's start is enough to name it.
+pub proof fn slices_are_apart(grid: Grid, time: Time, other: Time) {
+  spec slice = grid.slice_at(time)
+  claim if slice.start <= other < slice.end { grid.slice_at(other) == slice }
 }
