@@ -19,3 +19,15 @@
    same order, as if nothing had stopped.
 6. **Memory follows the open windows.** Nothing is kept for a finished window, or for a key that has
    no open one.
+
+## Other rules
+- One watermark gives its final results first, and then its on-time results, each in order of their
+  windows' ends. A window that becomes final in that call gives no on-time result.
+- Keys that are due together go in the order that they came in. A key whose windows have all
+  finished counts as new when it comes back.
+- The first call of `advance_clock` starts a period, and so does one that sets the clock back into
+  another period. Periods are counted from the start of 1970, whatever the `origin`.
+- A merged session's count for `every_events` is the sum of its parts' unreported events.
+- An event that's too late is reported as that, even if it's also between windows or out of range.
+- `restore` checks that a checkpoint's slices, results and counts fit its options and watermark. It
+  can't tell that a value was altered, and passes waiting outputs on as they are.

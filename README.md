@@ -1,3 +1,149 @@
 # windows
 
-Keyed tumbling, hopping and session windows over events that arrive out of order.
+Groups timestamped events by key into tumbling, hopping or session windows, and aggregates them as
+they come. If your merge is associative and commutative, the final results are those of sorting and
+grouping the accepted events in one batch, whatever order they arrived in.
+
+Add it to a project with `stet add PATH/TO/windows acme/windows`, using any scope for `acme`. It
+reads no clock and no file, so it needs no grants.
+
+```stet
+import acme/windows { Options, Windows }
+
+data Call { customer: Text, minute: Int, bytes: Int }
+
+fn bytes_of(call: Call) -> Int { call.bytes }             // Makes one event's accumulator.
+fn add_bytes(edit total: Int, more: Int) { total += more }  // Merges two.
+
+fn main() {
+  options = Options { shape: :tumbling(1h), allowed_lateness: 10m }
+  var usage = Windows<Text, Call, Int>.new(options, bytes_of, add_bytes)
+
+  for (minute, bytes) in [(5, 100), (65, 7), (58, 20), (80, 2), (59, 3)] {
+    call = Call { customer: "ann", minute, bytes }
+    time = Moment.epoch() + minute * 1m
+    if usage.add(call.customer, time, call) is :handed_back(missed, reason) {
+      Console.print("minute {missed.minute}: {reason}")
+    }
+
+    usage.advance_watermark(time)
+    print_outputs(edit usage)
+  }
+
+  usage.finish()
+  print_outputs(edit usage)
+}
+
+fn print_outputs(edit usage: Windows<Text, Call, Int>) {
+  for output in usage.take_outputs() {
+    match output {
+      :result(hour) => Console.print("{hour.key} {hour.window.start}: {hour.value}")
+      :retraction(hour) => Console.print("withdraw {hour.key} {hour.window.start}: {hour.value}")
+    }
+  }
+}
+```
+```text
+ann 1970-01-01T00:00:00.000Z: 120
+minute 59: too_late
+ann 1970-01-01T01:00:00.000Z: 9
+```
+
+demo/billing.stet is much the same. demo/visits.stet groups sightings into sessions, with
+retractions and a restart.
+
+## Calls
+| Call | What it does |
+|-|-|
+| `Windows<Key, Event, Acc>.new(options, make, merge)` | Starts with no events. A key is anything that a Map takes. |
+| `add(key, time, event)` | Returns `:accepted`, or `:handed_back(event, reason)` having changed nothing. |
+| `advance_watermark(time)` | Says that earlier events should have arrived by now. It never goes back. |
+| `advance_clock(now)` | Supplies the time for the trigger `every_period`. |
+| `finish()` | Ends the stream, and so makes every window final. |
+| `take_outputs()` | Removes and returns the results and retractions that are waiting. |
+| `checkpoint()` | Returns all of the state as plain data. |
+| `Windows.restore(checkpoint, make, merge)` | Continues from one, or fails with `BadCheckpoint` if it contradicts itself. |
+| `watermark()`, `key_count()` | Return the watermark, and the number of keys with an open window. |
+
+## Windows and lateness
+| `shape` | Its windows |
+|-|-|
+| `:tumbling(1h)` | Follow one another. One starts at `origin`, which by default is the start of 1970. |
+| `:hopping(1h, 5m)` | Are an hour long, and start every five minutes from `origin`. |
+| `:session(10m)` | Run from an event until ten minutes have passed with no other for that key. |
+
+A window includes its start and not its end, and one with no events gives nothing. It's final once
+the watermark is `allowed_lateness` (by default 0s) past its end. An event is handed back if it's:
+
+- `:too_late`: behind the watermark by more than the allowed lateness, even if its window is open;
+- `:between_windows`: in the gap that's left by a hop longer than the size;
+- `:out_of_range`: in a window that a Moment can't hold, some 18,000 years from 1970.
+
+One watermark serves all keys. If you take it from your events, as the example does, check their
+times first, since one that's far in the future would make all the others too late.
+
+## Early results and retractions
+Every window gives exactly one result whose `timing` is `:final`. By default that's all, and nothing
+is retracted. For more, set any of these, as in `trigger: Trigger { every_events: 100 }`.
+
+| Trigger | A window gives a result |
+|-|-|
+| `on_watermark: true` | When the watermark reaches its end (`:on_time`), and for each event after that. |
+| `every_events: 100` | When it has had 100 events since its last result. |
+| `every_period: 10s` | When `advance_clock` enters another 10 seconds, if it has changed since its last result. |
+
+Apart from `:on_time` and `:final`, a result is `:early` if the watermark hasn't reached its window's
+end, and otherwise `:late`.
+
+Just before each result come the retractions of those that it replaces, even if a final value is
+the same as the last. A retraction repeats its result exactly, so you can delete its key and window
+from a table, or subtract its value from a total. When an event joins two sessions, their results
+are replaced at once. A session that only grows keeps its last result until it gives the next.
+
+## Checkpoints
+A `Checkpoint<Key, Acc>` can be written as JSON or bytes if your two types can. It holds the options,
+and any outputs that you hadn't taken. Save it together with your position in the input. Outputs that
+you took after it will be given again when you replay that input, so apply them in the same
+transaction as the save, or make applying them safe to repeat.
+
+## Cost
+Memory follows the open windows and the outputs that you haven't taken. Events aren't kept.
+
+Overlapping windows share slices of time, so an event is merged once, and a result merges the
+window's slices that have events: about size / hop at most, or twice that if the hop doesn't divide
+the size. The triggers `every_events` and `every_period` also count each event in all of its windows.
+bench/main.stet measured these for each of 30 million events over 1,000 keys, outputs included:
+
+| Shape | No trigger | `every_events: 100` |
+|-|-|-|
+| `:tumbling(1m)` | 60 ns | 80 ns |
+| `:hopping(1h, 1m)` | 130 ns | 1,200 ns |
+| `:session(2s)` | 200 ns | 260 ns |
+
+A very fine hop is slow. With an event each second, one key's day of `:hopping(24h, 1s)` takes 10 s.
+
+## What's proved
+The proofs are checked with Int keys, events and accumulators.
+
+- An event is handed back as too late exactly when it's behind the watermark by more than the
+  allowed lateness, or the stream has finished.
+- An event that's handed back, for any reason, comes back as it was and changes nothing.
+- Advancing the watermark sets it to the later of the two times, and doesn't undo `finish`.
+- No result is called final until every time in its window is too late.
+- The slice that's worked out for a time lies wholly inside each tumbling or hopping window that has
+  the time, and wholly outside the others. Storing and merging the slices is only tested.
+
+## What's only tested
+Generated streams, for every shape and mix of triggers, are checked after each step.
+
+- Final results match a batch model, once each and in any arrival order, and the model agrees on
+  which events are accepted.
+- Results and retractions are exactly those that a model of the triggers calls for, and applying
+  them leaves just the latest results.
+- Restarting from JSON or bytes changes no output.
+- A key is dropped with its last window. The scripts in test/ also measure the memory of long
+  streams, and of bursts of keys.
+
+Lengths and counts in `Options` are ranged types, so one that's out of range panics where it's made.
+Use `Length.of(duration)`, `Lateness.of` or `Count.of` for a value from outside. That the package
+doesn't otherwise panic is only tested.
