@@ -120,3 +120,13 @@ test "a mismatched checkpoint is refused or runs on" (
   for id, step in steps[40..] { _ = take_step(edit restored, 40 + id, step) }
   expect restored.key_count() == 0
 }
+
+test "a checkpoint can't repeat a standing result, or overflow a count" {
+  expect problem_after((edit saved) => saved.keys[0].standing.push(saved.keys[0].standing[0]))
+    == :bad_result
+  expect problem_after((edit saved) => saved.keys[0].unreported[0].count = Int.max_value())
+    == :too_many_events
+}
+
+expect "{BadCheckpoint { position: 1, problem: :repeated_key }}"
+  == "key 1 of the checkpoint is there twice"
