@@ -74,7 +74,7 @@ pub fn bounds_of(given: Result<Animal, List<Int>>) -> Bounds {
   Bounds { animal: given.key, start: given.window.start.micros(), end: given.window.end.micros() }
 }
 
-fn collect_finals(edit lists: Lists, edit finals: Groups) {
+pub fn collect_finals(edit lists: Lists, edit finals: Groups) {
   for output in lists.take_outputs() {
     :result(given) = output else continue
     if given.timing != :final { continue }

@@ -108,11 +108,9 @@ test "a mismatched checkpoint is refused or runs on" (
   for id, step in steps[..40] { _ = take_step(edit lists, id, step) }
 
   var saved = lists.checkpoint()
-  saved.options.trigger = other.start().checkpoint().options.trigger
+  saved.options.trigger = other.options().trigger
   saved.options.allowed_lateness = other.lateness * 1us
-  if seed % 2 == 0 {
-    saved.options.shape = other.start().checkpoint().options.shape
-  }
+  if seed % 2 == 0 { saved.options.shape = other.options().shape }
 
   if saved.watermark is :at(time) { saved.watermark = :at(time - back * 1us) }
 

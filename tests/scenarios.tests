@@ -48,7 +48,9 @@ pub fn moment(micros: Int) -> Moment { Moment.epoch() + micros * 1us }
 
 fn length(micros: Short) -> Length { micros * 1us }
 
-pub fn Setup.start(self) -> Lists {
+pub fn Setup.start(self) -> Lists { Windows.new(@options(), only, merge_lists) }
+
+pub fn Setup.options(self) -> Options {
   shape: Shape = match @kind {
     :tumbling => :tumbling(length(@size))
     :hopping => :hopping(length(@size), length(@hop))
@@ -61,8 +63,7 @@ pub fn Setup.start(self) -> Lists {
     every_period: @every_period.map(period => length(period)),
   }
 
-  options = Options { shape, allowed_lateness: @lateness * 1us, origin: moment(@origin), trigger }
-  Windows.new(options, only, merge_lists)
+  Options { shape, allowed_lateness: @lateness * 1us, origin: moment(@origin), trigger }
 }
 
 // Returns false if the step is an event that's handed back.

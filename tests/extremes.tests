@@ -1,0 +1,85 @@
+// Windows at the first and last times that a Moment can hold.
+
+import bytes
+import json
+import windows { Admission, Checkpoint, Options, Shape, Trigger }
+import ./batch { Event, Groups, collect_finals, group }
+import ./helpers { Sums, add_to, itself, sums }
+import ./scenarios { Animal, Lists, NearStep, Setup, merge_lists, moment, only }
+
+const first = Moment.epoch() - Duration.from_seconds(Int.max_value())
+const last = Moment.epoch() + Duration.from_seconds(Int.max_value())
+
+type Saved = Checkpoint<Animal, List<Int>>
+
+test "a session may end at the last Moment, and no later" {
+  var totals = sums(Options { shape: :session(10s) })
+  expect totals.add("a", first, 1) == :accepted
+  expect totals.add("a", last - 10s, 2) == :accepted
+  expect totals.add("a", last - 10s + 1us, 4) == :handed_back(4, :out_of_range)
+  expect totals.add("b", last - 1us, 8) == :handed_back(8, :out_of_range)
+  totals.finish()
+  expect final_spans(edit totals) == [(first, first + 10s, 1), (last - 10s, last, 2)]
+}
+
+test "a window may be as long as all of time" {
+  all_time = last - first
+  shape = each(Shape.tumbling(all_time), :hopping(all_time, all_time), :session(all_time))
+  trigger = Trigger { every_period: all_time }
+  var totals = sums(Options { shape, allowed_lateness: all_time, origin: first, trigger })
+  totals.advance_watermark(last)
+  expect totals.add("a", first, 1) == :accepted
+  expect totals.add("a", last, 2) == :handed_back(2, :out_of_range)
+
+  saved = json.decode<Checkpoint<Text, Int>>(json.encode(totals.checkpoint()))
+  totals = Sums.restore(saved, itself, add_to)
+  totals.finish()
+  expect final_spans(edit totals) == [(first, last, 1)]
+}
+
+fn final_spans(edit totals: Sums) -> List<(Moment, Moment, Int)> {
+  totals.take_outputs().map(output => {
+    :result(given) = output else panic("nothing was given early")
+    (given.window.start, given.window.end, given.value)
+  })
+}
+
+// The steps' times run up to the very end, or on from the very start.
+test "streams at the ends of time match a batch" (setup: Setup, steps: List<NearStep>) {
+  check_around(setup, steps, first.micros() + 15)
+  check_around(setup, steps, last.micros() - 15)
+}
+
+fn check_around(setup: Setup, steps: [NearStep], middle: Int) {
+  var lists = setup.start(), mark = first.micros(), accepted = List<Event>(), finals = Groups()
+  for id, step in steps {
+    match step {
+      :add(animal, offset) => {
+        event = Event { id, animal, time: middle + offset }
+        admission = lists.add(animal, moment(event.time), id)
+        expect admission == due_admission(setup, mark, event)
+        if admission == :accepted { accepted.push(event) }
+      }
+      :watermark(offset) => {
+        lists.advance_watermark(moment(middle + offset))
+        mark = max(mark, middle + offset)
+      }
+      :clock(offset) => lists.advance_clock(moment(middle + offset))
+    }
+
+    saved = bytes.try_decode<Saved>(bytes.encode(lists.checkpoint())) else panic("it reads back")
+    lists = Lists.restore(json.decode<Saved>(json.encode(saved)), only, merge_lists)
+  }
+
+  lists.finish()
+  collect_finals(edit lists, edit finals)
+  expect finals == group(setup, accepted)
+}
+
+fn due_admission(setup: Setup, mark: Int, event: Event) -> Admission<Int> {
+  own = group(setup, [event]).keys()
+  if mark - event.time > setup.lateness { return :handed_back(event.id, :too_late) }
+  if own.is_empty() { return :handed_back(event.id, :between_windows) }
+  fits = own.all(bounds => first.micros() <= bounds.start and bounds.end <= last.micros())
+  if fits { :accepted } else { :handed_back(event.id, :out_of_range) }
+}
