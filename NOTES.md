@@ -23,6 +23,8 @@
 ## Other rules
 - One watermark gives its final results first, and then its on-time results, each in order of their
   windows' ends. A window that becomes final in that call gives no on-time result.
+- One event gives its windows' results in order of their ends. `advance_clock` goes key by key, and
+  gives each key's in that order. The retractions before a result are in order of their starts.
 - Keys that are due together go in the order that they came in. A key whose windows have all
   finished counts as new when it comes back.
 - The first call of `advance_clock` starts a period, and so does one that sets the clock back into

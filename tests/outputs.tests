@@ -1,11 +1,12 @@
-// Applies every output to a table, as a user would, and compares each step's outputs with what the
-// triggers call for. The model groups all of the events afresh at every step.
+// Applies every output to a table, as a user would, and compares each step's outputs, in order,
+// with what the triggers call for. The model groups all of the events afresh at every step.
 
-import windows { Result, Timing }
+import windows { Output, Result, Timing, Window }
 import ./batch { Bounds, Model, bounds_of, group }
-import ./scenarios { Animal, NearStep, Setup, Step, finished, long_stream, take_step }
+import ./scenarios { Animal, NearStep, Setup, Step, finished, long_stream, moment, take_step }
 
 type Given = Result<Animal, List<Int>>
+type Change = Output<Animal, List<Int>>
 type Table = Map<Bounds, Given>
 
 // The results in the table that have any of a window's events and are for that window, or for a
@@ -42,38 +43,66 @@ fn due_timing(
   if sessions_joined > 1 { timing } else { none }
 }
 
+// The order in NOTES.md. `keys` has those with an open window, in the order that they came in.
+fn place_in_step(step: Step, keys: [Animal], given: Given) -> (Int, Int, Int) {
+  rank = keys.find(given.key) else panic("a key with a result has an open window")
+  end = given.window.end.micros()
+  if step is :clock(_) { return (0, rank, end) }
+  (if given.timing == :final { 0 } else { 1 }, end, rank)
+}
+
+// Returns the results that a step has to give, in no particular order.
+fn due_results(before: Model, after: Model, id: Int, table: Table) -> List<Given> {
+  var due = List<Given>()
+  for bounds, ids in group(after.setup, after.events) {
+    if before.is_finished(bounds) { continue }
+    shown = shown_for(table, after.setup, bounds, ids)
+    timing = due_timing(before, after, id, bounds, ids, shown) else continue
+    window = Window { start: moment(bounds.start), end: moment(bounds.end) }
+    due.push(Given { key: bounds.animal, window, value: ids, count: ids.size, timing })
+  }
+
+  due
+}
+
+// Puts the retractions of what each result replaces just before it, earliest first.
+fn with_retractions(results: [Given], setup: Setup, table: Table) -> List<Change> {
+  results.flat_map(given => {
+    replaced = shown_for(table, setup, bounds_of(given), given.value).values()
+    retractions =
+      replaced.sorted_by(shown => shown.window.start).map(shown => Change.retraction(shown))
+    retractions + [:result(given)]
+  })
+}
+
+// No retraction may miss, and no event may be shown twice for one window.
+fn apply(edit table: Table, setup: Setup, output: Change) {
+  match output {
+    :retraction(given) => {
+      expect given.timing != :final
+      expect table.swap_remove(bounds_of(given)) == given
+    }
+    :result(given) => {
+      expect shown_for(table, setup, bounds_of(given), given.value).is_empty()
+      table[bounds_of(given)] = given
+    }
+  }
+}
+
 fn check_outputs(setup: Setup, steps: [Step]) {
-  var lists = setup.start(), model = Model { setup }, table = Table()
+  var lists = setup.start(), model = Model { setup }, table = Table(), keys = List<Animal>()
   for id, step in steps {
     before = model
     expect take_step(edit lists, id, step) == model.take_step(id, step)
+    if step is :add(animal, _) { keys.push_unique(animal) }
 
-    var due = Map<Bounds, (Timing, List<Int>)>(), to_retract = Table()
-    for bounds, ids in group(setup, model.events) {
-      if before.is_finished(bounds) { continue }
-      shown = shown_for(table, setup, bounds, ids)
-      timing = due_timing(before, model, id, bounds, ids, shown) else continue
-      due[bounds] = (timing, ids)
-      for replaced, given in shown { to_retract[replaced] = given }
-    }
+    due = due_results(before, model, id, table).sorted_by(given => place_in_step(step, keys, given))
+    outputs = lists.take_outputs()
+    expect outputs == with_retractions(due, setup, table)
+    for output in outputs { apply(edit table, setup, output) }
 
-    for output in lists.take_outputs() {
-      match output {
-        :retraction(given) => {
-          expect given.timing != :final
-          expect table.swap_remove(bounds_of(given)) == given
-          expect to_retract.swap_remove(bounds_of(given)) == given
-        }
-        :result(given) => {
-          expect due.swap_remove(bounds_of(given)) == (given.timing, given.value)
-          expect given.count == given.value.size
-          expect shown_for(table, setup, bounds_of(given), given.value).is_empty()
-          table[bounds_of(given)] = given
-        }
-      }
-    }
-
-    expect due.is_empty() and to_retract.is_empty()
+    open = group(setup, model.events).keys().filter(bounds => not model.is_finished(bounds))
+    keys.retain(animal => open.any(bounds => bounds.animal == animal))
   }
 
   expect Map.of_pairs(table.map((bounds, given) => (bounds, given.value)))
