@@ -43,9 +43,22 @@ pub data Options {
 fn Trigger.counts_events(self) -> Bool { @every_events is not none or @every_period is not none }
 
 fn Options.layout(self) -> Layout {
+  claim match @shape {
+    :tumbling(size) => is_grid(result, @origin, size, size)
+    :hopping(size, hop) => is_grid(result, @origin, size, hop)
+    :session(gap) => result is :sessions(micros) and micros == gap.micros()
+  }
+
   match @shape {
     :tumbling(size) => :grid(Grid.through(@origin.micros(), size.micros(), size.micros()))
     :hopping(size, hop) => :grid(Grid.through(@origin.micros(), size.micros(), hop.micros()))
     :session(gap) => :sessions(gap.micros())
   }
+}
+
+spec fn is_grid(layout: Layout, origin: Moment, size: Length, hop: Length) -> Bool {
+  layout is :grid(grid)
+    and grid.size == size.micros()
+    and grid.hop == hop.micros()
+    and grid.is_start(origin.micros())
 }

@@ -36,8 +36,15 @@ pub table Reason  | message: Str {
 
 pub type Admission<Event: Owned + Copy> = accepted | handed_back(event: Event, reason: Reason)
 
-// Returns none if a Moment can't hold the span's bounds.
+// Whether a Moment can hold the span's bounds.
+spec fn is_in_range(span: Span) -> Bool {
+  span.start.abs() <= 1 << 59 and span.end.abs() <= 1 << 59
+}
+
 fn window_of(span: Span) -> Window? {
+  claim if result is some(window) { window.span() == span }
+  claim (result is not none) == is_in_range(span)
+
   Window {
     start: try Moment.checked_from_micros(span.start),
     end: try Moment.checked_from_micros(span.end),

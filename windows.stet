@@ -55,6 +55,7 @@ pub type Windows<K: Key + Owned + Copy, Event: Owned + Copy, Acc: Owned + Copy> 
   changed: SortedMap<Int, K>,
   outputs: List<Output<K, Acc>>,
 }
+  claim @layout == @options.layout()
 
 // All that's kept for a key. It's dropped with the key's last open window.
 type Lane<K: Owned + Copy, Acc: Owned + Copy> {
@@ -95,6 +96,7 @@ pub fn Windows.new(
 // changes nothing.
 pub fn Windows.add(edit self, key: read K, time: Moment, event: Event) -> Admission<Event> {
   claim (result is :handed_back(_, :too_late)) == (old self).is_too_late(time.micros())
+  claim (result == :accepted) == (old self).can_accept(time.micros())
   claim if result is :handed_back(returned, _) {
     identical(returned, event) and identical(self, old self)
   }
@@ -144,10 +146,21 @@ pub spec fn Windows.is_too_late(self, time: Int) -> Bool {
   }
 }
 
+// Whether an event at this time is in time, has a window, and has none that's out of range.
+spec fn Windows.can_accept(self, time: Int) -> Bool {
+  not @is_too_late(time)
+    and (any window: Span { @layout.opens(time, window) })
+    and every window: Span {
+      if @layout.opens(time, window) { is_in_range(window) }
+    }
+}
+
 // Events before this time are too late, so a window that ends by it can't change.
 fn Windows.horizon(self) -> Time { @mark - @options.allowed_lateness.micros() }
 
 fn Windows.refusal(self, time: Moment) -> Reason? {
+  claim (result is none) == @can_accept(time.micros())
+
   if time.micros() < @horizon() { return :too_late }
   reach = @layout.reach(time.micros()) else return :between_windows
   if window_of(reach) is none { :out_of_range } else { none }

@@ -12,6 +12,8 @@ pub type Time = Int where -(1 << 62) <= it <= 1 << 62
 // Includes its start, and not its end.
 pub data Span { start: Int, end: Int }
 
+pub spec fn Span.has(self, time: Int) -> Bool { @start <= time < @end }
+
 // A window of this size starts at the phase, and at every hop before and after it.
 pub data Grid { size: Length, hop: Length, phase: Int } where 0 <= phase < hop
 
@@ -50,10 +52,20 @@ pub fn Grid.slice_at(self, time: Time) -> Span {
   Span { start: max(last_start, next_end - @hop), end: min(last_start + @hop, next_end) }
 }
 
-pub spec fn Grid.is_start(self, time: Int) -> Bool { (time - @phase).floor_mod(@hop) == 0 }
+pub spec fn Grid.is_start(self, time: Int) -> Bool {
+  opaque
+  (time - @phase).floor_mod(@hop) == 0
+}
 
 pub spec fn Grid.is_window(self, span: Span) -> Bool {
   @is_start(span.start) and span.end == span.start + @size
+}
+
+pub proof fn starts_are_a_hop_apart(grid: Grid, earlier: Int, later: Int) {
+  about grid.is_start(earlier), grid.is_start(later)
+  claim if grid.is_start(earlier) and earlier < later <= earlier + grid.hop {
+    grid.is_start(later) == (later == earlier + grid.hop)
+  }
 }
 
 // Sharing never puts an event in the wrong window: one that has the event's time has all of its

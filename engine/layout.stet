@@ -8,12 +8,30 @@ pub type Layout = grid(Grid) | sessions(gap: Length)
 // Returns the span of the windows that an event at this time would open, or none if it's in a gap
 // between them.
 pub fn Layout.reach(self, time: Time) -> Span? {
+  claim if result is some(reach) {
+    (any first: Span { @opens(time, first) and first.start == reach.start })
+      and any last: Span { @opens(time, last) and last.end == reach.end }
+  }
+
+  claim every window: Span {
+    if @opens(time, window) {
+      result is some(reach) and reach.start <= window.start and window.end <= reach.end
+    }
+  }
+
   match self {
     :grid(grid) => {
-      end = grid.last_started(time).end
-      if time < end { Span { start: grid.first_ending_after(time).start, end } } else { none }
+      last = grid.last_started(time)
+      if time >= last.end { return none }
+      first = grid.first_ending_after(time)
+      prove @opens(time, first) and @opens(time, last)
+      Span { start: first.start, end: last.end }
     }
-    :sessions(gap) => Span { start: time, end: time + gap }
+    :sessions(gap) => {
+      session = Span { start: time, end: time + gap }
+      prove @opens(time, session)
+      session
+    }
   }
 }
 
@@ -54,5 +72,13 @@ pub fn Layout.starts(self, window: Span) -> Span {
   match self {
     :grid(grid) => Span { start: window.start, end: window.start + grid.hop }
     :sessions(_) => window
+  }
+}
+
+// Whether an event at this time would open this window, if its key had no others.
+pub spec fn Layout.opens(self, time: Int, window: Span) -> Bool {
+  match self {
+    :grid(grid) => grid.is_window(window) and window.has(time)
+    :sessions(gap) => window.start == time and window.end == time + gap
   }
 }
