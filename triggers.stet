@@ -34,8 +34,12 @@ fn Windows.is_revising(self, window: Span) -> Bool {
 
 // Gives the results that are due because an event was added at this time, from its first window on.
 fn Windows.trigger_grid(edit self, position: Int, grid: Grid, first: Span, time: Time) {
+  claim @has_same_events(old self)
+
   var window = first
   while window.start <= time and @is_revising(window) {
+    invariant @has_same_events(old self)
+
     @report_change(position, window)
     window = grid.window_from(window.start + grid.hop)
   }
@@ -44,12 +48,16 @@ fn Windows.trigger_grid(edit self, position: Int, grid: Grid, first: Span, time:
   starts = Span { start: window.start, end: time + 1 }
   limit = @options.trigger.every_events
   for start in @lanes.value_at(position).reports.count_in_run(starts, grid.hop, limit) {
+    invariant @has_same_events(old self)
+
     @report_change(position, grid.window_from(start))
   }
 }
 
 // Gives a result if one is due because an event was added to this session.
 fn Windows.trigger_session(edit self, position: Int, joined: Joined) {
+  claim @has_same_events(old self)
+
   edit reports = @lanes.value_at(position).reports
   has_enough = @options.trigger.counts_events()
     and reports.count_in_session(joined.session, @options.trigger.every_events)
@@ -60,6 +68,8 @@ fn Windows.trigger_session(edit self, position: Int, joined: Joined) {
 }
 
 fn Windows.report_change(edit self, position: Int, window: Span) {
+  claim @has_same_events(old self)
+
   @report(position, window, if window.end > @mark { :early } else { :late })
 }
 
@@ -89,6 +99,7 @@ fn Windows.report(edit self, position: Int, window: Span, timing: Timing) {
 fn Windows.publish(edit self, position: Int, span: Span, take total: Total<Acc>, timing: Timing) {
   // A result is never called final while an event could still be accepted in its window.
   proved require timing != :final or @is_too_late(span.end - 1)
+  claim @has_same_events(old self)
 
   given = Result {
     key: copy @lanes.key_at(position),

@@ -56,6 +56,7 @@ pub type Windows<K: Key + Owned + Copy, Event: Owned + Copy, Acc: Owned + Copy> 
   outputs: List<Output<K, Acc>>,
 }
   claim @layout == @options.layout()
+  claim every _, lane in @lanes { @layout.fits(lane.slices) }
 
 // All that's kept for a key. It's dropped with the key's last open window.
 type Lane<K: Owned + Copy, Acc: Owned + Copy> {
@@ -97,6 +98,7 @@ pub fn Windows.new(
 pub fn Windows.add(edit self, key: read K, time: Moment, event: Event) -> Admission<Event> {
   claim (result is :handed_back(_, :too_late)) == (old self).is_too_late(time.micros())
   claim (result == :accepted) == (old self).can_accept(time.micros())
+  claim if result == :accepted { @has_counted(old self, key, time.micros()) }
   claim if result is :handed_back(returned, _) {
     identical(returned, event) and identical(self, old self)
   }
@@ -155,6 +157,21 @@ spec fn Windows.can_accept(self, time: Int) -> Bool {
     }
 }
 
+spec fn Windows.slices_of(self, key: K) -> Slices<Acc> {
+  if @lanes.get(key) is some(lane) { lane.slices } else { Slices.new() }
+}
+
+// Whether an event has been counted once in each of its windows, and under no other key.
+spec fn Windows.has_counted(self, before: Windows<K, Event, Acc>, key: K, time: Int) -> Bool {
+  @layout.has_counted(before.slices_of(key), @slices_of(key), time) and every other: K {
+    other == key or identical(@slices_of(other), before.slices_of(other))
+  }
+}
+
+spec fn Windows.has_same_events(self, before: Windows<K, Event, Acc>) -> Bool {
+  every key: K { identical(@slices_of(key), before.slices_of(key)) }
+}
+
 // Events before this time are too late, so a window that ends by it can't change.
 fn Windows.horizon(self) -> Time { @mark - @options.allowed_lateness.micros() }
 
@@ -168,6 +185,9 @@ fn Windows.refusal(self, time: Moment) -> Reason? {
 
 // Returns the position of a key's lane, which lasts until any lane is dropped.
 fn Windows.open_lane(edit self, key: read K) -> Int {
+  claim @lanes.position(key) == result
+  claim @has_same_events(old self)
+
   if @lanes.position(key) is some(position) { return position }
   rank = @next_rank
   @next_rank += 1
@@ -193,6 +213,8 @@ fn Windows.next_window(self, position: Int, time: Time) -> Span? {
 }
 
 fn Windows.insert(edit self, key: read K, time: Time, take value: Acc) {
+  claim @has_counted(old self, key, time)
+
   position = @open_lane(key)
   @note_change(key, position)
   edit slices = @lanes.value_at(position).slices
@@ -217,6 +239,8 @@ fn Windows.insert(edit self, key: read K, time: Time, take value: Acc) {
 
 // Takes the end of an event's first window, and of its first that the watermark hasn't reached.
 fn Windows.set_alarms(edit self, key: read K, position: Int, first_end: Int, unreached_end: Int?) {
+  claim @has_same_events(old self)
+
   edit lane = @lanes.value_at(position)
   @closing.bring_forward(edit lane.closing, key, first_end)
   if @options.trigger.on_watermark and unreached_end is some(end) {

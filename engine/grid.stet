@@ -13,6 +13,8 @@ pub type Time = Int where -(1 << 62) <= it <= 1 << 62
 pub data Span { start: Int, end: Int }
 
 pub spec fn Span.has(self, time: Int) -> Bool { @start <= time < @end }
+pub spec fn Span.holds(self, other: Span) -> Bool { @start <= other.start and other.end <= @end }
+pub spec fn Span.overlaps(self, other: Span) -> Bool { @start < other.end and other.start < @end }
 
 // A window of this size starts at the phase, and at every hop before and after it.
 pub data Grid { size: Length, hop: Length, phase: Int } where 0 <= phase < hop
@@ -46,6 +48,7 @@ pub fn Grid.first_ending_after(self, time: Time) -> Span {
 // each window is a run of whole slices, and there are at most two slices for each hop.
 pub fn Grid.slice_at(self, time: Time) -> Span {
   claim result.start <= time < result.end
+  claim @is_slice(result.start, result.end)
 
   last_start = @last_started(time).start
   next_end = @first_ending_after(time).end
@@ -59,6 +62,20 @@ pub spec fn Grid.is_start(self, time: Int) -> Bool {
 
 pub spec fn Grid.is_window(self, span: Span) -> Bool {
   @is_start(span.start) and span.end == span.start + @size
+}
+
+// Whether a window starts or ends at this time.
+pub spec fn Grid.is_bound(self, time: Int) -> Bool {
+  opaque
+  @is_start(time) or @is_start(time - @size)
+}
+
+// Whether these are neighboring bounds.
+pub spec fn Grid.is_slice(self, start: Int, end: Int) -> Bool {
+  opaque
+  start < end and @is_bound(start) and @is_bound(end) and every time: Int {
+    if @is_bound(time) { time <= start or end <= time }
+  }
 }
 
 pub proof fn starts_are_a_hop_apart(grid: Grid, earlier: Int, later: Int) {

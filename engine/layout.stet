@@ -37,6 +37,8 @@ pub fn Layout.reach(self, time: Time) -> Span? {
 
 // Returns the span of the windows that cover a slice, or none if no events could make that slice.
 pub fn Layout.slice_reach(self, slice: Span) -> Span? {
+  claim if result is not none { @is_slice(slice.start, slice.end) }
+
   match self {
     :grid(grid) => if grid.slice_at(slice.start) == slice { @reach(slice.start) } else { none }
     :sessions(gap) => if slice.end - slice.start >= gap { slice } else { none }
@@ -80,5 +82,39 @@ pub spec fn Layout.opens(self, time: Int, window: Span) -> Bool {
   match self {
     :grid(grid) => grid.is_window(window) and window.has(time)
     :sessions(gap) => window.start == time and window.end == time + gap
+  }
+}
+
+// Whether events could have made these slices.
+pub spec fn Layout.fits<Acc: Owned + Copy>(self, slices: Slices<Acc>) -> Bool {
+  every start: Int {
+    if slices.end_of(start) is some(end) { @is_slice(start, end) }
+  }
+}
+
+pub spec fn Layout.is_slice(self, start: Int, end: Int) -> Bool {
+  match self {
+    :grid(grid) => grid.is_slice(start, end)
+    :sessions(gap) => end - start >= gap
+  }
+}
+
+// Whether one more event is counted in each window that has this time, and in no other.
+pub spec fn Layout.has_counted<Acc: Owned + Copy>(
+  self,
+  before: Slices<Acc>,
+  after: Slices<Acc>,
+  time: Int,
+) -> Bool {
+  opaque
+  match self {
+    :grid(grid) => every window: Span {
+      if grid.is_window(window) {
+        after.count_in(window) == before.count_in(window) + if window.has(time) { 1 } else { 0 }
+      }
+    }
+    :sessions(_) => any own: Span {
+      @opens(time, own) and any session: Span { after.has_joined(before, own, session) }
+    }
   }
 }

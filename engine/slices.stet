@@ -11,11 +11,24 @@ pub data Total<Acc: Owned + Copy> { count: Int, value: Acc }
 pub data Slice<Acc: Owned + Copy> { end: Int, total: Total<Acc> }
 
 pub type Slices<Acc: Owned + Copy> { by_start: SortedMap<Int, Slice<Acc>> }
+  claim @by_start.is_valid()
+  claim every entry in @by_start.entries() {
+    entry.key < entry.value.end and entry.value.total.count > 0
+  }
+
+  // Slices don't overlap, and so a key's sessions stay apart.
+  claim every start: Int {
+    every later: Int {
+      if @end_of(start) is some(end) and @has(later) and start < later { end <= later }
+    }
+  }
 
 // The session that an event ended up in, and whether it joined two that were apart.
 pub data Joined { session: Span, is_bridge: Bool }
 
 fn Total.absorb(edit self, other: Total<Acc>, merge: fn(edit Acc, Acc)) {
+  claim @count == old @count + other.count
+
   @count += other.count
   merge(edit @value, other.value)
 }
@@ -23,51 +36,119 @@ fn Total.absorb(edit self, other: Total<Acc>, merge: fn(edit Acc, Acc)) {
 // The smaller total is merged into the larger, so that a session which keeps a list isn't copied
 // each time that it grows backwards.
 fn Total.combine(edit self, take other: Total<Acc>, merge: fn(edit Acc, Acc)) {
+  claim @count == old @count + old other.count
+
   var smaller = other
   if smaller.count > @count { swap(edit self, edit smaller) }
   @absorb(smaller, merge)
 }
 
-pub fn Slices.new() -> Slices<Acc> { Slices { by_start: SortedMap.new() } }
+pub fn Slices.new() -> Slices<Acc> {
+  claim every start: Int { not result.has(start) }
+  claim every window: Span { result.count_in(window) == 0 }
+
+  Slices { by_start: SortedMap.new() }
+}
 
 // Adds an event's value to a slice of a grid. Returns true if the slice is new.
 pub fn Slices.add(edit self, span: Span, take value: Acc, merge: fn(edit Acc, Acc)) -> Bool {
+  proved require span.start < span.end
+  proved require every start: Int {
+    if @overlaps(start, span) { start == span.start and @end_of(start) == span.end }
+  }
+
+  claim result == not (old self).has(span.start)
+  claim @end_of(span.start) == span.end
+  claim @differs_at(old self, span.start, 1)
+
+  prove if @has(span.start) { @overlaps(span.start, span) }
   total = Total { count: 1, value }
   if edit @by_start.get(span.start) is some(slice) {
     slice.total.absorb(total, merge)
     return false
   }
 
-  _ = @by_start.put(span.start, Slice { end: span.end, total })
+  @insert(span, total)
   true
 }
 
 // Adds an event's value as a session with this span, and joins it to those that it overlaps. No
 // session is shorter than this one, so it overlaps at most two.
 pub fn Slices.join(edit self, span: Span, take value: Acc, merge: fn(edit Acc, Acc)) -> Joined {
+  proved require span.start < span.end
+  proved require every start: Int {
+    if @end_of(start) is some(end) { end - start >= span.end - span.start }
+  }
+
+  claim @has_joined(old self, span, result.session)
+
   var total = Total { count: 1, value }, end = span.end
   if @first_from(span.start + 1) is some(later) and later.start < span.end {
-    slice = @by_start.remove(later.start) else panic("the slice was just found")
-    total.combine(take slice.total, merge)
+    total.combine(@remove(later.start), merge)
     end = later.end
   }
 
   if @last_until(span.start) is some(earlier) and earlier.end > span.start {
-    edit slice = @by_start.get(earlier.start) else panic("the slice was just found")
-    is_bridge = total.count > 1
-    slice.total.combine(total, merge)
-    slice.end = max(slice.end, end)
-    return Joined { session: Span { start: earlier.start, end: slice.end }, is_bridge }
+    joined = Joined {
+      session: Span { ..earlier, end: max(earlier.end, end) },
+      is_bridge: total.count > 1,
+    }
+
+    @grow(joined.session, total, merge)
+    return joined
   }
 
-  _ = @by_start.put(span.start, Slice { end, total })
-  Joined { session: Span { start: span.start, end }, is_bridge: false }
+  session = Span { ..span, end }
+  @insert(session, total)
+  Joined { session, is_bridge: false }
+}
+
+fn Slices.insert(edit self, span: Span, take total: Total<Acc>) {
+  proved require span.start < span.end and total.count > 0
+  proved require every start: Int { not @overlaps(start, span) }
+  claim @end_of(span.start) == span.end and not (old self).has(span.start)
+  claim @differs_at(old self, span.start, old total.count)
+
+  prove not @overlaps(span.start, span)
+  _ = @by_start.put(span.start, Slice { end: span.end, total })
+}
+
+// Adds a total to the slice that has this span's start, and gives it the span's end.
+fn Slices.grow(edit self, span: Span, take total: Total<Acc>, merge: fn(edit Acc, Acc)) {
+  proved require span.start < span.end and total.count > 0
+  proved require every start: Int {
+    if @has(start) { not span.start < start < span.end }
+  }
+
+  claim @end_of(span.start) == span.end
+  claim @differs_at(old self, span.start, old total.count)
+
+  edit slice = @by_start.get(span.start) else panic("the slice was just found")
+  slice.total.combine(total, merge)
+  slice.end = span.end
+}
+
+fn Slices.remove(edit self, start: Int) -> Total<Acc> {
+  claim result.count > 0 and not @has(start)
+  claim @differs_at(old self, start, -result.count)
+
+  slice = @by_start.remove(start) else panic("the slice was just found")
+  take slice.total
 }
 
 // Adds a slice after all of the others, or returns false if it doesn't belong there.
 pub fn Slices.append(edit self, span: Span, take total: Total<Acc>) -> Bool {
+  proved require span.start < span.end and total.count > 0
+  claim if result {
+    @end_of(span.start) == span.end and not (old self).has(span.start)
+  }
+
+  claim every start: Int {
+    (result and start == span.start) or @end_of(start) == (old self).end_of(start)
+  }
+
   if @by_start.last() is some(last) and last.value.end > span.start { return false }
-  _ = @by_start.put(span.start, Slice { end: span.end, total })
+  @insert(span, total)
   true
 }
 
@@ -77,6 +158,11 @@ pub fn Slices.map<Acc: Owned + Copy, R: Owned>(self, f: fn(Span, Total<Acc>) -> 
 
 // Returns the last slice that starts at or before this time.
 pub fn Slices.last_until(self, time: Int) -> Span? {
+  claim if result is some(found) { @end_of(found.start) == found.end and found.start <= time }
+  claim every start: Int {
+    if @has(start) and start <= time { result is some(found) and start <= found.start }
+  }
+
   var earlier = @by_start.iter().at_most(time).descending()
   entry = try earlier.next()
   Span { start: entry.key, end: entry.value.end }
@@ -84,6 +170,11 @@ pub fn Slices.last_until(self, time: Int) -> Span? {
 
 // Returns the first slice that starts at or after this time.
 pub fn Slices.first_from(self, time: Int) -> Span? {
+  claim if result is some(found) { @end_of(found.start) == found.end and found.start >= time }
+  claim every start: Int {
+    if @has(start) and start >= time { result is some(found) and found.start <= start }
+  }
+
   var later = @by_start.iter().at_least(time)
   entry = try later.next()
   Span { start: entry.key, end: entry.value.end }
@@ -106,19 +197,87 @@ pub fn Slices.close(
   keep_from: Int,
   merge: fn(edit Acc, Acc),
 ) -> Total<Acc> {
+  claim every start: Int {
+    @end_of(start) == if start < keep_from { none } else { (old self).end_of(start) }
+  }
+
   // The first slice is moved if it can be, so a window that shares nothing is never copied.
   first = @by_start.first() else panic("an open window has an event")
-  start = first.key
-  var total = if start < keep_from { @pop_first() } else { first.value.total }
-  for entry in @by_start.iter().greater_than(start).less_than(window.end) {
+  first_start = first.key
+  var total = if first_start < keep_from { @pop_first() } else { first.value.total }
+  for entry in @by_start.iter().greater_than(first_start).less_than(window.end) {
     total.absorb(entry.value.total, merge)
   }
 
-  while @by_start.first() is some(entry) and entry.key < keep_from { _ = @pop_first() }
+  while @by_start.first() is some(entry) and entry.key < keep_from {
+    invariant every start: Int {
+      start < keep_from or @end_of(start) == (old self).end_of(start)
+    }
+
+    _ = @pop_first()
+  }
+
   total
 }
 
 fn Slices.pop_first(edit self) -> Total<Acc> {
   entry = @by_start.pop_first() else panic("there's a first slice")
   take entry.value.total
+}
+
+// The end of the slice that has this start, if there is one.
+pub spec fn Slices.end_of(self, start: Int) -> Int? {
+  opaque
+  @by_start.value_of(start)?.end
+}
+
+pub spec fn Slices.has(self, start: Int) -> Bool { @end_of(start) is not none }
+
+pub spec fn Slices.overlaps(self, start: Int, span: Span) -> Bool {
+  @end_of(start) is some(end) and start < span.end and span.start < end
+}
+
+// The number of events in the slices that start in this window.
+pub spec fn Slices.count_in(self, window: Span) -> Int {
+  opaque
+  @by_start.entries().sum(entry => if window.has(entry.key) { entry.value.total.count } else { 0 })
+}
+
+// Whether only the slice at this start has changed, by this many events.
+pub spec fn Slices.differs_at(self, before: Slices<Acc>, start: Int, added: Int) -> Bool {
+  (every other: Int { other == start or @end_of(other) == before.end_of(other) })
+    and every window: Span {
+      @count_in(window) == before.count_in(window) + if window.has(start) { added } else { 0 }
+    }
+}
+
+// Whether `joined` is the smallest span that holds this one and every slice that overlaps it.
+pub spec fn Slices.joins_into(self, span: Span, joined: Span) -> Bool {
+  joined.holds(span)
+    and (every start: Int {
+      if @overlaps(start, span) {
+        joined.start <= start and @end_of(start) is some(end) and end <= joined.end
+      }
+    })
+    and (joined.start == span.start or @overlaps(joined.start, span))
+    and (joined.end == span.end
+      or any start: Int { @overlaps(start, span) and @end_of(start) == joined.end })
+}
+
+// Whether one event with this span has been added, in a session that replaces those it overlaps.
+pub spec fn Slices.has_joined(self, before: Slices<Acc>, span: Span, session: Span) -> Bool {
+  before.joins_into(span, session)
+    and @end_of(session.start) == session.end
+    and (every start: Int {
+      if start != session.start {
+        @end_of(start) == if session.has(start) { none } else { before.end_of(start) }
+      }
+    })
+    and every window: Span {
+      if window.holds(session) {
+        @count_in(window) == before.count_in(window) + 1
+      } else if not window.overlaps(session) {
+        @count_in(window) == before.count_in(window)
+      }
+    }
 }
