@@ -55,7 +55,9 @@ BadCheckpoint is Shown {
 const most_events = 1 << 62
 
 // Returns a copy of the state, and changes nothing.
-pub fn Windows.checkpoint(self) -> Checkpoint<K, Acc> {
+pub fn Windows.checkpoint(self) -> Checkpoint<K, Acc> { @state.checkpoint() }
+
+fn State.checkpoint(self) -> Checkpoint<K, Acc> {
   var positions = List.filled_by(@lanes.size, position => position)
   positions.sort_by_int(position => @lanes.value_at(position).rank)
   Checkpoint {
@@ -73,7 +75,7 @@ pub fn Windows.restore(
   take make: fn(Event) -> Acc,
   take merge: fn(edit Acc, Acc),
 ) -> Windows<K, Event, Acc> fails BadCheckpoint {
-  var restored = Windows<K, Event, Acc>.new(checkpoint.options, make, merge)
+  var restored = State<K, Event, Acc>.new(checkpoint.options, make, merge)
   restored.mark = checkpoint.watermark.mark()
   restored.period = checkpoint.period
   restored.outputs = take checkpoint.outputs
@@ -81,7 +83,7 @@ pub fn Windows.restore(
     restored.restore_key(saved) catch problem { fail BadCheckpoint { position, problem } }
   }
 
-  restored
+  Windows { state: restored }
 }
 
 fn Lane.saved(self, key: read K) -> SavedKey<K, Acc> {
@@ -97,7 +99,7 @@ fn Lane.saved(self, key: read K) -> SavedKey<K, Acc> {
   }
 }
 
-fn Windows.restore_key(edit self, take saved: SavedKey<K, Acc>) fails Problem {
+fn State.restore_key(edit self, take saved: SavedKey<K, Acc>) fails Problem {
   SavedKey { key, slices, standing, unreported } = take saved
   if @lanes.has(key) { fail :repeated_key }
   if slices.sum(slice => i128(slice.count)) > most_events { fail :too_many_events }
@@ -119,7 +121,7 @@ fn Windows.restore_key(edit self, take saved: SavedKey<K, Acc>) fails Problem {
   }
 }
 
-fn Windows.restore_slice(edit self, position: Int, take slice: SavedSlice<Acc>) fails Problem {
+fn State.restore_slice(edit self, position: Int, take slice: SavedSlice<Acc>) fails Problem {
   span = slice.span.span()
   reach = @layout.slice_reach(span) else fail :bad_slice
   if reach.end <= @horizon() or window_of(reach) is none { fail :bad_slice }
@@ -128,7 +130,7 @@ fn Windows.restore_slice(edit self, position: Int, take slice: SavedSlice<Acc>) 
 }
 
 // A session may have grown since it gave the result.
-fn Windows.restore_result(edit self, position: Int, take given: Result<K, Acc>) fails Problem {
+fn State.restore_result(edit self, position: Int, take given: Result<K, Acc>) fails Problem {
   span = given.window.span()
   window = @open_window_at(position, span.start) else fail :bad_result
   fits = if @layout is :sessions(_) { span.start < span.end <= window.end } else { span == window }
@@ -140,7 +142,7 @@ fn Windows.restore_result(edit self, position: Int, take given: Result<K, Acc>) 
 }
 
 // Returns the key's open window that has this time among its starts.
-fn Windows.open_window_at(self, position: Int, time: Time) -> Span? {
+fn State.open_window_at(self, position: Int, time: Time) -> Span? {
   last_time = match @layout {
     :grid(grid) => grid.last_started(time).end - 1
     :sessions(_) => time

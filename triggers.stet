@@ -6,7 +6,9 @@ part of windows
 // are counted from the start of 1970. If this is the first call, or the last was in another period,
 // each window that has had an event since its last result gives one. The clock never closes a
 // window, and may be set back.
-pub fn Windows.advance_clock(edit self, now: Moment) {
+pub fn Windows.advance_clock(edit self, now: Moment) { @state.advance_clock(now) }
+
+fn State.advance_clock(edit self, now: Moment) {
   length = @options.trigger.every_period else return
   period = now.micros().floor_div(length.micros())
   if @period == period { return }
@@ -21,19 +23,19 @@ pub fn Windows.advance_clock(edit self, now: Moment) {
 }
 
 // Lists a key for the clock's next period. This has to come before its event is counted.
-fn Windows.note_change(edit self, key: read K, position: Int) {
+fn State.note_change(edit self, key: read K, position: Int) {
   if @options.trigger.every_period is none { return }
   lane = @lanes.value_at(position)
   if lane.reports.unreported.is_empty() { _ = @changed.put(lane.rank, key) }
 }
 
 // Whether each event in this window revises its result at once.
-fn Windows.is_revising(self, window: Span) -> Bool {
+fn State.is_revising(self, window: Span) -> Bool {
   @options.trigger.on_watermark and window.end <= @mark
 }
 
 // Gives the results that are due because an event was added at this time, from its first window on.
-fn Windows.trigger_grid(edit self, position: Int, grid: Grid, first: Span, time: Time) {
+fn State.trigger_grid(edit self, position: Int, grid: Grid, first: Span, time: Time) {
   claim @has_same_events(old self)
 
   var window = first
@@ -55,7 +57,7 @@ fn Windows.trigger_grid(edit self, position: Int, grid: Grid, first: Span, time:
 }
 
 // Gives a result if one is due because an event was added to this session.
-fn Windows.trigger_session(edit self, position: Int, joined: Joined) {
+fn State.trigger_session(edit self, position: Int, joined: Joined) {
   claim @has_same_events(old self)
 
   edit reports = @lanes.value_at(position).reports
@@ -67,14 +69,14 @@ fn Windows.trigger_session(edit self, position: Int, joined: Joined) {
   }
 }
 
-fn Windows.report_change(edit self, position: Int, window: Span) {
+fn State.report_change(edit self, position: Int, window: Span) {
   claim @has_same_events(old self)
 
   @report(position, window, if window.end > @mark { :early } else { :late })
 }
 
 // Reports the key's window that ends at this time, unless it has grown or closed.
-fn Windows.report_on_time(edit self, key: read K, end: Time) {
+fn State.report_on_time(edit self, key: read K, end: Time) {
   position = @lane_of(key)
   var next = @next_window(position, max(end - 1, @horizon()))
   if next is some(window) and window.end == end {
@@ -89,14 +91,14 @@ fn Windows.report_on_time(edit self, key: read K, end: Time) {
   }
 }
 
-fn Windows.report(edit self, position: Int, window: Span, timing: Timing) {
+fn State.report(edit self, position: Int, window: Span, timing: Timing) {
   proved require timing != :final
 
   @publish(position, window, @lanes.value_at(position).slices.total(window, @merge), timing)
 }
 
 // Every output is made here: a result, after the retractions of those that it replaces.
-fn Windows.publish(edit self, position: Int, span: Span, take total: Total<Acc>, timing: Timing) {
+fn State.publish(edit self, position: Int, span: Span, take total: Total<Acc>, timing: Timing) {
   // A result is never called final while an event could still be accepted in its window.
   proved require timing != :final or @is_too_late(span.end - 1)
   claim @has_same_events(old self)

@@ -1,0 +1,196 @@
+// What a Windows holds, and how events are added to it and windows are closed.
+
+part of windows
+
+// The watermark before the first one is given, and after the stream has finished. No allowed
+// lateness is long enough to bring either within the range of a Moment.
+const stream_start = -(1 << 61)
+const stream_end = 1 << 61
+
+// A watermark in microseconds.
+type Mark = Int where it == stream_start or it == stream_end or -(1 << 59) <= it <= 1 << 59
+
+fn Watermark.mark(self) -> Mark {
+  match self {
+    :not_set => stream_start
+    :at(time) => time.micros()
+    :finished => stream_end
+  }
+}
+
+type State<K: Key + Owned + Copy, Event: Owned + Copy, Acc: Owned + Copy> {
+  options: Options,
+  layout: Layout,
+  make: fn(Event) -> Acc,
+  merge: fn(edit Acc, Acc),
+  mark: Mark,
+  lanes: Map<K, Lane<K, Acc>>,
+  next_rank: Int,
+
+  // The most lanes that a watermark has found since their table was last shrunk.
+  most_lanes: Size,
+
+  // Each key's alarm is at or before the end of its first open window. It isn't put back when a
+  // session grows, since most events would then have to move it.
+  closing: Schedule<K>,
+
+  // The same for its first window that the watermark hasn't reached, if that's a trigger.
+  ending: Schedule<K>,
+
+  // For `every_period`, the clock's last period, and each key with unreported events by its rank.
+  period: Int?,
+  changed: SortedMap<Int, K>,
+  outputs: List<Output<K, Acc>>,
+}
+  claim @layout == @options.layout()
+  claim every _, lane in @lanes { @layout.fits(lane.slices) }
+
+// All that's kept for a key. It's dropped with the key's last open window.
+type Lane<K: Owned + Copy, Acc: Owned + Copy> {
+  // Keys that are due together give their outputs in this order, which is the order they came in.
+  rank: Int,
+  slices: Slices<Acc>,
+  reports: Reports<Result<K, Acc>>,
+  closing: Alarm,
+  ending: Alarm,
+}
+
+fn State.new(
+  options: Options,
+  take make: fn(Event) -> Acc,
+  take merge: fn(edit Acc, Acc),
+) -> State<K, Event, Acc> {
+  State {
+    options,
+    layout: options.layout(),
+    make,
+    merge,
+    mark: stream_start,
+    lanes: Map(),
+    next_rank: 0,
+    most_lanes: 0,
+    closing: Schedule.new(),
+    ending: Schedule.new(),
+    period: none,
+    changed: SortedMap.new(),
+    outputs: [],
+  }
+}
+
+fn State.watermark(self) -> Watermark {
+  if Moment.checked_from_micros(@mark) is some(time) { return :at(time) }
+  if @mark < 0 { :not_set } else { :finished }
+}
+
+// Events before this time are too late, so a window that ends by it can't change.
+fn State.horizon(self) -> Time { @mark - @options.allowed_lateness.micros() }
+
+fn State.refusal(self, time: Moment) -> Reason? {
+  claim (result is none) == @can_accept(time.micros())
+
+  if time.micros() < @horizon() { return :too_late }
+  reach = @layout.reach(time.micros()) else return :between_windows
+  if window_of(reach) is none { :out_of_range } else { none }
+}
+
+// Returns the position of a key's lane, which lasts until any lane is dropped.
+fn State.open_lane(edit self, key: read K) -> Int {
+  claim @lanes.position(key) == result
+  claim @has_same_events(old self)
+
+  if @lanes.position(key) is some(position) { return position }
+  rank = @next_rank
+  @next_rank += 1
+  alarm = Alarm.new(rank)
+  lane = Lane<K, Acc> {
+    rank,
+    slices: Slices.new(),
+    reports: Reports.new(),
+    closing: alarm,
+    ending: alarm,
+  }
+
+  @lanes.position_or_insert(key, lane)
+}
+
+fn State.lane_of(self, key: read K) -> Int {
+  @lanes.position(key) else panic("a scheduled key has a lane")
+}
+
+// Returns a lane's first window that has an event and ends after this time.
+fn State.next_window(self, position: Int, time: Time) -> Span? {
+  @layout.next_window(@lanes.value_at(position).slices, time)
+}
+
+fn State.insert(edit self, key: read K, time: Time, take value: Acc) {
+  claim @has_counted(old self, key, time)
+
+  position = @open_lane(key)
+  @note_change(key, position)
+  edit slices = @lanes.value_at(position).slices
+  match @layout {
+    :grid(grid) => {
+      first = grid.first_ending_after(time)
+      if slices.add(grid.slice_at(time), value, @merge) {
+        ahead = grid.first_ending_after(max(time, @mark))
+        @set_alarms(key, position, first.end, if ahead.start <= time { ahead.end } else { none })
+      }
+
+      @trigger_grid(position, grid, first, time)
+    }
+    :sessions(gap) => {
+      joined = slices.join(Span { start: time, end: time + gap }, value, @merge)
+      end = joined.session.end
+      @set_alarms(key, position, end, if end > @mark { end } else { none })
+      @trigger_session(position, joined)
+    }
+  }
+}
+
+// Takes the end of an event's first window, and of its first that the watermark hasn't reached.
+fn State.set_alarms(edit self, key: read K, position: Int, first_end: Int, unreached_end: Int?) {
+  claim @has_same_events(old self)
+
+  edit lane = @lanes.value_at(position)
+  @closing.bring_forward(edit lane.closing, key, first_end)
+  if @options.trigger.on_watermark and unreached_end is some(end) {
+    @ending.bring_forward(edit lane.ending, key, end)
+  }
+}
+
+fn State.advance(edit self, mark: Mark) {
+  claim @mark == max(old @mark, mark)
+
+  if mark <= @mark { return }
+  @mark = mark
+  @most_lanes = max(@most_lanes, @lanes.size)
+
+  // Closing comes first, so that a window doesn't give a result only to retract it in this call.
+  while @closing.pop_due(@horizon()) is some(due) { @close(due.key, due.time) }
+  while @ending.pop_due(@mark) is some(due) { @report_on_time(due.key, due.time) }
+
+  // A Map keeps its capacity, so a burst of keys would otherwise hold its memory for good.
+  if @lanes.size * 4 < @most_lanes {
+    @lanes.shrink_to_fit()
+    @most_lanes = @lanes.size
+  }
+}
+
+// Gives the final result of the key's window that ends at this time, unless it has grown.
+fn State.close(edit self, key: read K, end: Time) {
+  proved require @is_too_late(end - 1)
+
+  position = @lane_of(key)
+  var next = @next_window(position, end - 1)
+  if next is some(window) and window.end == end {
+    total = @lanes.value_at(position).slices.close(window, @layout.starts(window).end, @merge)
+    @publish(position, window, total, :final)
+    next = @next_window(position, end)
+  }
+
+  edit lane = @lanes.value_at(position)
+  if next is some(window) { return @closing.set(edit lane.closing, key, window.end) }
+  @ending.cancel(edit lane.ending)
+  _ = @changed.remove(lane.rank)
+  @lanes.swap_remove(key)
+}
