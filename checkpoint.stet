@@ -80,6 +80,8 @@ pub fn Windows.restore(
   restored.period = checkpoint.period
   restored.outputs = take checkpoint.outputs
   for position, saved in take checkpoint.keys {
+    invariant restored.is_settled()
+
     restored.restore_key(saved) catch problem { fail BadCheckpoint { position, problem } }
   }
 
@@ -100,18 +102,37 @@ fn Lane.saved(self, key: read K) -> SavedKey<K, Acc> {
 }
 
 fn State.restore_key(edit self, take saved: SavedKey<K, Acc>) fails Problem {
+  proved require @is_settled()
+  claim if succeeds { @is_settled() }
+
   SavedKey { key, slices, standing, unreported } = take saved
   if @lanes.has(key) { fail :repeated_key }
   if slices.sum(slice => i128(slice.count)) > most_events { fail :too_many_events }
   if unreported.sum(events => i128(events.count)) > most_events { fail :too_many_events }
 
   position = @open_lane(key)
-  for slice in take slices { @restore_slice(position, slice) }
+  for slice in take slices {
+    invariant @lanes.position(key) == position and @differs_only_at(old self, key)
+    invariant @alarm_of(key) is none and @layout.all_last_until(@slices_of(key), @horizon() + 1)
+
+    @restore_slice(key, position, slice)
+  }
+
   first = @next_window(position, @horizon()) else fail :no_slices
+  proof layouts.slices_last_until_next(@layout, @slices_of(key), @horizon() + 1, first.end)
   @set_alarms(key, position, first.end, @next_window(position, @mark)?.end)
 
-  for given in take standing { @restore_result(position, given) }
+  spec scheduled = self
+  prove scheduled.is_settled()
+  for given in take standing {
+    invariant @has_same_events(scheduled)
+
+    @restore_result(position, given)
+  }
+
   for events in unreported {
+    invariant @has_same_events(scheduled)
+
     start = events.start.micros()
     if @open_window_at(position, start)?.start != start { fail :bad_unreported }
     @note_change(key, position)
@@ -121,7 +142,17 @@ fn State.restore_key(edit self, take saved: SavedKey<K, Acc>) fails Problem {
   }
 }
 
-fn State.restore_slice(edit self, position: Int, take slice: SavedSlice<Acc>) fails Problem {
+fn State.restore_slice(edit self, key: read K, position: Int, take slice: SavedSlice<Acc>)
+    fails Problem {
+  proved require @lanes.position(key) == position
+  proved require @layout.all_last_until(@slices_of(key), @horizon() + 1)
+  claim if succeeds {
+    @lanes.position(key) == position
+      and @differs_only_at(old self, key)
+      and @alarm_of(key) == (old self).alarm_of(key)
+      and @layout.all_last_until(@slices_of(key), @horizon() + 1)
+  }
+
   span = slice.span.span()
   reach = @layout.slice_reach(span) else fail :bad_slice
   if reach.end <= @horizon() or window_of(reach) is none { fail :bad_slice }
@@ -131,6 +162,8 @@ fn State.restore_slice(edit self, position: Int, take slice: SavedSlice<Acc>) fa
 
 // A session may have grown since it gave the result.
 fn State.restore_result(edit self, position: Int, take given: Result<K, Acc>) fails Problem {
+  claim @has_same_events(old self)
+
   span = given.window.span()
   window = @open_window_at(position, span.start) else fail :bad_result
   fits = if @layout is :sessions(_) { span.start < span.end <= window.end } else { span == window }

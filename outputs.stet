@@ -36,14 +36,10 @@ pub table Reason  | message: Str {
 
 pub type Admission<Event: Owned + Copy> = accepted | handed_back(event: Event, reason: Reason)
 
-// Whether a Moment can hold the span's bounds.
-spec fn is_in_range(span: Span) -> Bool {
-  span.start.abs() <= 1 << 59 and span.end.abs() <= 1 << 59
-}
-
+// Returns none if a Moment can't hold the span's bounds.
 fn window_of(span: Span) -> Window? {
   claim if result is some(window) { window.span() == span }
-  claim (result is not none) == is_in_range(span)
+  claim (result is not none) == span.is_in_range()
 
   Window {
     start: try Moment.checked_from_micros(span.start),

@@ -17,7 +17,7 @@ spec fn State.can_accept(self, time: Int) -> Bool {
   not @is_too_late(time)
     and (any window: Span { @layout.opens(time, window) })
     and every window: Span {
-      if @layout.opens(time, window) { is_in_range(window) }
+      if @layout.opens(time, window) { window.is_in_range() }
     }
 }
 
@@ -32,6 +32,16 @@ spec fn State.has_counted(self, before: State<K, Event, Acc>, key: K, time: Int)
   }
 }
 
-spec fn State.has_same_events(self, before: State<K, Event, Acc>) -> Bool {
-  every key: K { identical(@slices_of(key), before.slices_of(key)) }
+// Whether the key has an event in this window, and the window can still take more.
+spec fn State.is_open(self, key: K, window: Span) -> Bool {
+  @layout.has_window(@slices_of(key), window) and not @is_too_late(window.end - 1)
+}
+
+// Whether every key has an open window, and every slice is part of one.
+spec fn State.keeps_only_open_windows(self) -> Bool {
+  opaque
+  every key, lane in @lanes {
+    (any window: Span { @is_open(key, window) })
+      and @layout.all_last_until(lane.slices, @horizon() + 1)
+  }
 }

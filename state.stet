@@ -45,6 +45,19 @@ type State<K: Key + Owned + Copy, Event: Owned + Copy, Acc: Owned + Copy> {
   claim @layout == @options.layout()
   claim every _, lane in @lanes { @layout.fits(lane.slices) }
 
+  // No two keys share a rank, and the schedule has nothing but their alarms.
+  claim every _, lane in @lanes { lane.closing.rank < @next_rank }
+  claim every key, lane in @lanes {
+    every other_key, other in @lanes { key == other_key or lane.closing.rank != other.closing.rank }
+  }
+  claim every time: Int {
+    every rank: Int {
+      if @closing.key_at(time, rank) is some(key) {
+        @lanes.get(key) is some(lane) and lane.closing.time == time and lane.closing.rank == rank
+      }
+    }
+  }
+
 // All that's kept for a key. It's dropped with the key's last open window.
 type Lane<K: Owned + Copy, Acc: Owned + Copy> {
   // Keys that are due together give their outputs in this order, which is the order they came in.
@@ -60,6 +73,8 @@ fn State.new(
   take make: fn(Event) -> Acc,
   take merge: fn(edit Acc, Acc),
 ) -> State<K, Event, Acc> {
+  claim result.lanes.is_empty() and result.options == options
+
   State {
     options,
     layout: options.layout(),
@@ -96,7 +111,8 @@ fn State.refusal(self, time: Moment) -> Reason? {
 // Returns the position of a key's lane, which lasts until any lane is dropped.
 fn State.open_lane(edit self, key: read K) -> Int {
   claim @lanes.position(key) == result
-  claim @has_same_events(old self)
+  claim @differs_only_at(old self, key) and identical(@slices_of(key), (old self).slices_of(key))
+  claim @alarm_of(key) == (old self).alarm_of(key)
 
   if @lanes.position(key) is some(position) { return position }
   rank = @next_rank
@@ -123,25 +139,44 @@ fn State.next_window(self, position: Int, time: Time) -> Span? {
 }
 
 fn State.insert(edit self, key: read K, time: Time, take value: Acc) {
+  proved require @is_settled() and @can_accept(time)
+  claim @is_settled()
   claim @has_counted(old self, key, time)
 
+  spec before = @slices_of(key)
+  spec alarm = @alarm_of(key)
   position = @open_lane(key)
   @note_change(key, position)
   edit slices = @lanes.value_at(position).slices
   match @layout {
     :grid(grid) => {
       first = grid.first_ending_after(time)
-      if slices.add(grid.slice_at(time), value, @merge) {
+      is_new = slices.add(grid.slice_at(time), value, @merge)
+      spec after = slices
+      proof layouts.grid_grows(@layout, before, after, time)
+      proof layouts.alarm_covers_event(@layout, before, after, first, alarm, @horizon())
+      prove @layout.has_counted(before, after, time)
+      prove if not is_new { alarm is some(at) and at <= first.end }
+      if is_new {
         ahead = grid.first_ending_after(max(time, @mark))
         @set_alarms(key, position, first.end, if ahead.start <= time { ahead.end } else { none })
       }
 
+      prove @is_scheduled(key)
+      prove @is_settled()
       @trigger_grid(position, grid, first, time)
     }
     :sessions(gap) => {
-      joined = slices.join(Span { start: time, end: time + gap }, value, @merge)
+      own = Span { start: time, end: time + gap }
+      joined = slices.join(own, value, @merge)
+      spec after = slices
+      proof layouts.session_grows(@layout, before, after, own, joined.session)
+      proof layouts.alarm_covers_event(@layout, before, after, joined.session, alarm, @horizon())
+      prove @layout.has_counted(before, after, time)
       end = joined.session.end
       @set_alarms(key, position, end, if end > @mark { end } else { none })
+      prove @is_scheduled(key)
+      prove @is_settled()
       @trigger_session(position, joined)
     }
   }
@@ -149,7 +184,10 @@ fn State.insert(edit self, key: read K, time: Time, take value: Acc) {
 
 // Takes the end of an event's first window, and of its first that the watermark hasn't reached.
 fn State.set_alarms(edit self, key: read K, position: Int, first_end: Int, unreached_end: Int?) {
-  claim @has_same_events(old self)
+  proved require @lanes.position(key) == position and @are_alarms_listed()
+  claim @lanes.position(key) == position and @are_alarms_listed()
+  claim @differs_only_at(old self, key) and identical(@slices_of(key), (old self).slices_of(key))
+  claim @alarm_of(key) == min((old self).alarm_of(key) else first_end, first_end)
 
   edit lane = @lanes.value_at(position)
   @closing.bring_forward(edit lane.closing, key, first_end)
@@ -159,15 +197,25 @@ fn State.set_alarms(edit self, key: read K, position: Int, first_end: Int, unrea
 }
 
 fn State.advance(edit self, mark: Mark) {
-  claim @mark == max(old @mark, mark)
+  proved require @is_settled()
+  claim @mark == max(old @mark, mark) and @is_settled()
 
   if mark <= @mark { return }
   @mark = mark
   @most_lanes = max(@most_lanes, @lanes.size)
 
   // Closing comes first, so that a window doesn't give a result only to retract it in this call.
-  while @closing.pop_due(@horizon()) is some(due) { @close(due.key, due.time) }
-  while @ending.pop_due(@mark) is some(due) { @report_on_time(due.key, due.time) }
+  while @closing.pop_due(@horizon()) is some(due) {
+    invariant @are_alarms_listed() and every key: K { @is_scheduled(key) }
+
+    @close(due.key, due.time)
+  }
+
+  while @ending.pop_due(@mark) is some(due) {
+    invariant @is_settled()
+
+    @report_on_time(due.key, due.time)
+  }
 
   // A Map keeps its capacity, so a burst of keys would otherwise hold its memory for good.
   if @lanes.size * 4 < @most_lanes {
@@ -178,15 +226,35 @@ fn State.advance(edit self, mark: Mark) {
 
 // Gives the final result of the key's window that ends at this time, unless it has grown.
 fn State.close(edit self, key: read K, end: Time) {
-  proved require @is_too_late(end - 1)
+  proved require @is_too_late(end - 1) and @alarm_of(key) == end and @is_scheduled(key)
+  proved require every other: K { other == key or @is_listed(other) }
+  proved require every rank: Int { not identical(@closing.key_at(end, rank), some(key)) }
+  claim @are_alarms_listed() and @is_scheduled(key) and @differs_only_at(old self, key)
 
   position = @lane_of(key)
   var next = @next_window(position, end - 1)
   if next is some(window) and window.end == end {
-    total = @lanes.value_at(position).slices.close(window, @layout.starts(window).end, @merge)
+    total = @layout.close(edit @lanes.value_at(position).slices, window, @merge)
     @publish(position, window, total, :final)
     next = @next_window(position, end)
   }
+
+  spec slices = @slices_of(key)
+  prove @layout.all_last_until(slices, end + 1) by {
+    if not @layout.all_last_until(slices, end + 1) {
+      layouts.slices_last_until_next(@layout, slices, end, end + 1)
+    }
+  }
+
+  prove if next is some(window) { @layout.is_due_at(slices, window.end, @horizon()) } by {
+    if next is some(window) {
+      layouts.slices_last_until_next(@layout, slices, end + 1, window.end)
+    }
+  }
+
+  prove @differs_only_at(old self, key)
+    and @alarm_of(key) == end
+    and @lanes.position(key) == position
 
   edit lane = @lanes.value_at(position)
   if next is some(window) { return @closing.set(edit lane.closing, key, window.end) }

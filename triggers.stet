@@ -9,14 +9,20 @@ part of windows
 pub fn Windows.advance_clock(edit self, now: Moment) { @state.advance_clock(now) }
 
 fn State.advance_clock(edit self, now: Moment) {
+  claim @has_same_events(old self)
+
   length = @options.trigger.every_period else return
   period = now.micros().floor_div(length.micros())
   if @period == period { return }
   @period = period
 
   while @changed.pop_first() is some(entry) {
+    invariant @has_same_events(old self)
+
     position = @lane_of(entry.value)
     for start in @lanes.value_at(position).reports.unreported.keys() {
+      invariant @has_same_events(old self)
+
       @report_change(position, @layout.window_from(@lanes.value_at(position).slices, start))
     }
   }
@@ -77,6 +83,8 @@ fn State.report_change(edit self, position: Int, window: Span) {
 
 // Reports the key's window that ends at this time, unless it has grown or closed.
 fn State.report_on_time(edit self, key: read K, end: Time) {
+  claim @has_same_events(old self)
+
   position = @lane_of(key)
   var next = @next_window(position, max(end - 1, @horizon()))
   if next is some(window) and window.end == end {
@@ -93,6 +101,7 @@ fn State.report_on_time(edit self, key: read K, end: Time) {
 
 fn State.report(edit self, position: Int, window: Span, timing: Timing) {
   proved require timing != :final
+  claim @has_same_events(old self)
 
   @publish(position, window, @lanes.value_at(position).slices.total(window, @merge), timing)
 }

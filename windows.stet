@@ -2,14 +2,14 @@
 
 pub module
 
-part checkpoint, options, outputs, rules, state, triggers
+part checkpoint, options, outputs, proofs/state, rules, state, triggers
 
 import bytes { Bytes }
 import json { Json }
 import sorted { SortedMap }
 import time { Seconds }
 import ./engine/grid { Grid, Span, Time }
-import ./engine/layout { Layout }
+import ./engine/layout as layouts { Layout }
 import ./engine/reports { Reports }
 import ./engine/schedule { Alarm, Schedule }
 import ./engine/slices { Joined, Slices, Total }
@@ -21,6 +21,10 @@ import ./engine/slices { Joined, Slices, Total }
 pub type Windows<K: Key + Owned + Copy, Event: Owned + Copy, Acc: Owned + Copy> {
   state: State<K, Event, Acc>,
 }
+  claim @state.is_settled()
+
+  // Finished windows release their memory.
+  claim @state.keeps_only_open_windows()
 
 // `make` returns the accumulator of a single event, and `merge` adds its second argument to its
 // first. Results don't depend on arrival order, provided that `merge` is associative and
@@ -63,7 +67,7 @@ pub fn Windows.advance_watermark(edit self, time: Moment) {
 
 // Ends the stream. Every open window gives its final result, and any further event is too late.
 pub fn Windows.finish(edit self) {
-  claim @watermark() == :finished
+  claim @watermark() == :finished and @key_count() == 0
 
   @state.advance(stream_end)
 }

@@ -16,6 +16,9 @@ pub spec fn Span.has(self, time: Int) -> Bool { @start <= time < @end }
 pub spec fn Span.holds(self, other: Span) -> Bool { @start <= other.start and other.end <= @end }
 pub spec fn Span.overlaps(self, other: Span) -> Bool { @start < other.end and other.start < @end }
 
+// Whether a Moment can hold the span's bounds.
+pub spec fn Span.is_in_range(self) -> Bool { @start.abs() <= 1 << 59 and @end.abs() <= 1 << 59 }
+
 // A window of this size starts at the phase, and at every hop before and after it.
 pub data Grid { size: Length, hop: Length, phase: Int } where 0 <= phase < hop
 

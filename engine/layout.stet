@@ -1,7 +1,9 @@
 // What differs between the kinds of window.
 
+part proofs/layout
+
 import ./grid { Grid, Length, Span, Time }
-import ./slices { Slices }
+import ./slices { Slices, Total }
 
 pub type Layout = grid(Grid) | sessions(gap: Length)
 
@@ -37,7 +39,11 @@ pub fn Layout.reach(self, time: Time) -> Span? {
 
 // Returns the span of the windows that cover a slice, or none if no events could make that slice.
 pub fn Layout.slice_reach(self, slice: Span) -> Span? {
-  claim if result is not none { @is_slice(slice.start, slice.end) }
+  claim if result is some(reach) {
+    @is_slice(slice.start, slice.end)
+      and @lasts_until(slice.start, slice.end, reach.end)
+      and if reach.is_in_range() { @is_in_range(slice.start, slice.end) }
+  }
 
   match self {
     :grid(grid) => if grid.slice_at(slice.start) == slice { @reach(slice.start) } else { none }
@@ -55,6 +61,14 @@ pub fn Layout.window_from<Acc: Owned + Copy>(self, slices: Slices<Acc>, start: I
 
 // Returns the first window that has an event and ends after this time.
 pub fn Layout.next_window<Acc: Owned + Copy>(self, slices: Slices<Acc>, time: Time) -> Span? {
+  proved require @fits(slices)
+  claim if result is some(next) { @has_window(slices, next) and next.end > time }
+  claim every window: Span {
+    if @has_window(slices, window) and window.end > time {
+      result is some(next) and (next == window or next.end < window.end)
+    }
+  }
+
   match self {
     :grid(grid) => {
       slice = try slices.first_from(grid.first_ending_after(time).start)
@@ -68,53 +82,38 @@ pub fn Layout.next_window<Acc: Owned + Copy>(self, slices: Slices<Acc>, time: Ti
   }
 }
 
+// Merges a key's earliest open window, and releases the slices that no later one has.
+pub fn Layout.close<Acc: Owned + Copy>(
+  self,
+  edit slices: Slices<Acc>,
+  window: Span,
+  merge: fn(edit Acc, Acc),
+) -> Total<Acc> {
+  proved require @fits(slices)
+    and @has_window(slices, window)
+    and @all_last_until(slices, window.end)
+  proved require window.end <= 1 << 62
+  claim result.count == (old slices).count_in(window)
+  claim @fits(slices) and @all_last_until(slices, window.end + 1)
+  claim every later: Span {
+    if later.end > window.end { @has_window(slices, later) == @has_window(old slices, later) }
+  }
+
+  claim every later: Span {
+    if later.end > window.end and @has_window(slices, later) {
+      slices.count_in(later) == (old slices).count_in(later)
+    }
+  }
+
+  prove if self is :grid(grid) { grid.is_window(grid.window_from(window.start + grid.hop)) }
+  slices.close(window, @starts(window).end, merge)
+}
+
 // Returns the times from this window's start until the next one could start. No later window has a
 // slice among them, and a session's include the start of each session that it has grown from.
 pub fn Layout.starts(self, window: Span) -> Span {
   match self {
     :grid(grid) => Span { start: window.start, end: window.start + grid.hop }
     :sessions(_) => window
-  }
-}
-
-// Whether an event at this time would open this window, if its key had no others.
-pub spec fn Layout.opens(self, time: Int, window: Span) -> Bool {
-  match self {
-    :grid(grid) => grid.is_window(window) and window.has(time)
-    :sessions(gap) => window.start == time and window.end == time + gap
-  }
-}
-
-// Whether events could have made these slices.
-pub spec fn Layout.fits<Acc: Owned + Copy>(self, slices: Slices<Acc>) -> Bool {
-  every start: Int {
-    if slices.end_of(start) is some(end) { @is_slice(start, end) }
-  }
-}
-
-pub spec fn Layout.is_slice(self, start: Int, end: Int) -> Bool {
-  match self {
-    :grid(grid) => grid.is_slice(start, end)
-    :sessions(gap) => end - start >= gap
-  }
-}
-
-// Whether one more event is counted in each window that has this time, and in no other.
-pub spec fn Layout.has_counted<Acc: Owned + Copy>(
-  self,
-  before: Slices<Acc>,
-  after: Slices<Acc>,
-  time: Int,
-) -> Bool {
-  opaque
-  match self {
-    :grid(grid) => every window: Span {
-      if grid.is_window(window) {
-        after.count_in(window) == before.count_in(window) + if window.has(time) { 1 } else { 0 }
-      }
-    }
-    :sessions(_) => any own: Span {
-      @opens(time, own) and any session: Span { after.has_joined(before, own, session) }
-    }
   }
 }

@@ -4,18 +4,41 @@ import sorted { SortedMap }
 
 // A key's place in one schedule. Keys needn't be ordered, so ties go to the lower rank, which has
 // to differ for each key.
-pub type Alarm { rank: Int, time: Int? }
+pub type Alarm { pub readonly rank: Int, pub readonly time: Int? }
 
 pub type Schedule<K: Owned + Copy> { keys: SortedMap<(Int, Int), K> }
+  claim @keys.is_valid()
 
 pub data Due<K: Owned + Copy> { time: Int, key: K }
 
 pub fn Alarm.new(rank: Int) -> Alarm { Alarm { rank, time: none } }
 
-pub fn Schedule.new() -> Schedule<K> { Schedule { keys: SortedMap.new() } }
+pub fn Schedule.new() -> Schedule<K> {
+  claim every time: Int {
+    every rank: Int { result.key_at(time, rank) is none }
+  }
+
+  Schedule { keys: SortedMap.new() }
+}
 
 // Sets an alarm, in place of any time that it had.
 pub fn Schedule.set(edit self, edit alarm: Alarm, take key: K, time: Int) {
+  claim alarm.time == time and alarm.rank == old alarm.rank
+  claim every at: Int {
+    every rank: Int {
+      identical(
+        @key_at(at, rank),
+        if rank == alarm.rank and at == time {
+          some(old key)
+        } else if rank == alarm.rank and old alarm.time == at {
+          none
+        } else {
+          (old self).key_at(at, rank)
+        },
+      )
+    }
+  }
+
   @cancel(edit alarm)
   alarm.time = time
   _ = @keys.put((time, alarm.rank), key)
@@ -33,7 +56,35 @@ pub fn Schedule.cancel(edit self, edit alarm: Alarm) {
 
 // Removes the first key that's due by this time. The caller then has to set or cancel its alarm.
 pub fn Schedule.pop_due(edit self, now: Int) -> Due<K>? {
+  claim if result is some(due) {
+    due.time <= now and any rank: Int { @has_only_lost(old self, due, rank) }
+  } else {
+    identical(self, old self) and every time: Int {
+      every rank: Int { time > now or @key_at(time, rank) is none }
+    }
+  }
+
   if (try @keys.first()).key.0 > now { return none }
   entry = try @keys.pop_first()
-  Due { time: entry.key.0, key: take entry.value }
+  spec popped = entry.key.1
+  due = Due { time: entry.key.0, key: take entry.value }
+  prove @has_only_lost(old self, due, popped)
+  due
+}
+
+// The key whose alarm has this time and rank, if there is one.
+pub spec fn Schedule.key_at(self, time: Int, rank: Int) -> K? {
+  opaque
+  @keys.value_of((time, rank))
+}
+
+pub spec fn Schedule.has_only_lost(self, before: Schedule<K>, due: Due<K>, lost_rank: Int) -> Bool {
+  identical(before.key_at(due.time, lost_rank), some(due.key)) and every time: Int {
+    every rank: Int {
+      identical(
+        @key_at(time, rank),
+        if time == due.time and rank == lost_rank { none } else { before.key_at(time, rank) },
+      )
+    }
+  }
 }

@@ -2,7 +2,9 @@
 // many windows cover it, and a window's total is merged from its slices when it's needed. A
 // session is a single slice.
 
-import sorted { SortedMap }
+part proofs/slices
+
+import sorted { Entry, Iter, SortedMap }
 import ./grid { Span }
 
 // Some events' accumulator, and how many they are.
@@ -31,6 +33,17 @@ fn Total.absorb(edit self, other: Total<Acc>, merge: fn(edit Acc, Acc)) {
 
   @count += other.count
   merge(edit @value, other.value)
+}
+
+fn Total.absorb_all(edit self, slices: Iter<Int, Slice<Acc>>, merge: fn(edit Acc, Acc)) {
+  proved require slices.is_valid() and not slices.is_reversed()
+  claim @count == old @count + events_of(slices.entries())
+
+  for entry in slices {
+    invariant @count + events_of(_rest.entries()) == old @count + events_of(slices.entries())
+
+    @absorb(entry.value.total, merge)
+  }
 }
 
 // The smaller total is merged into the larger, so that a session which keeps a list isn't copied
@@ -182,10 +195,13 @@ pub fn Slices.first_from(self, time: Int) -> Span? {
 
 // Merges the slices of a window that has an event.
 pub fn Slices.total(self, window: Span, merge: fn(edit Acc, Acc)) -> Total<Acc> {
+  claim result.count == @count_in(window)
+
   var inside = @by_start.iter().at_least(window.start).less_than(window.end)
+  proof range_has_the_events(@by_start.entries(), window.start, window.end)
   first = inside.next() else panic("an open window has an event")
   var total = copy first.value.total
-  while inside.next() is some(entry) { total.absorb(entry.value.total, merge) }
+  total.absorb_all(inside, merge)
   total
 }
 
@@ -197,6 +213,16 @@ pub fn Slices.close(
   keep_from: Int,
   merge: fn(edit Acc, Acc),
 ) -> Total<Acc> {
+  proved require @count_in(window) > 0
+  proved require every start: Int {
+    if @has(start) { start >= window.start }
+  }
+
+  claim result.count == (old self).count_in(window)
+  claim every next: Span {
+    if next.start >= keep_from { @count_in(next) == (old self).count_in(next) }
+  }
+
   claim every start: Int {
     @end_of(start) == if start < keep_from { none } else { (old self).end_of(start) }
   }
@@ -204,14 +230,26 @@ pub fn Slices.close(
   // The first slice is moved if it can be, so a window that shares nothing is never copied.
   first = @by_start.first() else panic("an open window has an event")
   first_start = first.key
+  prove first_start < window.end
+  proof range_has_the_events(@by_start.entries(), first_start + 1, window.end)
+  prove @count_in(window)
+    == first.value.total.count + events_between(@by_start.entries(), first_start + 1, window.end)
+  spec rest = @by_start.entries()[1..]
+  prove identical(sorted.entries_above(@by_start.entries(), first_start), rest)
+  prove identical(sorted.entries_from(@by_start.entries(), first_start + 1), rest)
   var total = if first_start < keep_from { @pop_first() } else { first.value.total }
-  for entry in @by_start.iter().greater_than(first_start).less_than(window.end) {
-    total.absorb(entry.value.total, merge)
-  }
+  later = @by_start.iter().greater_than(first_start)
+  proof sorted.ranges_split_at_key(@by_start.entries(), sorted.wrap_key([], first_start))
+  prove identical(later.entries(), rest)
+  total.absorb_all(later.less_than(window.end), merge)
 
   while @by_start.first() is some(entry) and entry.key < keep_from {
     invariant every start: Int {
       start < keep_from or @end_of(start) == (old self).end_of(start)
+    }
+
+    invariant every next: Span {
+      if next.start >= keep_from { @count_in(next) == (old self).count_in(next) }
     }
 
     _ = @pop_first()
@@ -223,61 +261,4 @@ pub fn Slices.close(
 fn Slices.pop_first(edit self) -> Total<Acc> {
   entry = @by_start.pop_first() else panic("there's a first slice")
   take entry.value.total
-}
-
-// The end of the slice that has this start, if there is one.
-pub spec fn Slices.end_of(self, start: Int) -> Int? {
-  opaque
-  @by_start.value_of(start)?.end
-}
-
-pub spec fn Slices.has(self, start: Int) -> Bool { @end_of(start) is not none }
-
-pub spec fn Slices.overlaps(self, start: Int, span: Span) -> Bool {
-  @end_of(start) is some(end) and start < span.end and span.start < end
-}
-
-// The number of events in the slices that start in this window.
-pub spec fn Slices.count_in(self, window: Span) -> Int {
-  opaque
-  @by_start.entries().sum(entry => if window.has(entry.key) { entry.value.total.count } else { 0 })
-}
-
-// Whether only the slice at this start has changed, by this many events.
-pub spec fn Slices.differs_at(self, before: Slices<Acc>, start: Int, added: Int) -> Bool {
-  (every other: Int { other == start or @end_of(other) == before.end_of(other) })
-    and every window: Span {
-      @count_in(window) == before.count_in(window) + if window.has(start) { added } else { 0 }
-    }
-}
-
-// Whether `joined` is the smallest span that holds this one and every slice that overlaps it.
-pub spec fn Slices.joins_into(self, span: Span, joined: Span) -> Bool {
-  joined.holds(span)
-    and (every start: Int {
-      if @overlaps(start, span) {
-        joined.start <= start and @end_of(start) is some(end) and end <= joined.end
-      }
-    })
-    and (joined.start == span.start or @overlaps(joined.start, span))
-    and (joined.end == span.end
-      or any start: Int { @overlaps(start, span) and @end_of(start) == joined.end })
-}
-
-// Whether one event with this span has been added, in a session that replaces those it overlaps.
-pub spec fn Slices.has_joined(self, before: Slices<Acc>, span: Span, session: Span) -> Bool {
-  before.joins_into(span, session)
-    and @end_of(session.start) == session.end
-    and (every start: Int {
-      if start != session.start {
-        @end_of(start) == if session.has(start) { none } else { before.end_of(start) }
-      }
-    })
-    and every window: Span {
-      if window.holds(session) {
-        @count_in(window) == before.count_in(window) + 1
-      } else if not window.overlaps(session) {
-        @count_in(window) == before.count_in(window)
-      }
-    }
 }

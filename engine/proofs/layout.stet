@@ -1,0 +1,209 @@
+// The terms and lemmas of layout.stet's claims. Nothing here is compiled.
+
+part of layout
+
+// Whether an event at this time would open this window, if its key had no others.
+pub spec fn Layout.opens(self, time: Int, window: Span) -> Bool {
+  match self {
+    :grid(grid) => grid.is_window(window) and window.has(time)
+    :sessions(gap) => window.start == time and window.end == time + gap
+  }
+}
+
+// Whether events could have made these slices.
+pub spec fn Layout.fits<Acc: Owned + Copy>(self, slices: Slices<Acc>) -> Bool {
+  every start: Int {
+    if slices.end_of(start) is some(end) { @is_slice(start, end) and @is_in_range(start, end) }
+  }
+}
+
+pub spec fn Layout.is_slice(self, start: Int, end: Int) -> Bool {
+  match self {
+    :grid(grid) => grid.is_slice(start, end)
+      and any window: Span { grid.is_window(window) and window.has(start) }
+    :sessions(gap) => end - start >= gap
+  }
+}
+
+// Whether all of a slice's windows are in range.
+pub spec fn Layout.is_in_range(self, start: Int, end: Int) -> Bool {
+  match self {
+    :grid(grid) => every window: Span {
+      if grid.is_window(window) and window.has(start) { window.is_in_range() }
+    }
+    :sessions(_) => start.abs() <= 1 << 59 and end.abs() <= 1 << 59
+  }
+}
+
+// Whether one more event is counted in each window that has this time, and in no other.
+pub spec fn Layout.has_counted<Acc: Owned + Copy>(
+  self,
+  before: Slices<Acc>,
+  after: Slices<Acc>,
+  time: Int,
+) -> Bool {
+  opaque
+  match self {
+    :grid(grid) => every window: Span {
+      if grid.is_window(window) {
+        after.count_in(window) == before.count_in(window) + if window.has(time) { 1 } else { 0 }
+      }
+    }
+    :sessions(_) => any own: Span {
+      @opens(time, own) and any session: Span { after.has_joined(before, own, session) }
+    }
+  }
+}
+
+// Whether this is one of the layout's windows, and has an event.
+pub spec fn Layout.has_window<Acc: Owned + Copy>(self, slices: Slices<Acc>, window: Span) -> Bool {
+  opaque
+  match self {
+    :grid(grid) => grid.is_window(window)
+      and any start: Int { slices.has(start) and window.has(start) }
+    :sessions(_) => slices.end_of(window.start) == window.end
+  }
+}
+
+// Whether a slice is part of a window that ends at this time or later.
+pub spec fn Layout.lasts_until(self, start: Int, end: Int, time: Int) -> Bool {
+  match self {
+    :grid(grid) => any window: Span {
+      grid.is_window(window) and window.has(start) and window.end >= time
+    }
+    :sessions(_) => end >= time
+  }
+}
+
+pub spec fn Layout.all_last_until<Acc: Owned + Copy>(self, slices: Slices<Acc>, time: Int) -> Bool {
+  opaque
+  every start: Int {
+    if slices.end_of(start) is some(end) { @lasts_until(start, end, time) }
+  }
+}
+
+// Whether an alarm at this time comes soon enough for every window that ends after the horizon, and
+// the slices are just those of the windows that are still to close, of which there's at least one.
+pub spec fn Layout.is_due_at<Acc: Owned + Copy>(
+  self,
+  slices: Slices<Acc>,
+  alarm: Int,
+  horizon: Int,
+) -> Bool {
+  opaque
+  (any window: Span { @has_window(slices, window) and window.end >= alarm })
+    and @all_last_until(slices, alarm)
+    and every window: Span {
+      if @has_window(slices, window) { window.end <= horizon or window.end >= alarm }
+    }
+}
+
+// If no window ends between two times, a slice that lasts until one lasts until the other.
+pub proof fn slices_last_until_next<Acc: Owned + Copy>(
+  layout: Layout,
+  slices: Slices<Acc>,
+  time: Int,
+  later: Int,
+) {
+  require layout.all_last_until(slices, time)
+  require every window: Span {
+    if layout.has_window(slices, window) { window.end < time or window.end >= later }
+  }
+
+  claim layout.all_last_until(slices, later)
+
+  prove every start: Int {
+    if layout is :sessions(_) and slices.end_of(start) is some(end) {
+      layout.has_window(slices, Span { start, end })
+    }
+  }
+}
+
+// Whether the slices have changed only within an event's windows, of which this is the first.
+pub spec fn Layout.has_grown<Acc: Owned + Copy>(
+  self,
+  before: Slices<Acc>,
+  after: Slices<Acc>,
+  first: Span,
+) -> Bool {
+  opaque
+  @has_window(after, first)
+    and (every window: Span {
+      if @has_window(after, window) { @has_window(before, window) or window.end >= first.end }
+    })
+    and every start: Int {
+      if after.end_of(start) is some(end) {
+        before.end_of(start) == end or @lasts_until(start, end, first.end)
+      }
+    }
+}
+
+pub proof fn grid_grows<Acc: Owned + Copy>(
+  layout: Layout,
+  before: Slices<Acc>,
+  after: Slices<Acc>,
+  time: Time,
+) {
+  require layout is :grid(grid)
+    and grid.first_ending_after(time).has(time)
+    and after.differs_at(before, grid.slice_at(time).start, 1)
+    and after.end_of(grid.slice_at(time).start) == grid.slice_at(time).end
+  claim layout is :grid(grid) and layout.has_grown(before, after, grid.first_ending_after(time))
+  claim layout is :grid(grid)
+    and if before.has(grid.slice_at(time).start) {
+      layout.has_window(before, grid.first_ending_after(time))
+    }
+}
+
+pub proof fn session_grows<Acc: Owned + Copy>(
+  layout: Layout,
+  before: Slices<Acc>,
+  after: Slices<Acc>,
+  own: Span,
+  session: Span,
+) {
+  require layout is :sessions(_) and after.has_joined(before, own, session)
+  claim layout.has_grown(before, after, session)
+}
+
+// Bringing a key's alarm forward to the end of an event's first window keeps it soon enough.
+pub proof fn alarm_covers_event<Acc: Owned + Copy>(
+  layout: Layout,
+  before: Slices<Acc>,
+  after: Slices<Acc>,
+  first: Span,
+  alarm: Int?,
+  horizon: Int,
+) {
+  require layout.has_grown(before, after, first)
+  require if alarm is some(time) {
+    layout.is_due_at(before, time, horizon)
+  } else {
+    every start: Int { not before.has(start) }
+  }
+
+  claim layout.is_due_at(after, min(alarm else first.end, first.end), horizon)
+}
+
+pub proof fn windows_are_in_range<Acc: Owned + Copy>(layout: Layout, slices: Slices<Acc>) {
+  require layout.fits(slices)
+  claim every window: Span {
+    if layout.has_window(slices, window) { window.is_in_range() }
+  }
+}
+
+// Nothing is kept past the horizon while a key's alarm isn't due.
+pub proof fn undue_slices_are_open<Acc: Owned + Copy>(
+  layout: Layout,
+  slices: Slices<Acc>,
+  alarm: Int,
+  horizon: Int,
+) {
+  require layout.fits(slices) and layout.is_due_at(slices, alarm, horizon) and alarm > horizon
+  claim layout.all_last_until(slices, horizon + 1)
+  claim any window: Span {
+    layout.has_window(slices, window) and window.is_in_range() and window.end > horizon
+  }
+
+  windows_are_in_range(layout, slices)
+}

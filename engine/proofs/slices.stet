@@ -1,0 +1,99 @@
+// The terms and lemmas of slices.stet's claims. Nothing here is compiled.
+
+part of slices
+
+// The end of the slice that has this start, if there is one.
+pub spec fn Slices.end_of(self, start: Int) -> Int? {
+  opaque
+  @by_start.value_of(start)?.end
+}
+
+pub spec fn Slices.has(self, start: Int) -> Bool { @end_of(start) is not none }
+
+pub spec fn Slices.overlaps(self, start: Int, span: Span) -> Bool {
+  @end_of(start) is some(end) and start < span.end and span.start < end
+}
+
+// The number of events in the slices that start in this window.
+pub spec fn Slices.count_in(self, window: Span) -> Int {
+  opaque
+  events_between(@by_start.entries(), window.start, window.end)
+}
+
+spec fn events_of<Acc: Owned + Copy>(entries: [Entry<Int, Slice<Acc>>]) -> Int {
+  entries.sum(entry => entry.value.total.count)
+}
+
+spec fn events_between<Acc: Owned + Copy>(
+  entries: [Entry<Int, Slice<Acc>>],
+  low: Int,
+  high: Int,
+) -> Int {
+  entries.sum(entry => if low <= entry.key < high { entry.value.total.count } else { 0 })
+}
+
+proof fn range_has_the_events<Acc: Owned + Copy>(
+  entries: [Entry<Int, Slice<Acc>>],
+  low: Int,
+  high: Int,
+) {
+  require sorted.is_ascending(entries)
+  claim events_between(entries, low, high)
+    == events_of(sorted.entries_below(sorted.entries_from(entries, low), high))
+
+  spec from = sorted.entries_from(entries, low)
+  spec below = sorted.entries_below(entries, low)
+  spec inside = sorted.entries_below(from, high)
+  spec above = sorted.entries_from(from, high)
+  sorted.ranges_split_at_key(entries, sorted.wrap_key([], low))
+  sorted.ranges_split_at_key(from, sorted.wrap_key([], high))
+  prove events_between(below, low, high) == 0
+  prove events_between(above, low, high) == 0
+  prove events_between(inside, low, high) == events_of(inside)
+}
+
+// A window has events exactly if a slice starts in it.
+pub proof fn counts_show_slices<Acc: Owned + Copy>(slices: Slices<Acc>, window: Span) {
+  about slices.count_in(window)
+  claim slices.count_in(window) >= 0
+  claim (slices.count_in(window) > 0) == any start: Int { slices.has(start) and window.has(start) }
+}
+
+// Whether only the slice at this start has changed, by this many events.
+pub spec fn Slices.differs_at(self, before: Slices<Acc>, start: Int, added: Int) -> Bool {
+  (every other: Int { other == start or @end_of(other) == before.end_of(other) })
+    and every window: Span {
+      @count_in(window) == before.count_in(window) + if window.has(start) { added } else { 0 }
+    }
+}
+
+// Whether `joined` is the smallest span that holds this one and every slice that overlaps it.
+pub spec fn Slices.joins_into(self, span: Span, joined: Span) -> Bool {
+  joined.holds(span)
+    and (every start: Int {
+      if @overlaps(start, span) {
+        joined.start <= start and @end_of(start) is some(end) and end <= joined.end
+      }
+    })
+    and (joined.start == span.start or @overlaps(joined.start, span))
+    and (joined.end == span.end
+      or any start: Int { @overlaps(start, span) and @end_of(start) == joined.end })
+}
+
+// Whether one event with this span has been added, in a session that replaces those it overlaps.
+pub spec fn Slices.has_joined(self, before: Slices<Acc>, span: Span, session: Span) -> Bool {
+  before.joins_into(span, session)
+    and @end_of(session.start) == session.end
+    and (every start: Int {
+      if start != session.start {
+        @end_of(start) == if session.has(start) { none } else { before.end_of(start) }
+      }
+    })
+    and every window: Span {
+      if window.holds(session) {
+        @count_in(window) == before.count_in(window) + 1
+      } else if not window.overlaps(session) {
+        @count_in(window) == before.count_in(window)
+      }
+    }
+}
