@@ -45,3 +45,58 @@ spec fn State.keeps_only_open_windows(self) -> Bool {
       and @layout.all_last_until(lane.slices, @horizon() + 1)
   }
 }
+
+// The number of events in one of the key's windows, or 0 if it isn't open.
+spec fn State.open_count(self, key: K, window: Span) -> Int {
+  if @is_open(key, window) { @slices_of(key).count_in(window) } else { 0 }
+}
+
+// How many of the outputs are a final result for this key and window, with this count.
+spec fn finals<K: Key + Owned + Copy, Acc: Owned + Copy>(
+  outputs: [Output<K, Acc>],
+  key: K,
+  window: Span,
+  count: Int,
+) -> Int {
+  outputs.count(output => {
+    output is :result(given)
+      and given.timing == :final
+      and given.key == key
+      and given.window.start.micros() == window.start
+      and given.window.end.micros() == window.end
+      and given.count == count
+  })
+}
+
+spec fn has_same_finals<K: Key + Owned + Copy, Acc: Owned + Copy>(
+  now: [Output<K, Acc>],
+  before: [Output<K, Acc>],
+) -> Bool {
+  every key: K {
+    every window: Span {
+      every count: Int {
+        finals(now, key, window, count) == finals(before, key, window, count)
+      }
+    }
+  }
+}
+
+// Whether each open window that's now too late has given one final result, with all of its events,
+// and there's no other. The windows that are left have the events that they had.
+spec fn State.has_closed(self, before: State<K, Event, Acc>) -> Bool {
+  every key: K {
+    every window: Span {
+      events = before.open_count(key, window)
+      is_over = @is_too_late(window.end - 1)
+      @open_count(key, window) == (if is_over { 0 } else { events }) and every count: Int {
+        finals(@outputs, key, window, count)
+          == finals(before.outputs, key, window, count)
+            + if is_over and count == events and events > 0 { 1 } else { 0 }
+      }
+    }
+  }
+}
+
+spec fn State.has_only_reported(self, before: State<K, Event, Acc>) -> Bool {
+  @has_same_events(before) and has_same_finals(@outputs, before.outputs)
+}

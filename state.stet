@@ -140,7 +140,7 @@ fn State.next_window(self, position: Int, time: Time) -> Span? {
 
 fn State.insert(edit self, key: read K, time: Time, take value: Acc) {
   proved require @is_settled() and @can_accept(time)
-  claim @is_settled()
+  claim @is_settled() and has_same_finals(@outputs, old @outputs)
   claim @has_counted(old self, key, time)
 
   spec before = @slices_of(key)
@@ -199,7 +199,9 @@ fn State.set_alarms(edit self, key: read K, position: Int, first_end: Int, unrea
 fn State.advance(edit self, mark: Mark) {
   proved require @is_settled()
   claim @mark == max(old @mark, mark) and @is_settled()
+  claim @has_closed(old self)
 
+  proof open_windows_are_pending(self)
   if mark <= @mark { return }
   @mark = mark
   @most_lanes = max(@most_lanes, @lanes.size)
@@ -208,11 +210,16 @@ fn State.advance(edit self, mark: Mark) {
   while @closing.pop_due(@horizon()) is some(due) {
     invariant @are_alarms_listed() and every key: K { @is_scheduled(key) }
 
+    invariant @has_closed_some(old self)
+
     @close(due.key, due.time)
   }
 
+  spec closed = self
+  proof open_windows_are_pending(closed)
+  prove closed.has_closed(old self)
   while @ending.pop_due(@mark) is some(due) {
-    invariant @is_settled()
+    invariant @has_only_reported(closed)
 
     @report_on_time(due.key, due.time)
   }
@@ -230,6 +237,7 @@ fn State.close(edit self, key: read K, end: Time) {
   proved require every other: K { other == key or @is_listed(other) }
   proved require every rank: Int { not identical(@closing.key_at(end, rank), some(key)) }
   claim @are_alarms_listed() and @is_scheduled(key) and @differs_only_at(old self, key)
+  claim @has_closed_some(old self)
 
   position = @lane_of(key)
   var next = @next_window(position, end - 1)

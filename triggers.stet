@@ -6,10 +6,14 @@ part of windows
 // are counted from the start of 1970. If this is the first call, or the last was in another period,
 // each window that has had an event since its last result gives one. The clock never closes a
 // window, and may be set back.
-pub fn Windows.advance_clock(edit self, now: Moment) { @state.advance_clock(now) }
+pub fn Windows.advance_clock(edit self, now: Moment) {
+  claim @state.has_only_reported(old @state)
+
+  @state.advance_clock(now)
+}
 
 fn State.advance_clock(edit self, now: Moment) {
-  claim @has_same_events(old self)
+  claim @has_only_reported(old self)
 
   length = @options.trigger.every_period else return
   period = now.micros().floor_div(length.micros())
@@ -17,11 +21,11 @@ fn State.advance_clock(edit self, now: Moment) {
   @period = period
 
   while @changed.pop_first() is some(entry) {
-    invariant @has_same_events(old self)
+    invariant @has_only_reported(old self)
 
     position = @lane_of(entry.value)
     for start in @lanes.value_at(position).reports.unreported.keys() {
-      invariant @has_same_events(old self)
+      invariant @has_only_reported(old self)
 
       @report_change(position, @layout.window_from(@lanes.value_at(position).slices, start))
     }
@@ -42,11 +46,11 @@ fn State.is_revising(self, window: Span) -> Bool {
 
 // Gives the results that are due because an event was added at this time, from its first window on.
 fn State.trigger_grid(edit self, position: Int, grid: Grid, first: Span, time: Time) {
-  claim @has_same_events(old self)
+  claim @has_only_reported(old self)
 
   var window = first
   while window.start <= time and @is_revising(window) {
-    invariant @has_same_events(old self)
+    invariant @has_only_reported(old self)
 
     @report_change(position, window)
     window = grid.window_from(window.start + grid.hop)
@@ -56,7 +60,7 @@ fn State.trigger_grid(edit self, position: Int, grid: Grid, first: Span, time: T
   starts = Span { start: window.start, end: time + 1 }
   limit = @options.trigger.every_events
   for start in @lanes.value_at(position).reports.count_in_run(starts, grid.hop, limit) {
-    invariant @has_same_events(old self)
+    invariant @has_only_reported(old self)
 
     @report_change(position, grid.window_from(start))
   }
@@ -64,7 +68,7 @@ fn State.trigger_grid(edit self, position: Int, grid: Grid, first: Span, time: T
 
 // Gives a result if one is due because an event was added to this session.
 fn State.trigger_session(edit self, position: Int, joined: Joined) {
-  claim @has_same_events(old self)
+  claim @has_only_reported(old self)
 
   edit reports = @lanes.value_at(position).reports
   has_enough = @options.trigger.counts_events()
@@ -76,14 +80,14 @@ fn State.trigger_session(edit self, position: Int, joined: Joined) {
 }
 
 fn State.report_change(edit self, position: Int, window: Span) {
-  claim @has_same_events(old self)
+  claim @has_only_reported(old self)
 
   @report(position, window, if window.end > @mark { :early } else { :late })
 }
 
 // Reports the key's window that ends at this time, unless it has grown or closed.
 fn State.report_on_time(edit self, key: read K, end: Time) {
-  claim @has_same_events(old self)
+  claim @has_only_reported(old self)
 
   position = @lane_of(key)
   var next = @next_window(position, max(end - 1, @horizon()))
@@ -101,7 +105,7 @@ fn State.report_on_time(edit self, key: read K, end: Time) {
 
 fn State.report(edit self, position: Int, window: Span, timing: Timing) {
   proved require timing != :final
-  claim @has_same_events(old self)
+  claim @has_only_reported(old self)
 
   @publish(position, window, @lanes.value_at(position).slices.total(window, @merge), timing)
 }
@@ -111,6 +115,22 @@ fn State.publish(edit self, position: Int, span: Span, take total: Total<Acc>, t
   // A result is never called final while an event could still be accepted in its window.
   proved require timing != :final or @is_too_late(span.end - 1)
   claim @has_same_events(old self)
+  claim every key: K {
+    every window: Span {
+      every count: Int {
+        finals(@outputs, key, window, count)
+          == finals(old @outputs, key, window, count)
+            + if timing == :final
+                and @lanes.position(key) == position
+                and window == span
+                and count == old total.count {
+                  1
+                } else {
+                  0
+                }
+      }
+    }
+  }
 
   given = Result {
     key: copy @lanes.key_at(position),
@@ -121,7 +141,14 @@ fn State.publish(edit self, position: Int, span: Span, take total: Total<Acc>, t
   }
 
   edit reports = @lanes.value_at(position).reports
-  reports.withdraw(@layout.starts(span), (take replaced) => @outputs.push(:retraction(replaced)))
+  starts = @layout.starts(span)
+  reports.clear_count(starts)
+  while reports.withdraw(starts) is some(replaced) {
+    invariant has_same_finals(@outputs, old @outputs)
+
+    @outputs.push(:retraction(replaced))
+  }
+
   if timing != :final { reports.stand(span.start, given) }
   @outputs.push(:result(given))
 }

@@ -43,6 +43,7 @@ pub fn Windows.add(edit self, key: read K, time: Moment, event: Event) -> Admiss
   claim (result is :handed_back(_, :too_late)) == (old self).is_too_late(time.micros())
   claim (result == :accepted) == (old @state).can_accept(time.micros())
   claim if result == :accepted { @state.has_counted(old @state, key, time.micros()) }
+  claim has_same_finals(@state.outputs, old @state.outputs)
   claim if result is :handed_back(returned, _) {
     identical(returned, event) and identical(self, old self)
   }
@@ -62,12 +63,15 @@ pub fn Windows.advance_watermark(edit self, time: Moment) {
     :finished => @watermark() == :finished
   }
 
+  claim @state.has_closed(old @state)
+
   @state.advance(time.micros())
 }
 
 // Ends the stream. Every open window gives its final result, and any further event is too late.
 pub fn Windows.finish(edit self) {
   claim @watermark() == :finished and @key_count() == 0
+  claim @state.has_closed(old @state)
 
   @state.advance(stream_end)
 }

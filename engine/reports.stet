@@ -64,11 +64,13 @@ pub fn Reports.has_standing(self, starts: Span) -> Bool { first_in(@standing, st
 
 pub fn Reports.stand(edit self, start: Int, take given: Result) { _ = @standing.put(start, given) }
 
-// Forgets a window, and passes each of its standing results to `retract`.
-pub fn Reports.withdraw(edit self, starts: Span, retract: fn(take Result)) {
+// Forgets a window's unreported events.
+pub fn Reports.clear_count(edit self, starts: Span) {
   while pop_in(edit @unreported, starts) is not none {}
-  while pop_in(edit @standing, starts) is some(given) { retract(given) }
 }
+
+// Removes and returns the earliest of a window's standing results.
+pub fn Reports.withdraw(edit self, starts: Span) -> Result? { pop_in(edit @standing, starts) }
 
 fn first_in<V: Owned>(map: SortedMap<Int, V>, starts: Span) -> Int? {
   var inside = map.iter().at_least(starts.start).less_than(starts.end)

@@ -61,3 +61,56 @@ proof fn settled_keys_are_open<K: Key + Owned + Copy, Event: Owned + Copy, Acc: 
     }
   }
 }
+
+// The number of events in one of the key's windows, or 0 if its alarm has moved past that.
+spec fn State.pending_count(self, key: K, window: Span) -> Int {
+  opaque
+
+  claim result >= 0
+
+  if @layout.has_window(@slices_of(key), window)
+      and @alarm_of(key) is some(alarm)
+      and window.end >= alarm {
+    @slices_of(key).count_in(window)
+  } else {
+    0
+  }
+}
+
+// Whether the only windows that have stopped pending are past the horizon, and gave a final result.
+spec fn State.has_closed_some(self, before: State<K, Event, Acc>) -> Bool {
+  every key: K {
+    every window: Span {
+      events = before.pending_count(key, window)
+      is_closed = @pending_count(key, window) != events
+      (if is_closed {
+        @pending_count(key, window) == 0 and window.end <= @horizon()
+      })
+        and every count: Int {
+          finals(@outputs, key, window, count)
+            == finals(before.outputs, key, window, count)
+              + if is_closed and count == events { 1 } else { 0 }
+        }
+    }
+  }
+}
+
+proof fn open_windows_are_pending<K: Key + Owned + Copy, Event: Owned + Copy, Acc: Owned + Copy>(
+  state: State<K, Event, Acc>,
+) {
+  require state.is_settled()
+  claim every key: K {
+    every window: Span {
+      state.pending_count(key, window) == state.open_count(key, window)
+        and if state.pending_count(key, window) > 0 { window.is_in_range() }
+    }
+  }
+
+  prove every key: K {
+    every window: Span {
+      if state.layout.has_window(state.slices_of(key), window) { window.is_in_range() }
+    }
+  } by {
+    layouts.windows_are_in_range(state.layout, state.slices_of(key))
+  }
+}
