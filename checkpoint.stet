@@ -114,6 +114,7 @@ fn State.restore_key(edit self, take saved: SavedKey<K, Acc>) fails Problem {
   for slice in take slices {
     invariant @lanes.position(key) == position and @differs_only_at(old self, key)
     invariant @alarm_of(key) is none and @layout.all_last_until(@slices_of(key), @horizon() + 1)
+    invariant identical(@reports_of(key), (old self).reports_of(key))
 
     @restore_slice(key, position, slice)
   }
@@ -125,13 +126,13 @@ fn State.restore_key(edit self, take saved: SavedKey<K, Acc>) fails Problem {
   spec scheduled = self
   prove scheduled.is_settled()
   for given in take standing {
-    invariant @has_same_events(scheduled)
+    invariant @has_only_reported(scheduled)
 
     @restore_result(position, given)
   }
 
   for events in unreported {
-    invariant @has_same_events(scheduled)
+    invariant @has_only_reported(scheduled)
 
     start = events.start.micros()
     if @open_window_at(position, start)?.start != start { fail :bad_unreported }
@@ -151,6 +152,7 @@ fn State.restore_slice(edit self, key: read K, position: Int, take slice: SavedS
       and @differs_only_at(old self, key)
       and @alarm_of(key) == (old self).alarm_of(key)
       and @layout.all_last_until(@slices_of(key), @horizon() + 1)
+      and identical(@reports_of(key), (old self).reports_of(key))
   }
 
   span = slice.span.span()
@@ -162,7 +164,8 @@ fn State.restore_slice(edit self, key: read K, position: Int, take slice: SavedS
 
 // A session may have grown since it gave the result.
 fn State.restore_result(edit self, position: Int, take given: Result<K, Acc>) fails Problem {
-  claim @has_same_events(old self)
+  proved require @is_settled()
+  claim if succeeds { @has_only_reported(old self) }
 
   span = given.window.span()
   window = @open_window_at(position, span.start) else fail :bad_result
@@ -176,6 +179,10 @@ fn State.restore_result(edit self, position: Int, take given: Result<K, Acc>) fa
 
 // Returns the key's open window that has this time among its starts.
 fn State.open_window_at(self, position: Int, time: Time) -> Span? {
+  claim if result is some(open) {
+    @is_open_at(position, open) and (@layout is :grid(_) or open.has(time))
+  }
+
   last_time = match @layout {
     :grid(grid) => grid.last_started(time).end - 1
     :sessions(_) => time

@@ -37,11 +37,14 @@ spec fn State.is_open(self, key: K, window: Span) -> Bool {
   @layout.has_window(@slices_of(key), window) and not @is_too_late(window.end - 1)
 }
 
-// Whether every key has an open window, and every slice is part of one.
+// Whether every key has an open window, and every slice, standing result and count is for one.
 spec fn State.keeps_only_open_windows(self) -> Bool {
   opaque
   every key, lane in @lanes {
     (any window: Span { @is_open(key, window) })
+      and (every start: Int {
+        if lane.reports.keeps(start) { @layout.is_needed(lane.slices, start, @horizon() + 1) }
+      })
       and @layout.all_last_until(lane.slices, @horizon() + 1)
   }
 }
@@ -98,5 +101,5 @@ spec fn State.has_closed(self, before: State<K, Event, Acc>) -> Bool {
 }
 
 spec fn State.has_only_reported(self, before: State<K, Event, Acc>) -> Bool {
-  @has_same_events(before) and has_same_finals(@outputs, before.outputs)
+  @is_settled() and @has_same_events(before) and has_same_finals(@outputs, before.outputs)
 }

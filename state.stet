@@ -113,6 +113,7 @@ fn State.open_lane(edit self, key: read K) -> Int {
   claim @lanes.position(key) == result
   claim @differs_only_at(old self, key) and identical(@slices_of(key), (old self).slices_of(key))
   claim @alarm_of(key) == (old self).alarm_of(key)
+    and identical(@reports_of(key), (old self).reports_of(key))
 
   if @lanes.position(key) is some(position) { return position }
   rank = @next_rank
@@ -188,6 +189,7 @@ fn State.set_alarms(edit self, key: read K, position: Int, first_end: Int, unrea
   claim @lanes.position(key) == position and @are_alarms_listed()
   claim @differs_only_at(old self, key) and identical(@slices_of(key), (old self).slices_of(key))
   claim @alarm_of(key) == min((old self).alarm_of(key) else first_end, first_end)
+  claim identical(@reports_of(key), (old self).reports_of(key))
 
   edit lane = @lanes.value_at(position)
   @closing.bring_forward(edit lane.closing, key, first_end)
@@ -209,7 +211,6 @@ fn State.advance(edit self, mark: Mark) {
   // Closing comes first, so that a window doesn't give a result only to retract it in this call.
   while @closing.pop_due(@horizon()) is some(due) {
     invariant @are_alarms_listed() and every key: K { @is_scheduled(key) }
-
     invariant @has_closed_some(old self)
 
     @close(due.key, due.time)
@@ -257,6 +258,12 @@ fn State.close(edit self, key: read K, end: Time) {
   prove if next is some(window) { @layout.is_due_at(slices, window.end, @horizon()) } by {
     if next is some(window) {
       layouts.slices_last_until_next(@layout, slices, end + 1, window.end)
+    }
+  }
+
+  prove every start: Int {
+    if @reports_of(key).keeps(start) {
+      next is some(window) and @layout.is_needed(slices, start, window.end)
     }
   }
 

@@ -13,6 +13,7 @@ pub fn Windows.advance_clock(edit self, now: Moment) {
 }
 
 fn State.advance_clock(edit self, now: Moment) {
+  proved require @is_settled()
   claim @has_only_reported(old self)
 
   length = @options.trigger.every_period else return
@@ -24,8 +25,14 @@ fn State.advance_clock(edit self, now: Moment) {
     invariant @has_only_reported(old self)
 
     position = @lane_of(entry.value)
-    for start in @lanes.value_at(position).reports.unreported.keys() {
-      invariant @has_only_reported(old self)
+    spec listed = self
+    starts = @lanes.value_at(position).reports.unreported.keys()
+    prove every start in starts {
+      @layout.is_needed(@slices_of(entry.value), start, @horizon() + 1)
+    }
+
+    for start in starts {
+      invariant @has_only_reported(listed)
 
       @report_change(position, @layout.window_from(@lanes.value_at(position).slices, start))
     }
@@ -46,20 +53,32 @@ fn State.is_revising(self, window: Span) -> Bool {
 
 // Gives the results that are due because an event was added at this time, from its first window on.
 fn State.trigger_grid(edit self, position: Int, grid: Grid, first: Span, time: Time) {
+  proved require @is_settled()
+    and @layout == :grid(grid)
+    and grid.is_window(first)
+    and first.has(time)
+  proved require every window: Span {
+    if grid.is_window(window) and window.has(time) { @is_open_at(position, window) }
+  }
+
   claim @has_only_reported(old self)
 
   var window = first
   while window.start <= time and @is_revising(window) {
-    invariant @has_only_reported(old self)
+    invariant @has_only_reported(old self) and grid.is_window(window) and window.end > time
 
     @report_change(position, window)
-    window = grid.window_from(window.start + grid.hop)
+    window = grid.window_from(grid.next_start(window.start))
   }
 
   if not @options.trigger.counts_events() { return }
   starts = Span { start: window.start, end: time + 1 }
   limit = @options.trigger.every_events
-  for start in @lanes.value_at(position).reports.count_in_run(starts, grid.hop, limit) {
+  prove every start: Int {
+    if starts.has(start) and grid.is_start(start) { @is_open_at(position, grid.window_from(start)) }
+  }
+
+  for start in @lanes.value_at(position).reports.count_in_run(starts, grid, limit) {
     invariant @has_only_reported(old self)
 
     @report_change(position, grid.window_from(start))
@@ -68,6 +87,7 @@ fn State.trigger_grid(edit self, position: Int, grid: Grid, first: Span, time: T
 
 // Gives a result if one is due because an event was added to this session.
 fn State.trigger_session(edit self, position: Int, joined: Joined) {
+  proved require @is_settled() and @is_open_at(position, joined.session)
   claim @has_only_reported(old self)
 
   edit reports = @lanes.value_at(position).reports
@@ -80,6 +100,7 @@ fn State.trigger_session(edit self, position: Int, joined: Joined) {
 }
 
 fn State.report_change(edit self, position: Int, window: Span) {
+  proved require @is_settled() and @is_open_at(position, window)
   claim @has_only_reported(old self)
 
   @report(position, window, if window.end > @mark { :early } else { :late })
@@ -87,6 +108,7 @@ fn State.report_change(edit self, position: Int, window: Span) {
 
 // Reports the key's window that ends at this time, unless it has grown or closed.
 fn State.report_on_time(edit self, key: read K, end: Time) {
+  proved require @is_settled()
   claim @has_only_reported(old self)
 
   position = @lane_of(key)
@@ -104,7 +126,7 @@ fn State.report_on_time(edit self, key: read K, end: Time) {
 }
 
 fn State.report(edit self, position: Int, window: Span, timing: Timing) {
-  proved require timing != :final
+  proved require timing != :final and @is_settled() and @is_open_at(position, window)
   claim @has_only_reported(old self)
 
   @publish(position, window, @lanes.value_at(position).slices.total(window, @merge), timing)
@@ -114,7 +136,23 @@ fn State.report(edit self, position: Int, window: Span, timing: Timing) {
 fn State.publish(edit self, position: Int, span: Span, take total: Total<Acc>, timing: Timing) {
   // A result is never called final while an event could still be accepted in its window.
   proved require timing != :final or @is_too_late(span.end - 1)
-  claim @has_same_events(old self)
+
+  // Any other is for an open window, and has all of its events so far.
+  proved require 0 <= position < @lanes.size
+  proved require timing == :final
+    or (@is_open_at(position, span)
+      and total.count == @slices_of(@lanes.key_at(position)).count_in(span))
+  claim @has_same_events(old self) and @differs_only_at(old self, @lanes.key_at(position))
+  claim every start: Int {
+    if @lanes.value_at(position).reports.keeps(start) {
+      if @layout.is_named(span, start) {
+        timing != :final and start == span.start
+      } else {
+        (old @lanes).value_at(position).reports.keeps(start)
+      }
+    }
+  }
+
   claim every key: K {
     every window: Span {
       every count: Int {
@@ -143,8 +181,14 @@ fn State.publish(edit self, position: Int, span: Span, take total: Total<Acc>, t
   edit reports = @lanes.value_at(position).reports
   starts = @layout.starts(span)
   reports.clear_count(starts)
+  spec cleared = reports
   while reports.withdraw(starts) is some(replaced) {
     invariant has_same_finals(@outputs, old @outputs)
+    invariant identical(reports.unreported, cleared.unreported)
+    invariant every start: Int {
+      reports.standing_at(start) is none
+        or identical(reports.standing_at(start), cleared.standing_at(start))
+    }
 
     @outputs.push(:retraction(replaced))
   }

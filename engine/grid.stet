@@ -31,6 +31,12 @@ pub fn Grid.through(origin: Time, size: Length, hop: Length) -> Grid {
 
 pub fn Grid.window_from(self, start: Int) -> Span { Span { start, end: start + @size } }
 
+pub fn Grid.next_start(self, start: Int) -> Int {
+  claim result == start + @hop and @is_start(result) == @is_start(start)
+
+  start + @hop
+}
+
 // Returns the last window that starts at or before this time. It may have ended already, if the
 // grid has gaps.
 pub fn Grid.last_started(self, time: Time) -> Span {

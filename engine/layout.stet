@@ -53,6 +53,12 @@ pub fn Layout.slice_reach(self, slice: Span) -> Span? {
 
 // Returns the open window that has this start.
 pub fn Layout.window_from<Acc: Owned + Copy>(self, slices: Slices<Acc>, start: Int) -> Span {
+  claim every window: Span {
+    if @has_window(slices, window) and @is_named(window, start) {
+      @has_window(slices, result) and result.end >= window.end
+    }
+  }
+
   match self {
     :grid(grid) => grid.window_from(start)
     :sessions(_) => slices.first_from(start) else panic("a session starts here")
@@ -112,6 +118,10 @@ pub fn Layout.close<Acc: Owned + Copy>(
 // Returns the times from this window's start until the next one could start. No later window has a
 // slice among them, and a session's include the start of each session that it has grown from.
 pub fn Layout.starts(self, window: Span) -> Span {
+  claim every start: Int {
+    if @is_named(window, start) { result.has(start) }
+  }
+
   match self {
     :grid(grid) => Span { start: window.start, end: window.start + grid.hop }
     :sessions(_) => window

@@ -3,17 +3,32 @@
 part of windows
 
 spec fn State.has_same_events(self, before: State<K, Event, Acc>) -> Bool {
-  every key: K {
-    @lanes.position(key) == before.lanes.position(key)
-      and identical(@slices_of(key), before.slices_of(key))
-      and @lanes.get(key)?.closing == before.lanes.get(key)?.closing
-  }
+  @lanes.size == before.lanes.size
+    and (every position in 0..@lanes.size {
+      @lanes.key_at(position) == before.lanes.key_at(position)
+    })
+    and every key: K {
+      @lanes.position(key) == before.lanes.position(key)
+        and identical(@slices_of(key), before.slices_of(key))
+        and @lanes.get(key)?.closing == before.lanes.get(key)?.closing
+    }
 }
 
 spec fn State.differs_only_at(self, before: State<K, Event, Acc>, key: K) -> Bool {
   every other: K {
     other == key or identical(@lanes.get(other), before.lanes.get(other))
   }
+}
+
+spec fn State.reports_of(self, key: K) -> Reports<Result<K, Acc>> {
+  if @lanes.get(key) is some(lane) { lane.reports } else { Reports.new() }
+}
+
+// Whether the lane at this position has an event in this window, which can still take more.
+spec fn State.is_open_at(self, position: Int, window: Span) -> Bool {
+  0 <= position < @lanes.size
+    and @layout.has_window(@slices_of(@lanes.key_at(position)), window)
+    and window.end > @horizon()
 }
 
 spec fn State.alarm_of(self, key: K) -> Int? {
@@ -33,7 +48,11 @@ spec fn State.are_alarms_listed(self) -> Bool {
 
 spec fn State.is_scheduled(self, key: K) -> Bool {
   if @lanes.get(key) is some(lane) {
-    lane.closing.time is some(alarm) and @layout.is_due_at(lane.slices, alarm, @horizon())
+    lane.closing.time is some(alarm)
+      and @layout.is_due_at(lane.slices, alarm, @horizon())
+      and every start: Int {
+        if lane.reports.keeps(start) { @layout.is_needed(lane.slices, start, alarm) }
+      }
   }
 }
 
@@ -53,6 +72,11 @@ proof fn settled_keys_are_open<K: Key + Owned + Copy, Event: Owned + Copy, Acc: 
   prove every key, lane in state.lanes {
     if state.is_settled() {
       (any window: Span { state.is_open(key, window) })
+        and (every start: Int {
+          if lane.reports.keeps(start) {
+            state.layout.is_needed(lane.slices, start, state.horizon() + 1)
+          }
+        })
         and state.layout.all_last_until(lane.slices, state.horizon() + 1)
     }
   } by {

@@ -119,6 +119,24 @@ pub proof fn slices_last_until_next<Acc: Owned + Copy>(
   }
 }
 
+// Whether a result or a count that's kept at this start is this window's.
+pub spec fn Layout.is_named(self, window: Span, start: Int) -> Bool {
+  if self is :grid(_) { start == window.start } else { window.has(start) }
+}
+
+// Whether what's kept at this start is for a window that has an event, and ends at this time or
+// later.
+pub spec fn Layout.is_needed<Acc: Owned + Copy>(
+  self,
+  slices: Slices<Acc>,
+  start: Int,
+  time: Int,
+) -> Bool {
+  any window: Span {
+    @has_window(slices, window) and window.end >= time and @is_named(window, start)
+  }
+}
+
 // Whether the slices have changed only within an event's windows, of which this is the first.
 pub spec fn Layout.has_grown<Acc: Owned + Copy>(
   self,
@@ -128,6 +146,11 @@ pub spec fn Layout.has_grown<Acc: Owned + Copy>(
 ) -> Bool {
   opaque
   @has_window(after, first)
+    and (every window: Span {
+      if @has_window(before, window) {
+        @has_window(after, window) or (self is :sessions(_) and first.holds(window))
+      }
+    })
     and (every window: Span {
       if @has_window(after, window) { @has_window(before, window) or window.end >= first.end }
     })
@@ -148,6 +171,10 @@ pub proof fn grid_grows<Acc: Owned + Copy>(
     and grid.first_ending_after(time).has(time)
     and after.differs_at(before, grid.slice_at(time).start, 1)
     and after.end_of(grid.slice_at(time).start) == grid.slice_at(time).end
+  claim layout is :grid(grid) and every window: Span {
+    if grid.is_window(window) and window.has(time) { layout.has_window(after, window) }
+  }
+
   claim layout is :grid(grid) and layout.has_grown(before, after, grid.first_ending_after(time))
   claim layout is :grid(grid)
     and if before.has(grid.slice_at(time).start) {
@@ -183,6 +210,11 @@ pub proof fn alarm_covers_event<Acc: Owned + Copy>(
   }
 
   claim layout.is_due_at(after, min(alarm else first.end, first.end), horizon)
+  claim every start: Int {
+    if alarm is some(time) and layout.is_needed(before, start, time) {
+      layout.is_needed(after, start, min(time, first.end))
+    }
+  }
 }
 
 pub proof fn windows_are_in_range<Acc: Owned + Copy>(layout: Layout, slices: Slices<Acc>) {
