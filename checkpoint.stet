@@ -126,13 +126,13 @@ fn State.restore_key(edit self, take saved: SavedKey<K, Acc>) fails Problem {
   spec scheduled = self
   prove scheduled.is_settled()
   for given in take standing {
-    invariant @has_only_reported(scheduled)
+    invariant @is_settled() and @has_same_events(scheduled)
 
     @restore_result(position, given)
   }
 
   for events in unreported {
-    invariant @has_only_reported(scheduled)
+    invariant @is_settled() and @has_same_events(scheduled)
 
     start = events.start.micros()
     if @open_window_at(position, start)?.start != start { fail :bad_unreported }
@@ -165,7 +165,7 @@ fn State.restore_slice(edit self, key: read K, position: Int, take slice: SavedS
 // A session may have grown since it gave the result.
 fn State.restore_result(edit self, position: Int, take given: Result<K, Acc>) fails Problem {
   proved require @is_settled()
-  claim if succeeds { @has_only_reported(old self) }
+  claim if succeeds { @is_settled() and @has_same_events(old self) }
 
   span = given.window.span()
   window = @open_window_at(position, span.start) else fail :bad_result

@@ -101,5 +101,35 @@ spec fn State.has_closed(self, before: State<K, Event, Acc>) -> Bool {
 }
 
 spec fn State.has_only_reported(self, before: State<K, Event, Acc>) -> Bool {
-  @is_settled() and @has_same_events(before) and has_same_finals(@outputs, before.outputs)
+  @is_settled()
+    and @has_same_events(before)
+    and has_same_finals(@outputs, before.outputs)
+    and @is_balanced(before)
+}
+
+// How many more times the outputs give this result than retract it, if it isn't final. A retraction
+// of a final result would make this negative.
+spec fn times_shown<K: Key + Owned + Copy, Acc: Owned + Copy>(
+  outputs: [Output<K, Acc>],
+  given: Result<K, Acc>,
+) -> Int {
+  outputs.count(
+    output => output is :result(other) and identical(other, given) and other.timing != :final
+  ) - outputs.count(output => output is :retraction(other) and identical(other, given))
+}
+
+spec fn State.times_standing(self, given: Result<K, Acc>) -> Int {
+  if identical(@reports_of(given.key).standing_at(given.window.start.micros()), some(given)) {
+    1
+  } else {
+    0
+  }
+}
+
+// Whether applying the new outputs to the results that were standing leaves those that are now.
+spec fn State.is_balanced(self, before: State<K, Event, Acc>) -> Bool {
+  every given: Result<K, Acc> {
+    times_shown(@outputs, given) - times_shown(before.outputs, given)
+      == @times_standing(given) - before.times_standing(given)
+  }
 }

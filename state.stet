@@ -45,6 +45,15 @@ type State<K: Key + Owned + Copy, Event: Owned + Copy, Acc: Owned + Copy> {
   claim @layout == @options.layout()
   claim every _, lane in @lanes { @layout.fits(lane.slices) }
 
+  // A result stands under its own key and start, and a final one never does.
+  claim every key, lane in @lanes {
+    every start: Int {
+      if lane.reports.standing_at(start) is some(given) {
+        given.key == key and given.window.start.micros() == start and given.timing != :final
+      }
+    }
+  }
+
   // No two keys share a rank, and the schedule has nothing but their alarms.
   claim every _, lane in @lanes { lane.closing.rank < @next_rank }
   claim every key, lane in @lanes {
@@ -141,7 +150,7 @@ fn State.next_window(self, position: Int, time: Time) -> Span? {
 
 fn State.insert(edit self, key: read K, time: Time, take value: Acc) {
   proved require @is_settled() and @can_accept(time)
-  claim @is_settled() and has_same_finals(@outputs, old @outputs)
+  claim @is_settled() and has_same_finals(@outputs, old @outputs) and @is_balanced(old self)
   claim @has_counted(old self, key, time)
 
   spec before = @slices_of(key)
@@ -164,7 +173,7 @@ fn State.insert(edit self, key: read K, time: Time, take value: Acc) {
       }
 
       prove @is_scheduled(key)
-      prove @is_settled()
+      prove @is_settled() and @is_balanced(old self)
       @trigger_grid(position, grid, first, time)
     }
     :sessions(gap) => {
@@ -177,7 +186,7 @@ fn State.insert(edit self, key: read K, time: Time, take value: Acc) {
       end = joined.session.end
       @set_alarms(key, position, end, if end > @mark { end } else { none })
       prove @is_scheduled(key)
-      prove @is_settled()
+      prove @is_settled() and @is_balanced(old self)
       @trigger_session(position, joined)
     }
   }
@@ -201,7 +210,7 @@ fn State.set_alarms(edit self, key: read K, position: Int, first_end: Int, unrea
 fn State.advance(edit self, mark: Mark) {
   proved require @is_settled()
   claim @mark == max(old @mark, mark) and @is_settled()
-  claim @has_closed(old self)
+  claim @has_closed(old self) and @is_balanced(old self)
 
   proof open_windows_are_pending(self)
   if mark <= @mark { return }
@@ -211,7 +220,7 @@ fn State.advance(edit self, mark: Mark) {
   // Closing comes first, so that a window doesn't give a result only to retract it in this call.
   while @closing.pop_due(@horizon()) is some(due) {
     invariant @are_alarms_listed() and every key: K { @is_scheduled(key) }
-    invariant @has_closed_some(old self)
+    invariant @has_closed_some(old self) and @is_balanced(old self)
 
     @close(due.key, due.time)
   }
@@ -238,7 +247,7 @@ fn State.close(edit self, key: read K, end: Time) {
   proved require every other: K { other == key or @is_listed(other) }
   proved require every rank: Int { not identical(@closing.key_at(end, rank), some(key)) }
   claim @are_alarms_listed() and @is_scheduled(key) and @differs_only_at(old self, key)
-  claim @has_closed_some(old self)
+  claim @has_closed_some(old self) and @is_balanced(old self)
 
   position = @lane_of(key)
   var next = @next_window(position, end - 1)

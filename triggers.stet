@@ -143,6 +143,7 @@ fn State.publish(edit self, position: Int, span: Span, take total: Total<Acc>, t
     or (@is_open_at(position, span)
       and total.count == @slices_of(@lanes.key_at(position)).count_in(span))
   claim @has_same_events(old self) and @differs_only_at(old self, @lanes.key_at(position))
+  claim @is_balanced(old self)
   claim every start: Int {
     if @lanes.value_at(position).reports.keeps(start) {
       if @layout.is_named(span, start) {
@@ -184,6 +185,15 @@ fn State.publish(edit self, position: Int, span: Span, take total: Total<Acc>, t
   spec cleared = reports
   while reports.withdraw(starts) is some(replaced) {
     invariant has_same_finals(@outputs, old @outputs)
+    invariant every other: Result<K, Acc> {
+      start = other.window.start.micros()
+      was_withdrawn = other.key == given.key
+        and identical(cleared.standing_at(start), some(other))
+        and reports.standing_at(start) is none
+      times_shown(@outputs, other)
+        == times_shown(old @outputs, other) - if was_withdrawn { 1 } else { 0 }
+    }
+
     invariant identical(reports.unreported, cleared.unreported)
     invariant every start: Int {
       reports.standing_at(start) is none

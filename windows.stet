@@ -43,7 +43,7 @@ pub fn Windows.add(edit self, key: read K, time: Moment, event: Event) -> Admiss
   claim (result is :handed_back(_, :too_late)) == (old self).is_too_late(time.micros())
   claim (result == :accepted) == (old @state).can_accept(time.micros())
   claim if result == :accepted { @state.has_counted(old @state, key, time.micros()) }
-  claim has_same_finals(@state.outputs, old @state.outputs)
+  claim has_same_finals(@state.outputs, old @state.outputs) and @state.is_balanced(old @state)
   claim if result is :handed_back(returned, _) {
     identical(returned, event) and identical(self, old self)
   }
@@ -63,7 +63,7 @@ pub fn Windows.advance_watermark(edit self, time: Moment) {
     :finished => @watermark() == :finished
   }
 
-  claim @state.has_closed(old @state)
+  claim @state.has_closed(old @state) and @state.is_balanced(old @state)
 
   @state.advance(time.micros())
 }
@@ -71,13 +71,18 @@ pub fn Windows.advance_watermark(edit self, time: Moment) {
 // Ends the stream. Every open window gives its final result, and any further event is too late.
 pub fn Windows.finish(edit self) {
   claim @watermark() == :finished and @key_count() == 0
-  claim @state.has_closed(old @state)
+  claim @state.has_closed(old @state) and @state.is_balanced(old @state)
 
   @state.advance(stream_end)
 }
 
 // Removes and returns the outputs that are waiting, oldest first.
-pub fn Windows.take_outputs(edit self) -> List<Output<K, Acc>> { replace(edit @state.outputs, []) }
+pub fn Windows.take_outputs(edit self) -> List<Output<K, Acc>> {
+  claim identical(result, old @state.outputs) and @state.outputs.is_empty()
+  claim identical(@state.lanes, old @state.lanes) and @watermark() == (old self).watermark()
+
+  replace(edit @state.outputs, [])
+}
 
 pub fn Windows.watermark(self) -> Watermark { @state.watermark() }
 
