@@ -55,16 +55,33 @@ BadCheckpoint is Shown {
 const most_events = 1 << 62
 
 // Returns a copy of the state, and changes nothing.
-pub fn Windows.checkpoint(self) -> Checkpoint<K, Acc> { @state.checkpoint() }
+pub fn Windows.checkpoint(self) -> Checkpoint<K, Acc> {
+  claim @state.is_saved_in(result)
+
+  @state.checkpoint()
+}
 
 fn State.checkpoint(self) -> Checkpoint<K, Acc> {
+  claim @is_saved_in(result)
+
   var positions = List.filled_by(@lanes.size, position => position)
   positions.sort_by_int(position => @lanes.value_at(position).rank)
+  prove every position in 0..@lanes.size { positions.has(position) }
+  prove every position in positions { 0 <= position < @lanes.size }
+  prove every later in 0..positions.size {
+    every earlier in 0..later { positions[earlier] != positions[later] }
+  }
+
+  keys = positions.map(position => @lanes.value_at(position).saved(@lanes.key_at(position)))
+  prove every i, saved in keys {
+    saved.key == @lanes.key_at(positions[i]) and @lanes.value_at(positions[i]).is_saved_in(saved)
+  }
+
   Checkpoint {
     options: @options,
     watermark: @watermark(),
     period: @period,
-    keys: positions.map(position => @lanes.value_at(position).saved(@lanes.key_at(position))),
+    keys,
     outputs: @outputs,
   }
 }
@@ -75,12 +92,14 @@ pub fn Windows.restore(
   take make: fn(Event) -> Acc,
   take merge: fn(edit Acc, Acc),
 ) -> Windows<K, Event, Acc> fails BadCheckpoint {
+  claim if succeeds { result.state.is_saved_in(old checkpoint) }
+
   var restored = State<K, Event, Acc>.new(checkpoint.options, make, merge)
   restored.mark = checkpoint.watermark.mark()
   restored.period = checkpoint.period
   restored.outputs = take checkpoint.outputs
   for position, saved in take checkpoint.keys {
-    invariant restored.is_settled()
+    invariant restored.is_settled() and restored.has_keys((old checkpoint).keys[..position])
 
     restored.restore_key(saved) catch problem { fail BadCheckpoint { position, problem } }
   }
@@ -89,21 +108,65 @@ pub fn Windows.restore(
 }
 
 fn Lane.saved(self, key: read K) -> SavedKey<K, Acc> {
+  proved require every start: Int {
+    if @reports.standing_at(start) is some(given) { given.window.start.micros() == start }
+  }
+
+  claim result.key == key and @is_saved_in(result)
+
   SavedKey {
     key,
-    slices: @slices.map((span, total) => {
-      SavedSlice { span: open_window(span), count: total.count, value: total.value }
-    }),
+    slices: saved_slices(@slices),
     standing: @reports.standing.values(),
-    unreported: @reports.unreported.iter().map((start, count) => {
-      Unreported { start: open_window(Span { start, end: start }).start, count }
-    }),
+    unreported: saved_counts(@reports),
   }
+}
+
+fn saved_slices<Acc: Owned + Copy>(slices: Slices<Acc>) -> List<SavedSlice<Acc>> {
+  claim has_slices(slices, result)
+
+  list = slices.map((span, total) => {
+    SavedSlice { span: open_window(span), count: total.count, value: total.value }
+  })
+
+  prove list.size == slices.entries().size
+  prove every i, entry in slices.entries() {
+    list[i].span.start.micros() == entry.key
+      and list[i].span.end.micros() == entry.value.end
+      and list[i].count == entry.value.total.count
+      and identical(list[i].value, entry.value.total.value)
+  }
+
+  list
+}
+
+fn saved_counts<K: Owned + Copy, Acc: Owned + Copy>(
+  reports: Reports<Result<K, Acc>>,
+) -> List<Unreported> {
+  claim has_counts(reports, result)
+
+  list = reports.unreported.iter().map((start, count) => {
+    Unreported { start: open_window(Span { start, end: start }).start, count }
+  })
+
+  prove list.size == reports.unreported.entries().size
+  prove every i, entry in reports.unreported.entries() {
+    list[i].start.micros() == entry.key and list[i].count == entry.value
+  }
+
+  list
 }
 
 fn State.restore_key(edit self, take saved: SavedKey<K, Acc>) fails Problem {
   proved require @is_settled()
-  claim if succeeds { @is_settled() }
+  claim if succeeds {
+    @is_settled()
+      and @differs_only_at(old self, old saved.key)
+      and not (old @lanes).has(old saved.key)
+      and @lanes.get(old saved.key) is some(lane)
+      and lane.rank == old @next_rank
+      and lane.is_saved_in(old saved)
+  }
 
   SavedKey { key, slices, standing, unreported } = take saved
   if @lanes.has(key) { fail :repeated_key }
@@ -111,7 +174,9 @@ fn State.restore_key(edit self, take saved: SavedKey<K, Acc>) fails Problem {
   if unreported.sum(events => i128(events.count)) > most_events { fail :too_many_events }
 
   position = @open_lane(key)
-  for slice in take slices {
+  for done, slice in take slices {
+    invariant has_slices(@slices_of(key), (old saved).slices[..done])
+      and @rank_of(key) == old @next_rank
     invariant @lanes.position(key) == position and @differs_only_at(old self, key)
     invariant @alarm_of(key) is none and @layout.all_last_until(@slices_of(key), @horizon() + 1)
     invariant identical(@reports_of(key), (old self).reports_of(key))
@@ -125,21 +190,21 @@ fn State.restore_key(edit self, take saved: SavedKey<K, Acc>) fails Problem {
 
   spec scheduled = self
   prove scheduled.is_settled()
-  for given in take standing {
-    invariant @is_settled() and @has_same_events(scheduled)
+  for done, given in take standing {
+    invariant @is_settled() and @has_same_events(scheduled) and @differs_only_at(old self, key)
+    invariant has_standing(@reports_of(key), (old saved).standing[..done])
+    invariant has_counts(@reports_of(key), [])
 
-    @restore_result(position, given)
+    @restore_result(key, position, given)
   }
 
-  for events in unreported {
-    invariant @is_settled() and @has_same_events(scheduled)
+  spec stood = @reports_of(key).standing
+  for done, events in unreported {
+    invariant @is_settled() and @has_same_events(scheduled) and @differs_only_at(old self, key)
+    invariant identical(@reports_of(key).standing, stood)
+    invariant has_counts(@reports_of(key), unreported[..done])
 
-    start = events.start.micros()
-    if @open_window_at(position, start)?.start != start { fail :bad_unreported }
-    @note_change(key, position)
-    if not @lanes.value_at(position).reports.restore_count(start, events.count) {
-      fail :bad_unreported
-    }
+    @restore_count(key, position, events)
   }
 }
 
@@ -153,6 +218,11 @@ fn State.restore_slice(edit self, key: read K, position: Int, take slice: SavedS
       and @alarm_of(key) == (old self).alarm_of(key)
       and @layout.all_last_until(@slices_of(key), @horizon() + 1)
       and identical(@reports_of(key), (old self).reports_of(key))
+      and @rank_of(key) == (old self).rank_of(key)
+      and @slices_of(key).has_gained((old self).slices_of(key), old slice.span.span(), Total {
+        count: old slice.count,
+        value: old slice.value,
+      })
   }
 
   span = slice.span.span()
@@ -163,18 +233,62 @@ fn State.restore_slice(edit self, key: read K, position: Int, take slice: SavedS
 }
 
 // A session may have grown since it gave the result.
-fn State.restore_result(edit self, position: Int, take given: Result<K, Acc>) fails Problem {
-  proved require @is_settled()
-  claim if succeeds { @is_settled() and @has_same_events(old self) }
+fn State.restore_result(edit self, key: read K, position: Int, take given: Result<K, Acc>)
+    fails Problem {
+  spec start = old given.window.start.micros()
+  spec before = (old self).reports_of(key)
+
+  proved require @is_settled() and @lanes.position(key) == position
+  claim if succeeds {
+    @is_settled()
+      and @has_same_events(old self)
+      and @differs_only_at(old self, key)
+      and identical(@reports_of(key).unreported, before.unreported)
+      and before.standing_at(start) is none
+      and every other: Int {
+        identical(
+          @reports_of(key).standing_at(other),
+          if other == start { some(old given) } else { before.standing_at(other) },
+        )
+      }
+  }
 
   span = given.window.span()
   window = @open_window_at(position, span.start) else fail :bad_result
   fits = if @layout is :sessions(_) { span.start < span.end <= window.end } else { span == window }
-  if not fits or given.key != @lanes.key_at(position) or given.timing == :final { fail :bad_result }
+  if not fits or given.key != key or given.timing == :final { fail :bad_result }
 
   edit reports = @lanes.value_at(position).reports
   if reports.has_standing(@layout.starts(window)) { fail :bad_result }
   reports.stand(span.start, given)
+}
+
+fn State.restore_count(edit self, key: read K, position: Int, events: Unreported) fails Problem {
+  spec before = (old self).reports_of(key)
+
+  proved require @is_settled() and @lanes.position(key) == position
+  claim if succeeds {
+    @is_settled()
+      and @has_same_events(old self)
+      and @differs_only_at(old self, key)
+      and identical(@reports_of(key).standing, before.standing)
+      and not before.has_count(events.start.micros())
+      and every other: Int {
+        @reports_of(key).count_at(other)
+          == if other == events.start.micros() {
+            some(Int(events.count))
+          } else {
+            before.count_at(other)
+          }
+      }
+  }
+
+  start = events.start.micros()
+  if @open_window_at(position, start)?.start != start { fail :bad_unreported }
+  @note_change(key, position)
+  if not @lanes.value_at(position).reports.restore_count(start, events.count) {
+    fail :bad_unreported
+  }
 }
 
 // Returns the key's open window that has this time among its starts.

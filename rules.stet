@@ -133,3 +133,71 @@ spec fn State.is_balanced(self, before: State<K, Event, Acc>) -> Bool {
       == @times_standing(given) - before.times_standing(given)
   }
 }
+
+// Whether the checkpoint has exactly what the state has, with the keys in the order of their ranks.
+// The schedules aren't compared, since they're worked out from the rest.
+spec fn State.is_saved_in(self, saved: Checkpoint<K, Acc>) -> Bool {
+  @options == saved.options
+    and @watermark() == saved.watermark
+    and @period == saved.period
+    and identical(@outputs, saved.outputs)
+    and @has_keys(saved.keys)
+}
+
+spec fn State.has_keys(self, keys: [SavedKey<K, Acc>]) -> Bool {
+  (every saved in keys {
+    @lanes.get(saved.key) is some(lane) and lane.is_saved_in(saved)
+  })
+    and (every key, _ in @lanes {
+      any saved in keys { saved.key == key }
+    })
+    and every later in 0..keys.size {
+      every earlier in 0..later { @rank_of(keys[earlier].key) < @rank_of(keys[later].key) }
+    }
+}
+
+spec fn State.rank_of(self, key: K) -> Int {
+  if @lanes.get(key) is some(lane) { lane.rank } else { @next_rank }
+}
+
+spec fn Lane.is_saved_in(self, saved: SavedKey<K, Acc>) -> Bool {
+  opaque
+  has_slices(@slices, saved.slices)
+    and has_standing(@reports, saved.standing)
+    and has_counts(@reports, saved.unreported)
+}
+
+spec fn has_slices<Acc: Owned + Copy>(slices: Slices<Acc>, list: [SavedSlice<Acc>]) -> Bool {
+  (every saved in list {
+    slices.slice_at(saved.span.start.micros()) is some(slice)
+      and slice.end == saved.span.end.micros()
+      and slice.total.count == saved.count
+      and identical(slice.total.value, saved.value)
+  })
+    and every start: Int {
+      slices.slice_at(start) is none or any saved in list { saved.span.start.micros() == start }
+    }
+}
+
+spec fn has_standing<K: Owned + Copy, Acc: Owned + Copy>(
+  reports: Reports<Result<K, Acc>>,
+  list: [Result<K, Acc>],
+) -> Bool {
+  (every saved in list {
+    identical(reports.standing_at(saved.window.start.micros()), some(saved))
+  })
+    and every start: Int {
+      reports.standing_at(start) is none
+        or any saved in list { saved.window.start.micros() == start }
+    }
+}
+
+spec fn has_counts<K: Owned + Copy, Acc: Owned + Copy>(
+  reports: Reports<Result<K, Acc>>,
+  list: [Unreported],
+) -> Bool {
+  (every saved in list { reports.count_at(saved.start.micros()) == saved.count })
+    and every start: Int {
+      reports.count_at(start) is none or any saved in list { saved.start.micros() == start }
+    }
+}

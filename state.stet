@@ -55,7 +55,7 @@ type State<K: Key + Owned + Copy, Event: Owned + Copy, Acc: Owned + Copy> {
   }
 
   // No two keys share a rank, and the schedule has nothing but their alarms.
-  claim every _, lane in @lanes { lane.closing.rank < @next_rank }
+  claim every _, lane in @lanes { lane.rank == lane.closing.rank < @next_rank }
   claim every key, lane in @lanes {
     every other_key, other in @lanes { key == other_key or lane.closing.rank != other.closing.rank }
   }
@@ -119,7 +119,7 @@ fn State.refusal(self, time: Moment) -> Reason? {
 
 // Returns the position of a key's lane, which lasts until any lane is dropped.
 fn State.open_lane(edit self, key: read K) -> Int {
-  claim @lanes.position(key) == result
+  claim @lanes.position(key) == result and @rank_of(key) == (old self).rank_of(key)
   claim @differs_only_at(old self, key) and identical(@slices_of(key), (old self).slices_of(key))
   claim @alarm_of(key) == (old self).alarm_of(key)
     and identical(@reports_of(key), (old self).reports_of(key))
@@ -196,6 +196,7 @@ fn State.insert(edit self, key: read K, time: Time, take value: Acc) {
 fn State.set_alarms(edit self, key: read K, position: Int, first_end: Int, unreached_end: Int?) {
   proved require @lanes.position(key) == position and @are_alarms_listed()
   claim @lanes.position(key) == position and @are_alarms_listed()
+  claim @rank_of(key) == (old self).rank_of(key)
   claim @differs_only_at(old self, key) and identical(@slices_of(key), (old self).slices_of(key))
   claim @alarm_of(key) == min((old self).alarm_of(key) else first_end, first_end)
   claim identical(@reports_of(key), (old self).reports_of(key))

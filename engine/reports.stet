@@ -103,8 +103,9 @@ pub fn Reports.count_in_session(edit self, session: Span, limit: Int?) -> Bool {
 
 // Returns false if the window already had a count.
 pub fn Reports.restore_count(edit self, start: Int, count: Int) -> Bool {
+  claim result == not (old self).has_count(start)
   claim every other: Int {
-    @has_count(other) == (other == start or (old self).has_count(other))
+    @count_at(other) == if other == start { some(count) } else { (old self).count_at(other) }
   }
 
   @unreported.put(start, count) is none
@@ -186,7 +187,8 @@ fn pop_in<V: Owned>(edit map: SortedMap<Int, V>, starts: Span) -> V? {
 }
 
 pub spec fn Reports.standing_at(self, start: Int) -> Result? { @standing.value_of(start) }
-pub spec fn Reports.has_count(self, start: Int) -> Bool { @unreported.value_of(start) is not none }
+pub spec fn Reports.count_at(self, start: Int) -> Int? { @unreported.value_of(start) }
+pub spec fn Reports.has_count(self, start: Int) -> Bool { @count_at(start) is not none }
 
 // Whether anything is kept for the window that has this start.
 pub spec fn Reports.keeps(self, start: Int) -> Bool {

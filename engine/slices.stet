@@ -57,7 +57,7 @@ fn Total.combine(edit self, take other: Total<Acc>, merge: fn(edit Acc, Acc)) {
 }
 
 pub fn Slices.new() -> Slices<Acc> {
-  claim every start: Int { not result.has(start) }
+  claim every start: Int { not result.has(start) and result.slice_at(start) is none }
   claim every window: Span { result.count_in(window) == 0 }
 
   Slices { by_start: SortedMap.new() }
@@ -121,6 +121,7 @@ fn Slices.insert(edit self, span: Span, take total: Total<Acc>) {
   proved require every start: Int { not @overlaps(start, span) }
   claim @end_of(span.start) == span.end and not (old self).has(span.start)
   claim @differs_at(old self, span.start, old total.count)
+  claim @has_gained(old self, span, old total)
 
   prove not @overlaps(span.start, span)
   _ = @by_start.put(span.start, Slice { end: span.end, total })
@@ -153,7 +154,7 @@ fn Slices.remove(edit self, start: Int) -> Total<Acc> {
 pub fn Slices.append(edit self, span: Span, take total: Total<Acc>) -> Bool {
   proved require span.start < span.end and total.count > 0
   claim if result {
-    @end_of(span.start) == span.end and not (old self).has(span.start)
+    @end_of(span.start) == span.end and @has_gained(old self, span, old total)
   }
 
   claim every start: Int {

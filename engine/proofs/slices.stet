@@ -2,6 +2,9 @@
 
 part of slices
 
+pub spec fn Slices.entries(self) -> List<Entry<Int, Slice<Acc>>> { @by_start.entries() }
+pub spec fn Slices.slice_at(self, start: Int) -> Slice<Acc>? { @by_start.value_of(start) }
+
 // The end of the slice that has this start, if there is one.
 pub spec fn Slices.end_of(self, start: Int) -> Int? {
   opaque
@@ -64,6 +67,17 @@ pub spec fn Slices.differs_at(self, before: Slices<Acc>, start: Int, added: Int)
   (every other: Int { other == start or @end_of(other) == before.end_of(other) })
     and every window: Span {
       @count_in(window) == before.count_in(window) + if window.has(start) { added } else { 0 }
+    }
+}
+
+// Whether this slice is new, and the others are as they were.
+pub spec fn Slices.has_gained(self, before: Slices<Acc>, span: Span, total: Total<Acc>) -> Bool {
+  before.slice_at(span.start) is none
+    and @slice_at(span.start) is some(slice)
+    and slice.end == span.end
+    and identical(slice.total, total)
+    and every start: Int {
+      start == span.start or identical(@slice_at(start), before.slice_at(start))
     }
 }
 
