@@ -2,7 +2,7 @@
 
 pub module
 
-part checkpoint, options, outputs, proofs/state, rules, state, triggers
+part checkpoint, options, outputs, proofs/state, proofs/streams, rules, state, triggers
 
 import bytes { Bytes }
 import json { Json }
@@ -34,6 +34,9 @@ pub fn Windows.new(
   take make: fn(Event) -> Acc,
   take merge: fn(edit Acc, Acc),
 ) -> Windows<K, Event, Acc> {
+  claim result.key_count() == 0 and result.state.outputs.is_empty()
+  claim result.watermark() == :not_set and result.state.options == options
+
   Windows { state: State.new(options, make, merge) }
 }
 
