@@ -2,7 +2,15 @@
 
 pub module
 
-part checkpoint, options, outputs, proofs/state, proofs/streams, rules, state, triggers
+part checkpoint
+part options
+part outputs
+part proofs/sessions
+part proofs/state
+part proofs/streams
+part rules
+part state
+part triggers
 
 import bytes { Bytes }
 import json { Json }
@@ -12,7 +20,7 @@ import ./engine/grid { Grid, Span, Time }
 import ./engine/layout as layouts { Layout }
 import ./engine/reports { Reports }
 import ./engine/schedule { Alarm, Schedule }
-import ./engine/slices { Joined, Slices, Total }
+import ./engine/slices as slicing { Joined, Slices, Total }
 
 // Groups events by key into windows, and keeps an accumulator in place of the events.
 //

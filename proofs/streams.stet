@@ -13,7 +13,7 @@ data Accepted<K: Owned + Copy> { key: K, time: Int }
 fn Windows.run_stream(edit self, steps: [Step<K, Event>]) -> List<Accepted<K>> {
   proved require @key_count() == 0 and @state.outputs.is_empty()
 
-  // Each tumbling or hopping window that has an accepted event gives one final result, which counts
+  // Each window that has an accepted event gives one final result, which counts
   // just those events, and there are no others. This doesn't depend on the order of the steps.
   claim @state.matches_batch(result) and @watermark() == :finished
   claim @state.options == old @state.options
@@ -24,13 +24,20 @@ fn Windows.run_stream(edit self, steps: [Step<K, Event>]) -> List<Accepted<K>> {
   var accepted = List<Accepted<K>>()
   for step in steps {
     invariant @state.matches_batch(accepted)
+    invariant if @state.layout is :sessions(gap) {
+      every key: K { has_sessions(accepted, key, gap) }
+    }
+
     invariant every given: Result<K, Acc> {
       times_shown(@state.outputs, given) == @state.times_standing(given)
     }
 
+    spec before = @state
     match step {
       :add(key, time, event) => if @add(key, time, event) is :accepted {
-        accepted.push(Accepted { key, time: time.micros() })
+        added = Accepted { key, time: time.micros() }
+        proof event_matches_batch(before, @state, accepted, added)
+        accepted.push(added)
       }
       :watermark(time) => @advance_watermark(time)
       :clock(time) => @advance_clock(time)
@@ -41,23 +48,69 @@ fn Windows.run_stream(edit self, steps: [Step<K, Event>]) -> List<Accepted<K>> {
   accepted
 }
 
-// Whether each of a grid's windows has the accepted events that are in it: in its one final result
-// if it's over, and otherwise in its slices.
+// Whether each window has the events that a batch would give it: in its one final result if it's
+// over, and otherwise in its slices.
 spec fn State.matches_batch(self, accepted: [Accepted<K>]) -> Bool {
-  if @layout is :grid(grid) {
-    every key: K {
-      every window: Span {
-        events = if grid.is_window(window) { events_in(accepted, key, window) } else { 0 }
-        is_over = @is_too_late(window.end - 1)
-        @open_count(key, window) == (if is_over { 0 } else { events }) and every count: Int {
-          finals(@outputs, key, window, count)
-            == if is_over and count == events and events > 0 { 1 } else { 0 }
-        }
+  every key: K {
+    every window: Span {
+      events = @batch_count(accepted, key, window)
+      is_over = @is_too_late(window.end - 1)
+      @open_count(key, window) == (if is_over { 0 } else { events }) and every count: Int {
+        finals(@outputs, key, window, count)
+          == if is_over and count == events and events > 0 { 1 } else { 0 }
       }
     }
   }
 }
 
+// The number of accepted events in this window, or 0 if it isn't one of the key's windows.
+spec fn State.batch_count(self, accepted: [Accepted<K>], key: K, window: Span) -> Int {
+  is_window = match @layout {
+    :grid(grid) => grid.is_window(window)
+    :sessions(gap) => is_session(accepted, key, gap, window)
+  }
+
+  if is_window { events_in(accepted, key, window) } else { 0 }
+}
+
 spec fn events_in<K: Key + Owned + Copy>(accepted: [Accepted<K>], key: K, window: Span) -> Int {
+  opaque
   accepted.count(event => event.key == key and window.has(event.time))
+}
+
+proof fn event_matches_batch<K: Key + Owned + Copy, Event: Owned + Copy, Acc: Owned + Copy>(
+  before: State<K, Event, Acc>,
+  after: State<K, Event, Acc>,
+  accepted: [Accepted<K>],
+  added: Accepted<K>,
+) {
+  require after.options == before.options
+    and after.mark == before.mark
+    and not before.is_too_late(added.time)
+  require after.has_counted(before, added.key, added.time)
+    and has_same_finals(after.outputs, before.outputs)
+  require before.keeps_only_open_windows() and before.matches_batch(accepted)
+  require if before.layout is :sessions(gap) {
+    every key: K { has_sessions(accepted, key, gap) }
+  }
+
+  claim after.matches_batch(accepted + [added])
+  claim if before.layout is :sessions(gap) {
+    every key: K { has_sessions(accepted + [added], key, gap) }
+  }
+
+  match before.layout {
+    :grid(_) => one_more_event(accepted, added, 0)
+    :sessions(gap) => prove every own: Span {
+      every joined: Span {
+        if before.layout.opens(added.time, own)
+            and after.slices_of(added.key).has_joined(before.slices_of(added.key), own, joined) {
+          after.matches_batch(accepted + [added])
+            and every key: K { has_sessions(accepted + [added], key, gap) }
+        }
+      }
+    } by {
+      join_matches_batch(before, after, accepted, added, gap, own, joined)
+    }
+  }
 }

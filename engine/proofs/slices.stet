@@ -111,3 +111,14 @@ pub spec fn Slices.has_joined(self, before: Slices<Acc>, span: Span, session: Sp
       }
     }
 }
+
+pub proof fn counts_split<Acc: Owned + Copy>(
+  slices: Slices<Acc>,
+  whole: Span,
+  first: Span,
+  rest: Span,
+) {
+  require whole.start == first.start <= first.end
+    and first.end == rest.start <= rest.end == whole.end
+  claim slices.count_in(whole) == slices.count_in(first) + slices.count_in(rest)
+}
