@@ -108,10 +108,7 @@ pub fn Windows.restore(
 }
 
 fn Lane.saved(self, key: read K) -> SavedKey<K, Acc> {
-  proved require every start: Int {
-    if @reports.standing_at(start) is some(given) { given.window.start.micros() == start }
-  }
-
+  proved require stand_at_their_starts(@reports)
   claim result.key == key and @is_saved_in(result)
 
   SavedKey {

@@ -61,6 +61,7 @@ spec fn finals<K: Key + Owned + Copy, Acc: Owned + Copy>(
   window: Span,
   count: Int,
 ) -> Int {
+  opaque
   outputs.count(output => {
     output is :result(given)
       and given.timing == :final
@@ -113,24 +114,26 @@ spec fn times_shown<K: Key + Owned + Copy, Acc: Owned + Copy>(
   outputs: [Output<K, Acc>],
   given: Result<K, Acc>,
 ) -> Int {
+  opaque
   outputs.count(
     output => output is :result(other) and identical(other, given) and other.timing != :final
   ) - outputs.count(output => output is :retraction(other) and identical(other, given))
 }
 
-spec fn State.times_standing(self, given: Result<K, Acc>) -> Int {
-  if identical(@reports_of(given.key).standing_at(given.window.start.micros()), some(given)) {
-    1
-  } else {
-    0
-  }
+spec fn times_standing<K: Key + Owned + Copy, Acc: Owned + Copy>(
+  standing: SortedMap<Int, Result<K, Acc>>,
+  given: Result<K, Acc>,
+) -> Int {
+  opaque
+  if identical(standing.value_of(given.window.start.micros()), some(given)) { 1 } else { 0 }
 }
 
 // Whether applying the new outputs to the results that were standing leaves those that are now.
 spec fn State.is_balanced(self, before: State<K, Event, Acc>) -> Bool {
   every given: Result<K, Acc> {
     times_shown(@outputs, given) - times_shown(before.outputs, given)
-      == @times_standing(given) - before.times_standing(given)
+      == times_standing(@reports_of(given.key).standing, given)
+        - times_standing(before.reports_of(given.key).standing, given)
   }
 }
 

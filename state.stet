@@ -153,43 +153,60 @@ fn State.insert(edit self, key: read K, time: Time, take value: Acc) {
   claim @is_settled() and has_same_finals(@outputs, old @outputs) and @is_balanced(old self)
   claim @has_counted(old self, key, time)
 
+  match @layout {
+    :grid(grid) => @insert_in_grid(key, grid, time, value)
+    :sessions(gap) => @insert_in_session(key, Span { start: time, end: time + gap }, value)
+  }
+}
+
+fn State.insert_in_grid(edit self, key: read K, grid: Grid, time: Time, take value: Acc) {
+  proved require @is_settled() and @layout == :grid(grid) and @can_accept(time)
+  claim @is_settled() and has_same_finals(@outputs, old @outputs) and @is_balanced(old self)
+  claim @has_counted(old self, key, time)
+
   spec before = @slices_of(key)
-  spec alarm = @alarm_of(key)
+  position = @open_lane(key)
+  @note_change(key, position)
+  first = grid.first_ending_after(time)
+  slice = grid.slice_at(time)
+  proof layouts.slice_is_new_or_same(@layout, before, slice)
+  edit slices = @lanes.value_at(position).slices
+  is_new = slices.add(slice, value, @merge)
+  spec after = slices
+  proof layouts.grid_grows(@layout, before, after, time)
+  prove @layout.has_counted(before, after, time) and @layout.fits(after)
+  prove if not is_new {
+    (old self).alarm_of(key) is some(alarm) and alarm <= first.end
+  }
+
+  if is_new {
+    ahead = grid.first_ending_after(max(time, @mark))
+    @set_alarms(key, position, first.end, if ahead.start <= time { ahead.end } else { none })
+  }
+
+  proof event_keeps_settled(old self, self, key, first)
+  @trigger_grid(position, grid, first, time)
+}
+
+// Takes the session that the event would have by itself.
+fn State.insert_in_session(edit self, key: read K, own: Span, take value: Acc) {
+  proved require @is_settled() and @layout is :sessions(_) and @layout.opens(own.start, own)
+  proved require own.is_in_range() and own.start >= @horizon()
+  claim @is_settled() and has_same_finals(@outputs, old @outputs) and @is_balanced(old self)
+  claim @has_counted(old self, key, own.start)
+
+  spec before = @slices_of(key)
   position = @open_lane(key)
   @note_change(key, position)
   edit slices = @lanes.value_at(position).slices
-  match @layout {
-    :grid(grid) => {
-      first = grid.first_ending_after(time)
-      is_new = slices.add(grid.slice_at(time), value, @merge)
-      spec after = slices
-      proof layouts.grid_grows(@layout, before, after, time)
-      proof layouts.alarm_covers_event(@layout, before, after, first, alarm, @horizon())
-      prove @layout.has_counted(before, after, time)
-      prove if not is_new { alarm is some(at) and at <= first.end }
-      if is_new {
-        ahead = grid.first_ending_after(max(time, @mark))
-        @set_alarms(key, position, first.end, if ahead.start <= time { ahead.end } else { none })
-      }
-
-      prove @is_scheduled(key)
-      prove @is_settled() and @is_balanced(old self)
-      @trigger_grid(position, grid, first, time)
-    }
-    :sessions(gap) => {
-      own = Span { start: time, end: time + gap }
-      joined = slices.join(own, value, @merge)
-      spec after = slices
-      proof layouts.session_grows(@layout, before, after, own, joined.session)
-      proof layouts.alarm_covers_event(@layout, before, after, joined.session, alarm, @horizon())
-      prove @layout.has_counted(before, after, time)
-      end = joined.session.end
-      @set_alarms(key, position, end, if end > @mark { end } else { none })
-      prove @is_scheduled(key)
-      prove @is_settled() and @is_balanced(old self)
-      @trigger_session(position, joined)
-    }
-  }
+  joined = slices.join(own, value, @merge)
+  spec after = slices
+  proof layouts.session_grows(@layout, before, after, own, joined.session)
+  prove @layout.has_counted(before, after, own.start) and @layout.fits(after)
+  end = joined.session.end
+  @set_alarms(key, position, end, if end > @mark { end } else { none })
+  proof event_keeps_settled(old self, self, key, joined.session)
+  @trigger_session(position, joined)
 }
 
 // Takes the end of an event's first window, and of its first that the watermark hasn't reached.
@@ -253,36 +270,65 @@ fn State.close(edit self, key: read K, end: Time) {
   position = @lane_of(key)
   var next = @next_window(position, end - 1)
   if next is some(window) and window.end == end {
-    total = @layout.close(edit @lanes.value_at(position).slices, window, @merge)
-    @publish(position, window, total, :final)
+    @give_final(key, position, window)
     next = @next_window(position, end)
+  } else {
+    proof layouts.slices_last_until_next(@layout, @slices_of(key), end, end + 1)
   }
 
-  spec slices = @slices_of(key)
-  prove @layout.all_last_until(slices, end + 1) by {
-    if not @layout.all_last_until(slices, end + 1) {
-      layouts.slices_last_until_next(@layout, slices, end, end + 1)
+  prove @has_passed(old self, key, end)
+  spec passed = self
+  @move_alarm(key, position, next?.end)
+  proof alarm_moves_on(old self, passed, self, key, end, next)
+  prove every other: K {
+    every window: Span {
+      other == key or @pending_count(other, window) == (old self).pending_count(other, window)
     }
   }
+}
 
-  prove if next is some(window) { @layout.is_due_at(slices, window.end, @horizon()) } by {
-    if next is some(window) {
-      layouts.slices_last_until_next(@layout, slices, end + 1, window.end)
-    }
+fn State.give_final(edit self, key: read K, position: Int, window: Span) {
+  proved require @lanes.position(key) == position and @layout.has_window(@slices_of(key), window)
+  proved require @is_too_late(window.end - 1)
+    and @alarm_of(key) == window.end
+    and @is_scheduled(key)
+  claim @lanes.position(key) == position and @differs_only_at(old self, key)
+  claim @lanes.get(key)?.closing == (old @lanes).get(key)?.closing
+  claim @has_passed(old self, key, window.end) and @is_balanced(old self)
+  claim has_final_if(
+    @outputs,
+    old @outputs,
+    true,
+    key,
+    window,
+    (old self).slices_of(key).count_in(window),
+  )
+
+  proof layouts.windows_are_in_range(@layout, @slices_of(key))
+  proof layouts.ends_differ(@layout, @slices_of(key), window)
+  total = @layout.close(edit @lanes.value_at(position).slices, window, @merge)
+  proof lane_keeps_balance(old self, self, key)
+  @publish(position, window, total, :final)
+}
+
+// Sets the key's alarm for the end of its next window, or drops the key if it has none.
+fn State.move_alarm(edit self, key: read K, position: Int, next_end: Int?) {
+  proved require @lanes.position(key) == position
+    and every other: K { other == key or @is_listed(other) }
+  proved require every time: Int {
+    every rank: Int { not identical(@closing.key_at(time, rank), some(key)) }
   }
 
-  prove every start: Int {
-    if @reports_of(key).keeps(start) {
-      next is some(window) and @layout.is_needed(slices, start, window.end)
-    }
+  claim @are_alarms_listed() and @differs_only_at(old self, key) and @alarm_of(key) == next_end
+  claim if next_end is none {
+    not @lanes.has(key)
+  } else {
+    identical(@slices_of(key), (old self).slices_of(key))
+      and identical(@reports_of(key), (old self).reports_of(key))
   }
-
-  prove @differs_only_at(old self, key)
-    and @alarm_of(key) == end
-    and @lanes.position(key) == position
 
   edit lane = @lanes.value_at(position)
-  if next is some(window) { return @closing.set(edit lane.closing, key, window.end) }
+  if next_end is some(end) { return @closing.set(edit lane.closing, key, end) }
   @ending.cancel(edit lane.ending)
   _ = @changed.remove(lane.rank)
   @lanes.swap_remove(key)

@@ -78,7 +78,10 @@ fn State.trigger_grid(edit self, position: Int, grid: Grid, first: Span, time: T
     if starts.has(start) and grid.is_start(start) { @is_open_at(position, grid.window_from(start)) }
   }
 
-  for start in @lanes.value_at(position).reports.count_in_run(starts, grid, limit) {
+  spec revised = self
+  due = @lanes.value_at(position).reports.count_in_run(starts, grid, limit)
+  proof counts_keep_settled(revised, self, @lanes.key_at(position))
+  for start in due {
     invariant @has_only_reported(old self)
 
     @report_change(position, grid.window_from(start))
@@ -94,6 +97,7 @@ fn State.trigger_session(edit self, position: Int, joined: Joined) {
   has_enough = @options.trigger.counts_events()
     and reports.count_in_session(joined.session, @options.trigger.every_events)
   is_outdated = joined.is_bridge and reports.has_standing(joined.session)
+  proof counts_keep_settled(old self, self, @lanes.key_at(position))
   if has_enough or is_outdated or @is_revising(joined.session) {
     @report_change(position, joined.session)
   }
@@ -138,7 +142,7 @@ fn State.publish(edit self, position: Int, span: Span, take total: Total<Acc>, t
   proved require timing != :final or @is_too_late(span.end - 1)
 
   // Any other is for an open window, and has all of its events so far.
-  proved require 0 <= position < @lanes.size
+  proved require 0 <= position < @lanes.size and span.start < span.end
   proved require timing == :final
     or (@is_open_at(position, span)
       and total.count == @slices_of(@lanes.key_at(position)).count_in(span))
@@ -154,22 +158,14 @@ fn State.publish(edit self, position: Int, span: Span, take total: Total<Acc>, t
     }
   }
 
-  claim every key: K {
-    every window: Span {
-      every count: Int {
-        finals(@outputs, key, window, count)
-          == finals(old @outputs, key, window, count)
-            + if timing == :final
-                and @lanes.position(key) == position
-                and window == span
-                and count == old total.count {
-                  1
-                } else {
-                  0
-                }
-      }
-    }
-  }
+  claim has_final_if(
+    @outputs,
+    old @outputs,
+    timing == :final,
+    @lanes.key_at(position),
+    span,
+    old total.count,
+  )
 
   given = Result {
     key: copy @lanes.key_at(position),
@@ -182,27 +178,71 @@ fn State.publish(edit self, position: Int, span: Span, take total: Total<Acc>, t
   edit reports = @lanes.value_at(position).reports
   starts = @layout.starts(span)
   reports.clear_count(starts)
-  spec cleared = reports
-  while reports.withdraw(starts) is some(replaced) {
-    invariant has_same_finals(@outputs, old @outputs)
-    invariant every other: Result<K, Acc> {
-      start = other.window.start.micros()
-      was_withdrawn = other.key == given.key
-        and identical(cleared.standing_at(start), some(other))
-        and reports.standing_at(start) is none
-      times_shown(@outputs, other)
-        == times_shown(old @outputs, other) - if was_withdrawn { 1 } else { 0 }
-    }
+  retract(edit reports, edit @outputs, starts)
+  give(edit reports, edit @outputs, given)
+  proof lane_keeps_balance(old self, self, @lanes.key_at(position))
+}
 
-    invariant identical(reports.unreported, cleared.unreported)
-    invariant every start: Int {
-      reports.standing_at(start) is none
-        or identical(reports.standing_at(start), cleared.standing_at(start))
-    }
-
-    @outputs.push(:retraction(replaced))
+// Retracts a window's standing results, earliest first.
+fn retract<K: Key + Owned + Copy, Acc: Owned + Copy>(
+  edit reports: Reports<Result<K, Acc>>,
+  edit outputs: List<Output<K, Acc>>,
+  starts: Span,
+) {
+  proved require stand_at_their_starts(reports)
+  claim identical(reports.unreported, old reports.unreported)
+  claim has_same_finals(outputs, old outputs)
+    and are_in_step(outputs, reports, old outputs, old reports)
+  claim every start: Int {
+    identical(
+      reports.standing_at(start),
+      if starts.has(start) { none } else { (old reports).standing_at(start) },
+    )
   }
 
-  if timing != :final { reports.stand(span.start, given) }
-  @outputs.push(:result(given))
+  while reports.withdraw(starts) is some(replaced) {
+    invariant identical(reports.unreported, old reports.unreported)
+    invariant has_same_finals(outputs, old outputs)
+      and are_in_step(outputs, reports, old outputs, old reports)
+    invariant every start: Int {
+      identical(reports.standing_at(start), (old reports).standing_at(start))
+        or (starts.has(start) and reports.standing_at(start) is none)
+    }
+
+    outputs.push(:retraction(replaced))
+  }
+}
+
+// Gives a result, which then stands unless it's final.
+fn give<K: Key + Owned + Copy, Acc: Owned + Copy>(
+  edit reports: Reports<Result<K, Acc>>,
+  edit outputs: List<Output<K, Acc>>,
+  take given: Result<K, Acc>,
+) {
+  spec start = old given.window.start.micros()
+
+  proved require reports.standing_at(given.window.start.micros()) is none
+  claim identical(reports.unreported, old reports.unreported)
+  claim are_in_step(outputs, reports, old outputs, old reports)
+  claim has_final_if(
+    outputs,
+    old outputs,
+    old given.timing == :final,
+    old given.key,
+    old given.window.span(),
+    old given.count,
+  )
+  claim every other: Int {
+    identical(
+      reports.standing_at(other),
+      if other == start and old given.timing != :final {
+        some(old given)
+      } else {
+        (old reports).standing_at(other)
+      },
+    )
+  }
+
+  if given.timing != :final { reports.stand(given.window.start.micros(), given) }
+  outputs.push(:result(given))
 }

@@ -138,3 +138,174 @@ proof fn open_windows_are_pending<K: Key + Owned + Copy, Event: Owned + Copy, Ac
     layouts.windows_are_in_range(state.layout, state.slices_of(key))
   }
 }
+
+spec fn stand_at_their_starts<K: Owned + Copy, Acc: Owned + Copy>(
+  reports: Reports<Result<K, Acc>>,
+) -> Bool {
+  every start: Int {
+    if reports.standing_at(start) is some(given) { given.window.start.micros() == start }
+  }
+}
+
+// `is_balanced`, for one key's results.
+spec fn are_in_step<K: Key + Owned + Copy, Acc: Owned + Copy>(
+  outputs: [Output<K, Acc>],
+  reports: Reports<Result<K, Acc>>,
+  old_outputs: [Output<K, Acc>],
+  old_reports: Reports<Result<K, Acc>>,
+) -> Bool {
+  every given: Result<K, Acc> {
+    times_shown(outputs, given) - times_shown(old_outputs, given)
+      == times_standing(reports.standing, given) - times_standing(old_reports.standing, given)
+  }
+}
+
+// Whether the only new final result is this one, or there's none if `is_final` is false.
+spec fn has_final_if<K: Key + Owned + Copy, Acc: Owned + Copy>(
+  now: [Output<K, Acc>],
+  before: [Output<K, Acc>],
+  is_final: Bool,
+  own_key: K,
+  own_window: Span,
+  own_count: Int,
+) -> Bool {
+  every key: K {
+    every window: Span {
+      every count: Int {
+        is_new = is_final and key == own_key and window == own_window and count == own_count
+        finals(now, key, window, count)
+          == finals(before, key, window, count) + if is_new { 1 } else { 0 }
+      }
+    }
+  }
+}
+
+// A lane has no other key's results.
+proof fn lane_keeps_balance<K: Key + Owned + Copy, Event: Owned + Copy, Acc: Owned + Copy>(
+  before: State<K, Event, Acc>,
+  after: State<K, Event, Acc>,
+  key: K,
+) {
+  require after.differs_only_at(before, key)
+  require are_in_step(after.outputs, after.reports_of(key), before.outputs, before.reports_of(key))
+  claim after.is_balanced(before)
+
+  prove every given: Result<K, Acc> {
+    if given.key != key {
+      times_standing(after.reports_of(key).standing, given) == 0
+        and times_standing(before.reports_of(key).standing, given) == 0
+    }
+  }
+}
+
+// Counting events in a key's open windows breaks no rule.
+proof fn counts_keep_settled<K: Key + Owned + Copy, Event: Owned + Copy, Acc: Owned + Copy>(
+  before: State<K, Event, Acc>,
+  after: State<K, Event, Acc>,
+  key: K,
+) {
+  require before.is_settled() and after.options == before.options and after.mark == before.mark
+  require identical(after.closing, before.closing) and identical(after.outputs, before.outputs)
+  require after.has_same_events(before) and after.differs_only_at(before, key)
+  require identical(after.reports_of(key).standing, before.reports_of(key).standing)
+  require every start: Int {
+    if after.reports_of(key).has_count(start) {
+      before.reports_of(key).has_count(start)
+        or before.layout.is_needed(before.slices_of(key), start, before.horizon() + 1)
+    }
+  }
+
+  claim after.has_only_reported(before)
+
+  lane_keeps_balance(before, after, key)
+}
+
+// Nor does adding an event, if the key's alarm is brought forward to its first window's end.
+proof fn event_keeps_settled<K: Key + Owned + Copy, Event: Owned + Copy, Acc: Owned + Copy>(
+  before: State<K, Event, Acc>,
+  after: State<K, Event, Acc>,
+  key: K,
+  first: Span,
+) {
+  require before.is_settled() and after.options == before.options and after.mark == before.mark
+  require after.differs_only_at(before, key) and identical(after.outputs, before.outputs)
+  require identical(after.reports_of(key), before.reports_of(key))
+  require before.layout.has_grown(before.slices_of(key), after.slices_of(key), first)
+  require first.end > before.horizon() and after.are_alarms_listed()
+  require after.alarm_of(key) == min(before.alarm_of(key) else first.end, first.end)
+  claim after.is_settled() and after.is_balanced(before)
+
+  layouts.alarm_covers_event(
+    before.layout,
+    before.slices_of(key),
+    after.slices_of(key),
+    first,
+    before.alarm_of(key),
+    before.horizon(),
+  )
+  prove after.is_scheduled(key)
+  lane_keeps_balance(before, after, key)
+}
+
+// Whether the key has lost nothing but its windows that end by this time.
+spec fn State.has_passed(self, before: State<K, Event, Acc>, key: K, end: Int) -> Bool {
+  slices = @slices_of(key)
+  @layout.all_last_until(slices, end + 1)
+    and (every start: Int {
+      if @reports_of(key).keeps(start) { @layout.is_needed(slices, start, end + 1) }
+    })
+    and every window: Span {
+      if window.end > end {
+        @layout.has_window(slices, window) == @layout.has_window(before.slices_of(key), window)
+          and if @layout.has_window(slices, window) {
+            slices.count_in(window) == before.slices_of(key).count_in(window)
+          }
+      }
+    }
+}
+
+// Once a key has passed its alarm's time, moving that to its next window's end loses no window.
+proof fn alarm_moves_on<K: Key + Owned + Copy, Event: Owned + Copy, Acc: Owned + Copy>(
+  before: State<K, Event, Acc>,
+  passed: State<K, Event, Acc>,
+  after: State<K, Event, Acc>,
+  key: K,
+  end: Int,
+  next: Span?,
+) {
+  spec slices = passed.slices_of(key)
+
+  require before.options == passed.options == after.options
+    and before.mark == passed.mark == after.mark
+  require before.alarm_of(key) == end
+    and end <= before.horizon()
+    and passed.has_passed(before, key, end)
+  require after.differs_only_at(passed, key) and identical(after.outputs, passed.outputs)
+  require every window: Span {
+    if passed.layout.has_window(slices, window) and window.end > end {
+      next is some(first) and first.end <= window.end
+    }
+  }
+
+  require if next is some(first) {
+    passed.layout.has_window(slices, first)
+      and first.end > end
+      and after.alarm_of(key) == first.end
+      and identical(after.slices_of(key), slices)
+      and identical(after.reports_of(key), passed.reports_of(key))
+  } else {
+    not after.lanes.has(key)
+  }
+
+  claim after.is_scheduled(key) and after.is_balanced(passed)
+  claim every window: Span {
+    after.pending_count(key, window)
+      == if window.end == end { 0 } else { before.pending_count(key, window) }
+  }
+
+  if next is some(first) {
+    layouts.slices_last_until_next(passed.layout, slices, end + 1, first.end)
+  }
+
+  lane_keeps_balance(passed, after, key)
+}

@@ -29,7 +29,8 @@ fn Windows.run_stream(edit self, steps: [Step<K, Event>]) -> List<Accepted<K>> {
     }
 
     invariant every given: Result<K, Acc> {
-      times_shown(@state.outputs, given) == @state.times_standing(given)
+      times_shown(@state.outputs, given)
+        == times_standing(@state.reports_of(given.key).standing, given)
     }
 
     spec before = @state

@@ -239,3 +239,22 @@ pub proof fn undue_slices_are_open<Acc: Owned + Copy>(
 
   windows_are_in_range(layout, slices)
 }
+
+// An event's slice is either new and apart from the others, or one of them.
+pub proof fn slice_is_new_or_same<Acc: Owned + Copy>(
+  layout: Layout,
+  slices: Slices<Acc>,
+  span: Span,
+) {
+  require layout.fits(slices) and layout is :grid(grid) and grid.is_slice(span.start, span.end)
+  claim every start: Int {
+    if slices.overlaps(start, span) { start == span.start and slices.end_of(start) == span.end }
+  }
+}
+
+pub proof fn ends_differ<Acc: Owned + Copy>(layout: Layout, slices: Slices<Acc>, window: Span) {
+  require layout.has_window(slices, window)
+  claim every other: Span {
+    if layout.has_window(slices, other) and other.end == window.end { other == window }
+  }
+}
