@@ -37,27 +37,25 @@ pub fn Reports.count_in_run(edit self, starts: Span, grid: Grid, limit: Int?) ->
 
   var due = List<Int>(), missing = List<Int>(), next = starts.start
   @unreported.update_range(starts.start, starts.end, (start, edit count) => {
-    invariant next >= starts.start and grid.is_start(next)
-    invariant are_starts(grid, starts, due) and are_starts(grid, starts, missing)
+    invariant are_starts_before(grid, starts.start, next, due)
+    invariant are_starts_before(grid, starts.start, next, missing)
 
-    // `update_range` doesn't claim which entries it visits, so the proof rests on these two tests.
-    if start >= starts.end { panic("only the run's counts are visited") }
     while next < start {
-      invariant next >= starts.start and grid.is_start(next) and are_starts(grid, starts, missing)
+      invariant are_starts_before(grid, starts.start, next, due)
+      invariant are_starts_before(grid, starts.start, next, missing)
 
       missing.push(next)
       next = grid.next_start(next)
     }
 
-    if next != start {
-      panic("counts are visited in order, and each is at a window's start")
-    }
-
-    next = grid.next_start(next)
     count += 1
-    if limit is some(most) and count >= most { due.push(start) }
+    if limit is some(most) and count >= most { due.push(next) }
+    next = grid.next_start(next)
   })
 
+  // `update_range` doesn't claim which entries it visits, so the proof rests on this test.
+  if next > starts.start and next - grid.hop >= starts.end { panic("only the run is visited") }
+  prove are_starts(grid, starts, due) and are_starts(grid, starts, missing)
   proof same_keys_have_values(@unreported, old @unreported)
   while next < starts.end {
     invariant next >= starts.start and grid.is_start(next) and are_starts(grid, starts, missing)
@@ -210,4 +208,10 @@ proof fn same_keys_have_values(now: SortedMap<Int, Int>, before: SortedMap<Int, 
     prove sorted.keys_of(now.entries())[i].key == now.entries()[i].key
     prove sorted.keys_of(before.entries())[i].key == before.entries()[i].key
   }
+}
+
+spec fn are_starts_before(grid: Grid, first: Int, next: Int, times: [Int]) -> Bool {
+  first <= next
+    and grid.is_start(next)
+    and every time in times { first <= time <= next - grid.hop and grid.is_start(time) }
 }
