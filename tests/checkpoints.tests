@@ -1,6 +1,6 @@
 import bytes
 import json
-import windows { BadCheckpoint, Checkpoint, Options, Trigger, Windows }
+import windows { BadCheckpoint, Checkpoint, Options, Problem, SavedKey, Trigger, Window }
 import ./helpers { Sums, add, add_to, at, itself, sums, taken }
 import ./scenarios {
   Animal, Lists, NearStep, Setup, Slack, Step, finished, long_stream, merge_lists, only, take_step,
@@ -72,7 +72,7 @@ test "a checkpoint that was saved as JSON is still read" {
   ]
 }
 
-fn problem_after(damage: fn(edit Checkpoint<Text, Int>)) -> windows.Problem? {
+fn problem_after(damage: fn(edit Checkpoint<Text, Int>)) -> Problem? {
   var saved = sample_sums().checkpoint()
   damage(edit saved)
   _ = Sums.restore(saved, itself, add_to) catch e { return e.problem }
@@ -124,6 +124,55 @@ test "a checkpoint can't repeat a standing result, or overflow a count" {
     == :bad_result
   expect problem_after((edit saved) => saved.keys[0].unreported[0].count = Int.max_value())
     == :too_many_events
+}
+
+// The second key has the sessions 0..12 and 12..23, each with a result, and one unreported event.
+fn session_problem(damage: fn(edit SavedKey<Text, Int>), watermark: Int = 11) -> Problem? {
+  var totals = sums(Options { shape: :session(10s), trigger: Trigger { every_events: 2 } })
+  add(edit totals, "first", 100, 1)
+  for second in [0, 1, 2, 12, 13] { add(edit totals, "second", second, 1) }
+
+  var saved = totals.checkpoint()
+  saved.watermark = :at(at(watermark))
+  damage(edit saved.keys[1])
+  _ = Sums.restore(saved, itself, add_to) catch e {
+    expect e.position == 1
+    return e.problem
+  }
+
+  none
+}
+
+test "a saved session is refused if it's finished, short, overlapping or out of order" {
+  expect session_problem((edit _key) => {}) is none
+  expect session_problem((edit _key) => {}, watermark: 12) == :bad_slice
+  expect session_problem((edit key) => key.slices[1].span.end = at(22) - 1us) == :bad_slice
+  expect session_problem((edit key) => key.slices[0].span.end = at(12) + 1us) == :bad_slice
+  expect session_problem((edit key) => key.slices.reverse()) == :bad_slice
+}
+
+test "a saved result or count is refused unless it's a session's only one" {
+  expect session_problem((edit key) => key.standing[0].window.end = at(13)) == :bad_result
+  expect session_problem((edit key) => key.standing[0].window.end = at(0)) == :bad_result
+  expect session_problem((edit key) => key.standing[0].window.start = at(-1)) == :bad_result
+  expect session_problem((edit key) => key.standing[1].window = key.standing[0].window)
+    == :bad_result
+  expect session_problem((edit key) => key.standing[1].window = Window {
+    start: at(1),
+    end: at(12),
+  }) == :bad_result
+
+  expect session_problem((edit key) => key.unreported[0].start = at(1)) == :bad_unreported
+}
+
+test "a window that has no saved count gives its result in its turn" {
+  var totals = sums(Options { shape: :hopping(10s, 5s), trigger: Trigger { every_events: 9 } })
+  add(edit totals, "a", 10, 1)
+  var saved = totals.checkpoint()
+  saved.options.trigger.every_events = 1
+  totals = Sums.restore(saved, itself, add_to)
+  add(edit totals, "a", 5, 2)
+  expect taken(edit totals) == ["a 0..10 = 2 early", "a 5..15 = 3 early"]
 }
 
 expect "{BadCheckpoint { position: 1, problem: :repeated_key }}"

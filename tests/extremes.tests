@@ -2,7 +2,7 @@
 
 import bytes
 import json
-import windows { Admission, Checkpoint, Options, Shape, Trigger }
+import windows { Admission, BadCheckpoint, Checkpoint, Options, Shape, Trigger }
 import ./batch { Event, Groups, collect_finals, group }
 import ./helpers { Sums, add_to, itself, sums }
 import ./scenarios { Animal, Lists, NearStep, Setup, merge_lists, moment, only }
@@ -35,6 +35,14 @@ test "a window may be as long as all of time" {
   totals = Sums.restore(saved, itself, add_to)
   totals.finish()
   expect final_spans(edit totals) == [(first, last, 1)]
+}
+
+test "a saved slice is refused if one of its windows is out of range" {
+  var totals = sums(Options { shape: :tumbling(1us) })
+  expect totals.add("a", each(first, last - 1us), 1) == :accepted
+  var saved = totals.checkpoint()
+  saved.options.shape = :hopping(2us, 1us)
+  expect Sums.restore(saved, itself, add_to) fails BadCheckpoint { problem: :bad_slice, .. }
 }
 
 fn final_spans(edit totals: Sums) -> List<(Moment, Moment, Int)> {
