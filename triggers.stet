@@ -148,6 +148,11 @@ fn State.publish(edit self, position: Int, span: Span, take total: Total<Acc>, t
       and total.count == @slices_of(@lanes.key_at(position)).count_in(span))
   claim @has_same_events(old self) and @differs_only_at(old self, @lanes.key_at(position))
   claim @is_balanced(old self)
+  claim @outputs.last() is some(:result(last))
+    and last.key == @lanes.key_at(position)
+    and last.window.span() == span
+    and last.count == old total.count
+    and last.timing == timing
   claim every start: Int {
     if @lanes.value_at(position).reports.keeps(start) {
       if @layout.is_named(span, start) {
@@ -224,6 +229,7 @@ fn give<K: Key + Owned + Copy, Acc: Owned + Copy>(
   proved require reports.standing_at(given.window.start.micros()) is none
   claim identical(reports.unreported, old reports.unreported)
   claim are_in_step(outputs, reports, old outputs, old reports)
+  claim outputs.last() is some(:result(last)) and identical(last, old given)
   claim has_final_if(
     outputs,
     old outputs,
