@@ -126,7 +126,6 @@ fn saved_slices<Acc: Owned + Copy>(slices: Slices<Acc>) -> List<SavedSlice<Acc>>
     SavedSlice { span: open_window(span), count: total.count, value: total.value }
   })
 
-  prove list.size == slices.entries().size
   prove every i, entry in slices.entries() {
     list[i].span.start.micros() == entry.key
       and list[i].span.end.micros() == entry.value.end
@@ -146,7 +145,6 @@ fn saved_counts<K: Owned + Copy, Acc: Owned + Copy>(
     Unreported { start: open_window(Span { start, end: start }).start, count }
   })
 
-  prove list.size == reports.unreported.entries().size
   prove every i, entry in reports.unreported.entries() {
     list[i].start.micros() == entry.key and list[i].count == entry.value
   }

@@ -304,7 +304,6 @@ fn State.give_final(edit self, key: read K, position: Int, window: Span) {
     (old self).slices_of(key).count_in(window),
   )
 
-  proof layouts.windows_are_in_range(@layout, @slices_of(key))
   proof layouts.ends_differ(@layout, @slices_of(key), window)
   total = @layout.close(edit @lanes.value_at(position).slices, window, @merge)
   proof lane_keeps_balance(old self, self, key)

@@ -23,17 +23,10 @@ pub fn Layout.reach(self, time: Time) -> Span? {
 
   match self {
     :grid(grid) => {
-      last = grid.last_started(time)
-      if time >= last.end { return none }
-      first = grid.first_ending_after(time)
-      prove @opens(time, first) and @opens(time, last)
-      Span { start: first.start, end: last.end }
+      end = grid.last_started(time).end
+      if time < end { Span { start: grid.first_ending_after(time).start, end } } else { none }
     }
-    :sessions(gap) => {
-      session = Span { start: time, end: time + gap }
-      prove @opens(time, session)
-      session
-    }
+    :sessions(gap) => Span { start: time, end: time + gap }
   }
 }
 

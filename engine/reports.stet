@@ -41,9 +41,6 @@ pub fn Reports.count_in_run(edit self, starts: Span, grid: Grid, limit: Int?) ->
     invariant are_starts_before(grid, starts.start, next, missing)
 
     while next < start {
-      invariant are_starts_before(grid, starts.start, next, due)
-      invariant are_starts_before(grid, starts.start, next, missing)
-
       missing.push(next)
       next = grid.next_start(next)
     }
@@ -55,7 +52,6 @@ pub fn Reports.count_in_run(edit self, starts: Span, grid: Grid, limit: Int?) ->
 
   // `update_range` doesn't claim which entries it visits, so the proof rests on this test.
   if next > starts.start and next - grid.hop >= starts.end { panic("only the run is visited") }
-  prove are_starts(grid, starts, due) and are_starts(grid, starts, missing)
   proof same_keys_have_values(@unreported, old @unreported)
   while next < starts.end {
     invariant next >= starts.start and grid.is_start(next) and are_starts(grid, starts, missing)
@@ -64,16 +60,7 @@ pub fn Reports.count_in_run(edit self, starts: Span, grid: Grid, limit: Int?) ->
     next = grid.next_start(next)
   }
 
-  for added in missing {
-    invariant @unreported.is_valid() and every start: Int {
-      if @has_count(start) {
-        (old self).has_count(start) or (starts.has(start) and grid.is_start(start))
-      }
-    }
-
-    _ = @unreported.put(added, 1)
-  }
-
+  for start in missing { _ = @unreported.put(start, 1) }
   if limit == 1 { (due + missing).sorted() } else { due }
 }
 

@@ -66,10 +66,7 @@ pub fn Schedule.pop_due(edit self, now: Int) -> Due<K>? {
 
   if (try @keys.first()).key.0 > now { return none }
   entry = try @keys.pop_first()
-  spec popped = entry.key.1
-  due = Due { time: entry.key.0, key: take entry.value }
-  prove @has_only_lost(old self, due, popped)
-  due
+  Due { time: entry.key.0, key: take entry.value }
 }
 
 // The key whose alarm has this time and rank, if there is one.

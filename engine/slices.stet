@@ -39,11 +39,7 @@ fn Total.absorb_all(edit self, slices: Iter<Int, Slice<Acc>>, merge: fn(edit Acc
   proved require slices.is_valid() and not slices.is_reversed()
   claim @count == old @count + events_of(slices.entries())
 
-  for entry in slices {
-    invariant @count + events_of(_rest.entries()) == old @count + events_of(slices.entries())
-
-    @absorb(entry.value.total, merge)
-  }
+  for entry in slices { @absorb(entry.value.total, merge) }
 }
 
 // The smaller total is merged into the larger, so that a session which keeps a list isn't copied
@@ -123,7 +119,6 @@ fn Slices.insert(edit self, span: Span, take total: Total<Acc>) {
   claim @differs_at(old self, span.start, old total.count)
   claim @has_gained(old self, span, old total)
 
-  prove not @overlaps(span.start, span)
   _ = @by_start.put(span.start, Slice { end: span.end, total })
 }
 
@@ -231,12 +226,10 @@ pub fn Slices.close(
   // The first slice is moved if it can be, so a window that shares nothing is never copied.
   first = @by_start.first() else panic("an open window has an event")
   first_start = first.key
-  prove first_start < window.end
   proof range_has_the_events(@by_start.entries(), first_start + 1, window.end)
   prove @count_in(window)
     == first.value.total.count + events_between(@by_start.entries(), first_start + 1, window.end)
   spec rest = @by_start.entries()[1..]
-  prove identical(sorted.entries_above(@by_start.entries(), first_start), rest)
   prove identical(sorted.entries_from(@by_start.entries(), first_start + 1), rest)
   var total = if first_start < keep_from { @pop_first() } else { first.value.total }
   later = @by_start.iter().greater_than(first_start)

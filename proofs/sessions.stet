@@ -133,12 +133,9 @@ proof fn counts_add_up<K: Key + Owned + Copy, Acc: Owned + Copy>(
   if whole.start < whole.end {
     spec first = Span { ..whole, end: slices.end_of(whole.start) else (whole.start + 1) }
     spec rest = Span { ..whole, start: first.end }
-    prove whole.start < first.end <= whole.end
     prove slices.count_in(first) == events_in(accepted, key, first)
     counts_add_up(slices, accepted, key, rest)
     slicing.counts_split(slices, whole, first, rest)
-    prove events_in(accepted, key, whole)
-      == events_in(accepted, key, first) + events_in(accepted, key, rest)
   }
 }
 
@@ -192,12 +189,6 @@ proof fn join_makes_a_session<K: Key + Owned + Copy, Acc: Owned + Copy>(
     }
   }
 
-  prove not is_mid_session(accepted, key, gap, joined.start)
-    and not is_mid_session(accepted, key, gap, joined.end)
-  prove every time: Int {
-    if joined.start < time < joined.end { is_mid_session(all, key, gap, time) }
-  }
-
   counts_add_up(before, accepted, key, joined)
 }
 
@@ -214,8 +205,6 @@ proof fn other_sessions_stay<K: Key + Owned + Copy>(
       }
     }
   }
-
-  one_more_event(accepted, added, gap)
 }
 
 proof fn join_matches_batch<K: Key + Owned + Copy, Event: Owned + Copy, Acc: Owned + Copy>(
@@ -255,11 +244,9 @@ proof fn join_matches_batch<K: Key + Owned + Copy, Event: Owned + Copy, Acc: Own
     }
   }
 
-  prove are_sessions(before.slices_of(key), accepted, key, gap, added.time)
   join_makes_a_session(before.slices_of(key), accepted, added, gap, own, joined)
   one_more_event(accepted, added, gap)
   other_sessions_stay(accepted, added, gap)
-  prove every other: K { has_sessions(all, other, gap) }
   prove after.open_count(key, joined) == before.batch_count(all, key, joined)
   prove every other: K {
     every window: Span {

@@ -134,8 +134,6 @@ proof fn open_windows_are_pending<K: Key + Owned + Copy, Event: Owned + Copy, Ac
     every window: Span {
       if state.layout.has_window(state.slices_of(key), window) { window.is_in_range() }
     }
-  } by {
-    layouts.windows_are_in_range(state.layout, state.slices_of(key))
   }
 }
 
@@ -243,8 +241,6 @@ proof fn event_keeps_settled<K: Key + Owned + Copy, Event: Owned + Copy, Acc: Ow
     before.alarm_of(key),
     before.horizon(),
   )
-  prove after.is_scheduled(key)
-  lane_keeps_balance(before, after, key)
 }
 
 // Whether the key has lost nothing but its windows that end by this time.
@@ -306,6 +302,4 @@ proof fn alarm_moves_on<K: Key + Owned + Copy, Event: Owned + Copy, Acc: Owned +
   if next is some(first) {
     layouts.slices_last_until_next(passed.layout, slices, end + 1, first.end)
   }
-
-  lane_keeps_balance(passed, after, key)
 }

@@ -13,8 +13,8 @@ data Accepted<K: Owned + Copy> { key: K, time: Int }
 fn Windows.run_stream(edit self, steps: [Step<K, Event>]) -> List<Accepted<K>> {
   proved require @key_count() == 0 and @state.outputs.is_empty()
 
-  // Each window that has an accepted event gives one final result, which counts
-  // just those events, and there are no others. This doesn't depend on the order of the steps.
+  // Each window that has an accepted event gives one final result, which counts just those events,
+  // and there are no others. This doesn't depend on the order that they came in.
   claim @state.matches_batch(result) and @watermark() == :finished
   claim @state.options == old @state.options
 
@@ -24,6 +24,8 @@ fn Windows.run_stream(edit self, steps: [Step<K, Event>]) -> List<Accepted<K>> {
   var accepted = List<Accepted<K>>()
   for step in steps {
     invariant @state.matches_batch(accepted)
+
+    // Every event is in some session, so a new one can't miss a neighbor.
     invariant if @state.layout is :sessions(gap) {
       every key: K { has_sessions(accepted, key, gap) }
     }

@@ -236,8 +236,6 @@ pub proof fn undue_slices_are_open<Acc: Owned + Copy>(
   claim any window: Span {
     layout.has_window(slices, window) and window.is_in_range() and window.end > horizon
   }
-
-  windows_are_in_range(layout, slices)
 }
 
 // An event's slice is either new and apart from the others, or one of them.

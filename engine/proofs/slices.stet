@@ -46,13 +46,11 @@ proof fn range_has_the_events<Acc: Owned + Copy>(
 
   spec from = sorted.entries_from(entries, low)
   spec below = sorted.entries_below(entries, low)
-  spec inside = sorted.entries_below(from, high)
   spec above = sorted.entries_from(from, high)
   sorted.ranges_split_at_key(entries, sorted.wrap_key([], low))
   sorted.ranges_split_at_key(from, sorted.wrap_key([], high))
   prove events_between(below, low, high) == 0
   prove events_between(above, low, high) == 0
-  prove events_between(inside, low, high) == events_of(inside)
 }
 
 // A window has events exactly if a slice starts in it.
