@@ -31,5 +31,6 @@
   another period. Periods are counted from the start of 1970, whatever the `origin`.
 - A merged session's count for `every_events` is the sum of its parts' unreported events.
 - An event that's too late is reported as that, even if it's also between windows or out of range.
-- `restore` checks that a checkpoint's slices, results and counts fit its options and watermark. It
-  can't tell that a value was altered, and passes waiting outputs on as they are.
+- `restore` checks that a checkpoint's slices, results and counts are for windows that are open,
+  given its options and watermark. It can't tell that a value or a count was altered, and passes
+  waiting outputs on as they are.

@@ -123,27 +123,64 @@ bench/main.stet measured these for each of 30 million events over 1,000 keys, ou
 A very fine hop is slow. With an event each second, one key's day of `:hopping(24h, 1s)` takes 10 s.
 
 ## What's proved
-The proofs are checked with Int keys, events and accumulators.
+The proofs are checked with Int keys, events and accumulators, and again for the calls that the
+demos and benchmarks make with their own types. They cover calls that return, and are about each
+result's key, window and `count`. That its `value` is merged from those same events is only tested.
+rules.stet defines the terms that the claims use.
 
+**Events and the watermark**
 - An event is handed back as too late exactly when it's behind the watermark by more than the
-  allowed lateness, or the stream has finished.
+  allowed lateness, or the stream has finished. Any other is accepted exactly when it has a window,
+  and none that's out of range.
 - An event that's handed back, for any reason, comes back as it was and changes nothing.
+- An accepted event is counted once in each window that has its time, and in no other window or key.
+  A key's sessions never overlap, and an event joins just those that it's less than a gap from.
 - Advancing the watermark sets it to the later of the two times, and doesn't undo `finish`.
-- No result is called final until every time in its window is too late.
-- The slice that's worked out for a time lies wholly inside each tumbling or hopping window that has
-  the time, and wholly outside the others. Storing and merging the slices is only tested.
+
+**Final results**
+- Once every time in an open window is too late, that same call of `advance_watermark` or `finish`
+  gives it one final result, which counts all of its events. No other final result is ever given.
+- For any stream of events, watermarks and clock times that ends with `finish`, the final results
+  have the windows and counts of a batch of the accepted events, once each. So those don't depend on
+  arrival order. This is proved for a stream with no restart, whose outputs are taken at its end.
+
+**Early results and retractions**
+- The one function that makes results is only asked for an early, on-time or late one for an open
+  window, and counts all of its events so far. When the triggers ask is only tested.
+- Such a result stands until it's retracted. Applying all of a call's outputs to the results that
+  were standing leaves those that stand now, so a retraction repeats a result exactly, and a final
+  one is never retracted. A window's new result is the only one that's left standing for it, and by
+  the end of a stream none is. The order of the outputs within a call is only tested.
+
+**Checkpoints**
+- A checkpoint has the options, watermark, clock period and waiting outputs, and each key's slices,
+  standing results and unreported counts, values included, with the keys in order. If `restore`
+  accepts a checkpoint, the new state has exactly those, and the rules for each call go on holding.
+  That it accepts every genuine one, and then gives the same outputs, is only tested.
+
+**Release**
+- Between calls, every key that's kept has an open window, and every slice, standing result and
+  unreported count belongs to one. `finish` leaves no key. Clearing a key from the lists for
+  `on_watermark` and `every_period`, and giving memory back, are only tested.
 
 ## What's only tested
 Generated streams, for every shape and mix of triggers, are checked after each step.
 
-- Final results match a batch model, once each and in any arrival order, and the model agrees on
-  which events are accepted.
-- Results and retractions are exactly those that a model of the triggers calls for, and applying
-  them leaves just the latest results.
+- Final values match a batch model, in any arrival order, and at both ends of a Moment's range.
+- Results and retractions are exactly those that a model of the triggers calls for, in its order.
 - Restarting from JSON or bytes changes no output.
-- A key is dropped with its last window. The scripts in test/ also measure the memory of long
-  streams, and of bursts of keys.
 
+Examples and the scripts in test/ check the rest.
+
+- Checkpoints that the first version wrote, as JSON and as bytes, are still read and resumed.
+- `restore` refuses each kind of checkpoint that contradicts itself.
+- Long streams, and bursts of keys, stay within a bound on memory.
+- A session that keeps a list takes linear time, whether it grows forwards or backwards.
+
+## What's checked at run time
 Lengths and counts in `Options` are ranged types, so one that's out of range panics where it's made.
-Use `Length.of(duration)`, `Lateness.of` or `Count.of` for a value from outside. That the package
-doesn't otherwise panic is only tested.
+Use `Length.of(duration)`, `Lateness.of` or `Count.of` for a value from outside.
+
+For the triggers `every_events` and `every_period`, each event in a tumbling or hopping window
+checks that SortedMap visited no count past the event's last window, which the proofs rely on. That
+this and the package's other checks never panic is only tested.

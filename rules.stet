@@ -101,6 +101,7 @@ spec fn State.has_closed(self, before: State<K, Event, Acc>) -> Bool {
   }
 }
 
+// Whether all that has happened is that results which aren't final were given and retracted.
 spec fn State.has_only_reported(self, before: State<K, Event, Acc>) -> Bool {
   @is_settled()
     and @has_same_events(before)

@@ -29,6 +29,7 @@ import ./engine/slices as slicing { Joined, Slices, Total }
 pub type Windows<K: Key + Owned + Copy, Event: Owned + Copy, Acc: Owned + Copy> {
   state: State<K, Event, Acc>,
 }
+  // No window's end can be missed, since each key's alarm is set in time for it.
   claim @state.is_settled()
 
   // Finished windows release their memory.
