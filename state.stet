@@ -304,8 +304,13 @@ fn State.give_final(edit self, key: read K, position: Int, window: Span) {
     (old self).slices_of(key).count_in(window),
   )
 
-  proof layouts.ends_differ(@layout, @slices_of(key), window)
-  total = @layout.close(edit @lanes.value_at(position).slices, window, @merge)
+  spec before = @slices_of(key)
+  proof layouts.ends_differ(@layout, before, window)
+  proof layouts.earliest_comes_first(@layout, before, window)
+  edit slices = @lanes.value_at(position).slices
+  keep_from = @layout.starts(window).end
+  total = slices.close(window, keep_from, @merge)
+  proof layouts.later_windows_stay(@layout, before, slices, window, keep_from)
   proof lane_keeps_balance(old self, self, key)
   @publish(position, window, total, :final)
 }

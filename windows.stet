@@ -16,11 +16,11 @@ import bytes { Bytes }
 import json { Json }
 import sorted { SortedMap }
 import time { Seconds }
-import ./engine/grid { Grid, Span, Time }
-import ./engine/layout as layouts { Layout }
-import ./engine/reports { Reports }
-import ./engine/schedule { Alarm, Schedule }
-import ./engine/slices as slicing { Joined, Slices, Total }
+import ./grid { Grid, Span, Time }
+import ./layout as layouts { Layout }
+import ./reports { Reports }
+import ./schedule { Alarm, Schedule }
+import ./slices as slicing { Joined, Slices, Total }
 
 // Groups events by key into windows, and keeps an accumulator in place of the events.
 //

@@ -6,7 +6,7 @@
 import sorted { SortedMap }
 import ./grid { Grid, Span }
 
-pub type Reports<Result: Owned + Copy> {
+internal type Reports<Result: Owned + Copy> {
   // A result is standing from when it's given until it's retracted.
   pub readonly standing: SortedMap<Int, Result>,
 
@@ -16,7 +16,7 @@ pub type Reports<Result: Owned + Copy> {
 }
   claim @standing.is_valid() and @unreported.is_valid()
 
-pub fn Reports.new() -> Reports<Result> {
+internal fn Reports.new() -> Reports<Result> {
   claim every start: Int {
     result.standing_at(start) is none and not result.has_count(start)
   }
@@ -26,7 +26,7 @@ pub fn Reports.new() -> Reports<Result> {
 
 // Counts one more event in a run of windows that start a hop apart, in one pass. Returns the start
 // of each that has now reached the limit, in order.
-pub fn Reports.count_in_run(edit self, starts: Span, grid: Grid, limit: Int?) -> List<Int> {
+internal fn Reports.count_in_run(edit self, starts: Span, grid: Grid, limit: Int?) -> List<Int> {
   proved require grid.is_start(starts.start)
   claim every start in result { starts.has(start) and grid.is_start(start) }
   claim every start: Int {
@@ -66,7 +66,7 @@ pub fn Reports.count_in_run(edit self, starts: Span, grid: Grid, limit: Int?) ->
 
 // Counts one more event in a session, which takes over the counts of those that it has grown from.
 // Returns true if it has now reached the limit.
-pub fn Reports.count_in_session(edit self, session: Span, limit: Int?) -> Bool {
+internal fn Reports.count_in_session(edit self, session: Span, limit: Int?) -> Bool {
   claim every start: Int {
     if @has_count(start) { (old self).has_count(start) or start == session.start }
   }
@@ -87,7 +87,7 @@ pub fn Reports.count_in_session(edit self, session: Span, limit: Int?) -> Bool {
 }
 
 // Returns false if the window already had a count.
-pub fn Reports.restore_count(edit self, start: Int, count: Int) -> Bool {
+internal fn Reports.restore_count(edit self, start: Int, count: Int) -> Bool {
   claim result == not (old self).has_count(start)
   claim every other: Int {
     @count_at(other) == if other == start { some(count) } else { (old self).count_at(other) }
@@ -96,7 +96,7 @@ pub fn Reports.restore_count(edit self, start: Int, count: Int) -> Bool {
   @unreported.put(start, count) is none
 }
 
-pub fn Reports.has_standing(self, starts: Span) -> Bool {
+internal fn Reports.has_standing(self, starts: Span) -> Bool {
   claim every start: Int {
     if starts.has(start) and @standing_at(start) is not none { result }
   }
@@ -104,7 +104,7 @@ pub fn Reports.has_standing(self, starts: Span) -> Bool {
   first_in(@standing, starts) is not none
 }
 
-pub fn Reports.stand(edit self, start: Int, take given: Result) {
+internal fn Reports.stand(edit self, start: Int, take given: Result) {
   claim every other: Int {
     identical(
       @standing_at(other),
@@ -116,7 +116,7 @@ pub fn Reports.stand(edit self, start: Int, take given: Result) {
 }
 
 // Forgets a window's unreported events.
-pub fn Reports.clear_count(edit self, starts: Span) {
+internal fn Reports.clear_count(edit self, starts: Span) {
   claim every start: Int {
     @has_count(start) == ((old self).has_count(start) and not starts.has(start))
   }
@@ -133,7 +133,7 @@ pub fn Reports.clear_count(edit self, starts: Span) {
 }
 
 // Removes and returns the earliest of a window's standing results.
-pub fn Reports.withdraw(edit self, starts: Span) -> Result? {
+internal fn Reports.withdraw(edit self, starts: Span) -> Result? {
   claim if result is some(given) {
     any start: Int {
       starts.has(start)
@@ -171,12 +171,12 @@ fn pop_in<V: Owned>(edit map: SortedMap<Int, V>, starts: Span) -> V? {
   map.remove(try first_in(map, starts))
 }
 
-pub spec fn Reports.standing_at(self, start: Int) -> Result? { @standing.value_of(start) }
-pub spec fn Reports.count_at(self, start: Int) -> Int? { @unreported.value_of(start) }
-pub spec fn Reports.has_count(self, start: Int) -> Bool { @count_at(start) is not none }
+internal spec fn Reports.standing_at(self, start: Int) -> Result? { @standing.value_of(start) }
+internal spec fn Reports.count_at(self, start: Int) -> Int? { @unreported.value_of(start) }
+internal spec fn Reports.has_count(self, start: Int) -> Bool { @count_at(start) is not none }
 
 // Whether anything is kept for the window that has this start.
-pub spec fn Reports.keeps(self, start: Int) -> Bool {
+internal spec fn Reports.keeps(self, start: Int) -> Bool {
   @standing_at(start) is not none or @has_count(start)
 }
 

@@ -8,11 +8,11 @@ import sorted { Entry, Iter, SortedMap }
 import ./grid { Span }
 
 // Some events' accumulator, and how many they are.
-pub data Total<Acc: Owned + Copy> { count: Int, value: Acc }
+internal data Total<Acc: Owned + Copy> { count: Int, value: Acc }
 
-pub data Slice<Acc: Owned + Copy> { end: Int, total: Total<Acc> }
+internal data Slice<Acc: Owned + Copy> { end: Int, total: Total<Acc> }
 
-pub type Slices<Acc: Owned + Copy> { by_start: SortedMap<Int, Slice<Acc>> }
+internal type Slices<Acc: Owned + Copy> { by_start: SortedMap<Int, Slice<Acc>> }
   claim @by_start.is_valid()
   claim every entry in @by_start.entries() {
     entry.key < entry.value.end and entry.value.total.count > 0
@@ -26,7 +26,7 @@ pub type Slices<Acc: Owned + Copy> { by_start: SortedMap<Int, Slice<Acc>> }
   }
 
 // The session that an event ended up in, and whether it joined two that were apart.
-pub data Joined { session: Span, is_bridge: Bool }
+internal data Joined { session: Span, is_bridge: Bool }
 
 fn Total.absorb(edit self, other: Total<Acc>, merge: fn(edit Acc, Acc)) {
   claim @count == old @count + other.count
@@ -52,7 +52,7 @@ fn Total.combine(edit self, take other: Total<Acc>, merge: fn(edit Acc, Acc)) {
   @absorb(smaller, merge)
 }
 
-pub fn Slices.new() -> Slices<Acc> {
+internal fn Slices.new() -> Slices<Acc> {
   claim every start: Int { not result.has(start) and result.slice_at(start) is none }
   claim every window: Span { result.count_in(window) == 0 }
 
@@ -60,7 +60,7 @@ pub fn Slices.new() -> Slices<Acc> {
 }
 
 // Adds an event's value to a slice of a grid. Returns true if the slice is new.
-pub fn Slices.add(edit self, span: Span, take value: Acc, merge: fn(edit Acc, Acc)) -> Bool {
+internal fn Slices.add(edit self, span: Span, take value: Acc, merge: fn(edit Acc, Acc)) -> Bool {
   proved require span.start < span.end
   proved require every start: Int {
     if @overlaps(start, span) { start == span.start and @end_of(start) == span.end }
@@ -83,7 +83,12 @@ pub fn Slices.add(edit self, span: Span, take value: Acc, merge: fn(edit Acc, Ac
 
 // Adds an event's value as a session with this span, and joins it to those that it overlaps. No
 // session is shorter than this one, so it overlaps at most two.
-pub fn Slices.join(edit self, span: Span, take value: Acc, merge: fn(edit Acc, Acc)) -> Joined {
+internal fn Slices.join(
+  edit self,
+  span: Span,
+  take value: Acc,
+  merge: fn(edit Acc, Acc),
+) -> Joined {
   proved require span.start < span.end
   proved require every start: Int {
     if @end_of(start) is some(end) { end - start >= span.end - span.start }
@@ -146,7 +151,7 @@ fn Slices.remove(edit self, start: Int) -> Total<Acc> {
 }
 
 // Adds a slice after all of the others, or returns false if it doesn't belong there.
-pub fn Slices.append(edit self, span: Span, take total: Total<Acc>) -> Bool {
+internal fn Slices.append(edit self, span: Span, take total: Total<Acc>) -> Bool {
   proved require span.start < span.end and total.count > 0
   claim if result {
     @end_of(span.start) == span.end and @has_gained(old self, span, old total)
@@ -161,12 +166,12 @@ pub fn Slices.append(edit self, span: Span, take total: Total<Acc>) -> Bool {
   true
 }
 
-pub fn Slices.map<Acc: Owned + Copy, R: Owned>(self, f: fn(Span, Total<Acc>) -> R) -> List<R> {
+internal fn Slices.map<Acc: Owned + Copy, R: Owned>(self, f: fn(Span, Total<Acc>) -> R) -> List<R> {
   @by_start.iter().map((start, slice) => f(Span { start, end: slice.end }, slice.total))
 }
 
 // Returns the last slice that starts at or before this time.
-pub fn Slices.last_until(self, time: Int) -> Span? {
+internal fn Slices.last_until(self, time: Int) -> Span? {
   claim if result is some(found) { @end_of(found.start) == found.end and found.start <= time }
   claim every start: Int {
     if @has(start) and start <= time { result is some(found) and start <= found.start }
@@ -178,7 +183,7 @@ pub fn Slices.last_until(self, time: Int) -> Span? {
 }
 
 // Returns the first slice that starts at or after this time.
-pub fn Slices.first_from(self, time: Int) -> Span? {
+internal fn Slices.first_from(self, time: Int) -> Span? {
   claim if result is some(found) { @end_of(found.start) == found.end and found.start >= time }
   claim every start: Int {
     if @has(start) and start >= time { result is some(found) and found.start <= start }
@@ -190,7 +195,7 @@ pub fn Slices.first_from(self, time: Int) -> Span? {
 }
 
 // Merges the slices of a window that has an event.
-pub fn Slices.total(self, window: Span, merge: fn(edit Acc, Acc)) -> Total<Acc> {
+internal fn Slices.total(self, window: Span, merge: fn(edit Acc, Acc)) -> Total<Acc> {
   claim result.count == @count_in(window)
 
   var inside = @by_start.iter().at_least(window.start).less_than(window.end)
@@ -203,7 +208,7 @@ pub fn Slices.total(self, window: Span, merge: fn(edit Acc, Acc)) -> Total<Acc> 
 
 // Merges a window's slices, and releases those that start before `keep_from`. The window has to be
 // the earliest that has an event.
-pub fn Slices.close(
+internal fn Slices.close(
   edit self,
   window: Span,
   keep_from: Int,
@@ -215,13 +220,7 @@ pub fn Slices.close(
   }
 
   claim result.count == (old self).count_in(window)
-  claim every next: Span {
-    if next.start >= keep_from { @count_in(next) == (old self).count_in(next) }
-  }
-
-  claim every start: Int {
-    @end_of(start) == if start < keep_from { none } else { (old self).end_of(start) }
-  }
+  claim @has_released(old self, keep_from)
 
   // The first slice is moved if it can be, so a window that shares nothing is never copied.
   first = @by_start.first() else panic("an open window has an event")
@@ -236,6 +235,13 @@ pub fn Slices.close(
   proof sorted.ranges_split_at_key(@by_start.entries(), sorted.wrap_key([], first_start))
   prove identical(later.entries(), rest)
   total.absorb_all(later.less_than(window.end), merge)
+  @release(keep_from)
+  total
+}
+
+// This is apart from `close` for importers' proofs, which read that one's body and not its claims.
+fn Slices.release(edit self, keep_from: Int) {
+  claim @has_released(old self, keep_from)
 
   while @by_start.first() is some(entry) and entry.key < keep_from {
     invariant every start: Int {
@@ -248,8 +254,6 @@ pub fn Slices.close(
 
     _ = @pop_first()
   }
-
-  total
 }
 
 fn Slices.pop_first(edit self) -> Total<Acc> {

@@ -3,13 +3,13 @@
 part proofs/layout
 
 import ./grid { Grid, Length, Span, Time }
-import ./slices { Slices, Total }
+import ./slices { Slices }
 
-pub type Layout = grid(Grid) | sessions(gap: Length)
+internal type Layout = grid(Grid) | sessions(gap: Length)
 
 // Returns the span of the windows that an event at this time would open, or none if it's in a gap
 // between them.
-pub fn Layout.reach(self, time: Time) -> Span? {
+internal fn Layout.reach(self, time: Time) -> Span? {
   claim if result is some(reach) {
     (any first: Span { @opens(time, first) and first.start == reach.start })
       and any last: Span { @opens(time, last) and last.end == reach.end }
@@ -31,7 +31,7 @@ pub fn Layout.reach(self, time: Time) -> Span? {
 }
 
 // Returns the span of the windows that cover a slice, or none if no events could make that slice.
-pub fn Layout.slice_reach(self, slice: Span) -> Span? {
+internal fn Layout.slice_reach(self, slice: Span) -> Span? {
   claim if result is some(reach) {
     @is_slice(slice.start, slice.end)
       and @lasts_until(slice.start, slice.end, reach.end)
@@ -45,7 +45,7 @@ pub fn Layout.slice_reach(self, slice: Span) -> Span? {
 }
 
 // Returns the open window that has this start.
-pub fn Layout.window_from<Acc: Owned + Copy>(self, slices: Slices<Acc>, start: Int) -> Span {
+internal fn Layout.window_from<Acc: Owned + Copy>(self, slices: Slices<Acc>, start: Int) -> Span {
   claim every window: Span {
     if @has_window(slices, window) and @is_named(window, start) {
       @has_window(slices, result) and result.end >= window.end
@@ -59,7 +59,7 @@ pub fn Layout.window_from<Acc: Owned + Copy>(self, slices: Slices<Acc>, start: I
 }
 
 // Returns the first window that has an event and ends after this time.
-pub fn Layout.next_window<Acc: Owned + Copy>(self, slices: Slices<Acc>, time: Time) -> Span? {
+internal fn Layout.next_window<Acc: Owned + Copy>(self, slices: Slices<Acc>, time: Time) -> Span? {
   proved require @fits(slices)
   claim if result is some(next) { @has_window(slices, next) and next.end > time }
   claim every window: Span {
@@ -81,36 +81,9 @@ pub fn Layout.next_window<Acc: Owned + Copy>(self, slices: Slices<Acc>, time: Ti
   }
 }
 
-// Merges a key's earliest open window, and releases the slices that no later one has.
-pub fn Layout.close<Acc: Owned + Copy>(
-  self,
-  edit slices: Slices<Acc>,
-  window: Span,
-  merge: fn(edit Acc, Acc),
-) -> Total<Acc> {
-  proved require @fits(slices)
-    and @has_window(slices, window)
-    and @all_last_until(slices, window.end)
-  proved require window.end <= 1 << 62
-  claim result.count == (old slices).count_in(window)
-  claim @fits(slices) and @all_last_until(slices, window.end + 1)
-  claim every later: Span {
-    if later.end > window.end { @has_window(slices, later) == @has_window(old slices, later) }
-  }
-
-  claim every later: Span {
-    if later.end > window.end and @has_window(slices, later) {
-      slices.count_in(later) == (old slices).count_in(later)
-    }
-  }
-
-  prove if self is :grid(grid) { grid.is_window(grid.window_from(window.start + grid.hop)) }
-  slices.close(window, @starts(window).end, merge)
-}
-
 // Returns the times from this window's start until the next one could start. No later window has a
 // slice among them, and a session's include the start of each session that it has grown from.
-pub fn Layout.starts(self, window: Span) -> Span {
+internal fn Layout.starts(self, window: Span) -> Span {
   claim every start: Int {
     if @is_named(window, start) { result.has(start) }
   }

@@ -4,34 +4,42 @@
 // its range, which would give two windows the same bounds.
 
 // The range of a Duration that's longer than nothing.
-pub type Length = Int where 1 <= it <= 1 << 60
+internal type Length = Int where 1 <= it <= 1 << 60
 
 // Any Moment, with room on each side for a watermark's limits and the allowed lateness.
-pub type Time = Int where -(1 << 62) <= it <= 1 << 62
+internal type Time = Int where -(1 << 62) <= it <= 1 << 62
 
 // Includes its start, and not its end.
-pub data Span { start: Int, end: Int }
+internal data Span { start: Int, end: Int }
 
-pub spec fn Span.has(self, time: Int) -> Bool { @start <= time < @end }
-pub spec fn Span.holds(self, other: Span) -> Bool { @start <= other.start and other.end <= @end }
-pub spec fn Span.overlaps(self, other: Span) -> Bool { @start < other.end and other.start < @end }
+internal spec fn Span.has(self, time: Int) -> Bool { @start <= time < @end }
+
+internal spec fn Span.holds(self, other: Span) -> Bool {
+  @start <= other.start and other.end <= @end
+}
+
+internal spec fn Span.overlaps(self, other: Span) -> Bool {
+  @start < other.end and other.start < @end
+}
 
 // Whether a Moment can hold the span's bounds.
-pub spec fn Span.is_in_range(self) -> Bool { @start.abs() <= 1 << 59 and @end.abs() <= 1 << 59 }
+internal spec fn Span.is_in_range(self) -> Bool {
+  @start.abs() <= 1 << 59 and @end.abs() <= 1 << 59
+}
 
 // A window of this size starts at the phase, and at every hop before and after it.
-pub data Grid { size: Length, hop: Length, phase: Int } where 0 <= phase < hop
+internal data Grid { size: Length, hop: Length, phase: Int } where 0 <= phase < hop
 
 // Returns the grid that has a window starting at `origin`.
-pub fn Grid.through(origin: Time, size: Length, hop: Length) -> Grid {
+internal fn Grid.through(origin: Time, size: Length, hop: Length) -> Grid {
   claim result.size == size and result.hop == hop and result.is_start(origin)
 
   Grid { size, hop, phase: origin.floor_mod(hop) }
 }
 
-pub fn Grid.window_from(self, start: Int) -> Span { Span { start, end: start + @size } }
+internal fn Grid.window_from(self, start: Int) -> Span { Span { start, end: start + @size } }
 
-pub fn Grid.next_start(self, start: Int) -> Int {
+internal fn Grid.next_start(self, start: Int) -> Int {
   claim result == start + @hop and @is_start(result) == @is_start(start)
 
   start + @hop
@@ -39,14 +47,14 @@ pub fn Grid.next_start(self, start: Int) -> Int {
 
 // Returns the last window that starts at or before this time. It may have ended already, if the
 // grid has gaps.
-pub fn Grid.last_started(self, time: Time) -> Span {
+internal fn Grid.last_started(self, time: Time) -> Span {
   claim @is_window(result) and result.start <= time < result.start + @hop
 
   @window_from(time - (time - @phase).floor_mod(@hop))
 }
 
 // Returns the first window that ends after this time.
-pub fn Grid.first_ending_after(self, time: Time) -> Span {
+internal fn Grid.first_ending_after(self, time: Time) -> Span {
   claim @is_window(result) and result.end - @hop <= time < result.end
 
   end = time - (time - @phase - @size).floor_mod(@hop) + @hop
@@ -55,7 +63,7 @@ pub fn Grid.first_ending_after(self, time: Time) -> Span {
 
 // Returns the slice that has this time. Time is cut into slices at every window's start and end, so
 // each window is a run of whole slices, and there are at most two slices for each hop.
-pub fn Grid.slice_at(self, time: Time) -> Span {
+internal fn Grid.slice_at(self, time: Time) -> Span {
   claim result.start <= time < result.end
   claim @is_slice(result.start, result.end)
 
@@ -64,30 +72,30 @@ pub fn Grid.slice_at(self, time: Time) -> Span {
   Span { start: max(last_start, next_end - @hop), end: min(last_start + @hop, next_end) }
 }
 
-pub spec fn Grid.is_start(self, time: Int) -> Bool {
+internal spec fn Grid.is_start(self, time: Int) -> Bool {
   opaque
   (time - @phase).floor_mod(@hop) == 0
 }
 
-pub spec fn Grid.is_window(self, span: Span) -> Bool {
+internal spec fn Grid.is_window(self, span: Span) -> Bool {
   @is_start(span.start) and span.end == span.start + @size
 }
 
 // Whether a window starts or ends at this time.
-pub spec fn Grid.is_bound(self, time: Int) -> Bool {
+internal spec fn Grid.is_bound(self, time: Int) -> Bool {
   opaque
   @is_start(time) or @is_start(time - @size)
 }
 
 // Whether these are neighboring bounds.
-pub spec fn Grid.is_slice(self, start: Int, end: Int) -> Bool {
+internal spec fn Grid.is_slice(self, start: Int, end: Int) -> Bool {
   opaque
   start < end and @is_bound(start) and @is_bound(end) and every time: Int {
     if @is_bound(time) { time <= start or end <= time }
   }
 }
 
-pub proof fn starts_are_a_hop_apart(grid: Grid, earlier: Int, later: Int) {
+internal proof fn starts_are_a_hop_apart(grid: Grid, earlier: Int, later: Int) {
   about grid.is_start(earlier), grid.is_start(later)
   claim if grid.is_start(earlier) and earlier < later <= earlier + grid.hop {
     grid.is_start(later) == (later == earlier + grid.hop)
@@ -96,7 +104,7 @@ pub proof fn starts_are_a_hop_apart(grid: Grid, earlier: Int, later: Int) {
 
 // Sharing never puts an event in the wrong window: one that has the event's time has all of its
 // slice, and any other has none of it.
-pub proof fn windows_hold_whole_slices(grid: Grid, window: Span, time: Time) {
+internal proof fn windows_hold_whole_slices(grid: Grid, window: Span, time: Time) {
   require grid.is_window(window)
 
   spec slice = grid.slice_at(time)
@@ -108,7 +116,7 @@ pub proof fn windows_hold_whole_slices(grid: Grid, window: Span, time: Time) {
 }
 
 // Slices don't overlap, so a slice's start is enough to name it.
-pub proof fn slices_are_apart(grid: Grid, time: Time, other: Time) {
+internal proof fn slices_are_apart(grid: Grid, time: Time, other: Time) {
   spec slice = grid.slice_at(time)
   claim if slice.start <= other < slice.end { grid.slice_at(other) == slice }
 }

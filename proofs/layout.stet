@@ -3,7 +3,7 @@
 part of layout
 
 // Whether an event at this time would open this window, if its key had no others.
-pub spec fn Layout.opens(self, time: Int, window: Span) -> Bool {
+internal spec fn Layout.opens(self, time: Int, window: Span) -> Bool {
   match self {
     :grid(grid) => grid.is_window(window) and window.has(time)
     :sessions(gap) => window.start == time and window.end == time + gap
@@ -11,13 +11,13 @@ pub spec fn Layout.opens(self, time: Int, window: Span) -> Bool {
 }
 
 // Whether events could have made these slices.
-pub spec fn Layout.fits<Acc: Owned + Copy>(self, slices: Slices<Acc>) -> Bool {
+internal spec fn Layout.fits<Acc: Owned + Copy>(self, slices: Slices<Acc>) -> Bool {
   every start: Int {
     if slices.end_of(start) is some(end) { @is_slice(start, end) and @is_in_range(start, end) }
   }
 }
 
-pub spec fn Layout.is_slice(self, start: Int, end: Int) -> Bool {
+internal spec fn Layout.is_slice(self, start: Int, end: Int) -> Bool {
   match self {
     :grid(grid) => grid.is_slice(start, end)
       and any window: Span { grid.is_window(window) and window.has(start) }
@@ -26,7 +26,7 @@ pub spec fn Layout.is_slice(self, start: Int, end: Int) -> Bool {
 }
 
 // Whether all of a slice's windows are in range.
-pub spec fn Layout.is_in_range(self, start: Int, end: Int) -> Bool {
+internal spec fn Layout.is_in_range(self, start: Int, end: Int) -> Bool {
   match self {
     :grid(grid) => every window: Span {
       if grid.is_window(window) and window.has(start) { window.is_in_range() }
@@ -36,7 +36,7 @@ pub spec fn Layout.is_in_range(self, start: Int, end: Int) -> Bool {
 }
 
 // Whether one more event is counted in each window that has this time, and in no other.
-pub spec fn Layout.has_counted<Acc: Owned + Copy>(
+internal spec fn Layout.has_counted<Acc: Owned + Copy>(
   self,
   before: Slices<Acc>,
   after: Slices<Acc>,
@@ -56,7 +56,11 @@ pub spec fn Layout.has_counted<Acc: Owned + Copy>(
 }
 
 // Whether this is one of the layout's windows, and has an event.
-pub spec fn Layout.has_window<Acc: Owned + Copy>(self, slices: Slices<Acc>, window: Span) -> Bool {
+internal spec fn Layout.has_window<Acc: Owned + Copy>(
+  self,
+  slices: Slices<Acc>,
+  window: Span,
+) -> Bool {
   opaque
   match self {
     :grid(grid) => grid.is_window(window)
@@ -66,7 +70,7 @@ pub spec fn Layout.has_window<Acc: Owned + Copy>(self, slices: Slices<Acc>, wind
 }
 
 // Whether a slice is part of a window that ends at this time or later.
-pub spec fn Layout.lasts_until(self, start: Int, end: Int, time: Int) -> Bool {
+internal spec fn Layout.lasts_until(self, start: Int, end: Int, time: Int) -> Bool {
   match self {
     :grid(grid) => any window: Span {
       grid.is_window(window) and window.has(start) and window.end >= time
@@ -75,7 +79,11 @@ pub spec fn Layout.lasts_until(self, start: Int, end: Int, time: Int) -> Bool {
   }
 }
 
-pub spec fn Layout.all_last_until<Acc: Owned + Copy>(self, slices: Slices<Acc>, time: Int) -> Bool {
+internal spec fn Layout.all_last_until<Acc: Owned + Copy>(
+  self,
+  slices: Slices<Acc>,
+  time: Int,
+) -> Bool {
   opaque
   every start: Int {
     if slices.end_of(start) is some(end) { @lasts_until(start, end, time) }
@@ -84,7 +92,7 @@ pub spec fn Layout.all_last_until<Acc: Owned + Copy>(self, slices: Slices<Acc>, 
 
 // Whether an alarm at this time comes soon enough for every window that ends after the horizon, and
 // the slices are just those of the windows that are still to close, of which there's at least one.
-pub spec fn Layout.is_due_at<Acc: Owned + Copy>(
+internal spec fn Layout.is_due_at<Acc: Owned + Copy>(
   self,
   slices: Slices<Acc>,
   alarm: Int,
@@ -99,7 +107,7 @@ pub spec fn Layout.is_due_at<Acc: Owned + Copy>(
 }
 
 // If no window ends between two times, a slice that lasts until one lasts until the other.
-pub proof fn slices_last_until_next<Acc: Owned + Copy>(
+internal proof fn slices_last_until_next<Acc: Owned + Copy>(
   layout: Layout,
   slices: Slices<Acc>,
   time: Int,
@@ -120,13 +128,13 @@ pub proof fn slices_last_until_next<Acc: Owned + Copy>(
 }
 
 // Whether a result or a count that's kept at this start is this window's.
-pub spec fn Layout.is_named(self, window: Span, start: Int) -> Bool {
+internal spec fn Layout.is_named(self, window: Span, start: Int) -> Bool {
   if self is :grid(_) { start == window.start } else { window.has(start) }
 }
 
 // Whether what's kept at this start is for a window that has an event, and ends at this time or
 // later.
-pub spec fn Layout.is_needed<Acc: Owned + Copy>(
+internal spec fn Layout.is_needed<Acc: Owned + Copy>(
   self,
   slices: Slices<Acc>,
   start: Int,
@@ -138,7 +146,7 @@ pub spec fn Layout.is_needed<Acc: Owned + Copy>(
 }
 
 // Whether the slices have changed only within an event's windows, of which this is the first.
-pub spec fn Layout.has_grown<Acc: Owned + Copy>(
+internal spec fn Layout.has_grown<Acc: Owned + Copy>(
   self,
   before: Slices<Acc>,
   after: Slices<Acc>,
@@ -161,7 +169,7 @@ pub spec fn Layout.has_grown<Acc: Owned + Copy>(
     }
 }
 
-pub proof fn grid_grows<Acc: Owned + Copy>(
+internal proof fn grid_grows<Acc: Owned + Copy>(
   layout: Layout,
   before: Slices<Acc>,
   after: Slices<Acc>,
@@ -182,7 +190,7 @@ pub proof fn grid_grows<Acc: Owned + Copy>(
     }
 }
 
-pub proof fn session_grows<Acc: Owned + Copy>(
+internal proof fn session_grows<Acc: Owned + Copy>(
   layout: Layout,
   before: Slices<Acc>,
   after: Slices<Acc>,
@@ -194,7 +202,7 @@ pub proof fn session_grows<Acc: Owned + Copy>(
 }
 
 // Bringing a key's alarm forward to the end of an event's first window keeps it soon enough.
-pub proof fn alarm_covers_event<Acc: Owned + Copy>(
+internal proof fn alarm_covers_event<Acc: Owned + Copy>(
   layout: Layout,
   before: Slices<Acc>,
   after: Slices<Acc>,
@@ -217,7 +225,7 @@ pub proof fn alarm_covers_event<Acc: Owned + Copy>(
   }
 }
 
-pub proof fn windows_are_in_range<Acc: Owned + Copy>(layout: Layout, slices: Slices<Acc>) {
+internal proof fn windows_are_in_range<Acc: Owned + Copy>(layout: Layout, slices: Slices<Acc>) {
   require layout.fits(slices)
   claim every window: Span {
     if layout.has_window(slices, window) { window.is_in_range() }
@@ -225,7 +233,7 @@ pub proof fn windows_are_in_range<Acc: Owned + Copy>(layout: Layout, slices: Sli
 }
 
 // Nothing is kept past the horizon while a key's alarm isn't due.
-pub proof fn undue_slices_are_open<Acc: Owned + Copy>(
+internal proof fn undue_slices_are_open<Acc: Owned + Copy>(
   layout: Layout,
   slices: Slices<Acc>,
   alarm: Int,
@@ -239,7 +247,7 @@ pub proof fn undue_slices_are_open<Acc: Owned + Copy>(
 }
 
 // An event's slice is either new and apart from the others, or one of them.
-pub proof fn slice_is_new_or_same<Acc: Owned + Copy>(
+internal proof fn slice_is_new_or_same<Acc: Owned + Copy>(
   layout: Layout,
   slices: Slices<Acc>,
   span: Span,
@@ -250,9 +258,50 @@ pub proof fn slice_is_new_or_same<Acc: Owned + Copy>(
   }
 }
 
-pub proof fn ends_differ<Acc: Owned + Copy>(layout: Layout, slices: Slices<Acc>, window: Span) {
+internal proof fn ends_differ<Acc: Owned + Copy>(
+  layout: Layout,
+  slices: Slices<Acc>,
+  window: Span,
+) {
   require layout.has_window(slices, window)
   claim every other: Span {
     if layout.has_window(slices, other) and other.end == window.end { other == window }
+  }
+}
+
+// The earliest window that's still to close has the first slice.
+internal proof fn earliest_comes_first<Acc: Owned + Copy>(
+  layout: Layout,
+  slices: Slices<Acc>,
+  window: Span,
+) {
+  require layout.has_window(slices, window) and layout.all_last_until(slices, window.end)
+  claim slices.count_in(window) > 0
+  claim every start: Int {
+    if slices.has(start) { start >= window.start }
+  }
+}
+
+// Releasing the slices that only the earliest window has leaves the later windows whole.
+internal proof fn later_windows_stay<Acc: Owned + Copy>(
+  layout: Layout,
+  before: Slices<Acc>,
+  after: Slices<Acc>,
+  window: Span,
+  keep_from: Int,
+) {
+  require layout.fits(before) and layout.has_window(before, window) and window.is_in_range()
+  require layout.all_last_until(before, window.end) and after.has_released(before, keep_from)
+  require keep_from == if layout is :grid(grid) { window.start + grid.hop } else { window.end }
+  claim layout.fits(after) and layout.all_last_until(after, window.end + 1)
+  claim every later: Span {
+    if later.end > window.end {
+      layout.has_window(after, later) == layout.has_window(before, later)
+        and if layout.has_window(after, later) { after.count_in(later) == before.count_in(later) }
+    }
+  }
+
+  prove if layout is :grid(grid) {
+    grid.is_window(Span { start: keep_from, end: keep_from + grid.size })
   }
 }

@@ -2,23 +2,23 @@
 
 part of slices
 
-pub spec fn Slices.entries(self) -> List<Entry<Int, Slice<Acc>>> { @by_start.entries() }
-pub spec fn Slices.slice_at(self, start: Int) -> Slice<Acc>? { @by_start.value_of(start) }
+internal spec fn Slices.entries(self) -> List<Entry<Int, Slice<Acc>>> { @by_start.entries() }
+internal spec fn Slices.slice_at(self, start: Int) -> Slice<Acc>? { @by_start.value_of(start) }
 
 // The end of the slice that has this start, if there is one.
-pub spec fn Slices.end_of(self, start: Int) -> Int? {
+internal spec fn Slices.end_of(self, start: Int) -> Int? {
   opaque
   @by_start.value_of(start)?.end
 }
 
-pub spec fn Slices.has(self, start: Int) -> Bool { @end_of(start) is not none }
+internal spec fn Slices.has(self, start: Int) -> Bool { @end_of(start) is not none }
 
-pub spec fn Slices.overlaps(self, start: Int, span: Span) -> Bool {
+internal spec fn Slices.overlaps(self, start: Int, span: Span) -> Bool {
   @end_of(start) is some(end) and start < span.end and span.start < end
 }
 
 // The number of events in the slices that start in this window.
-pub spec fn Slices.count_in(self, window: Span) -> Int {
+internal spec fn Slices.count_in(self, window: Span) -> Int {
   opaque
   events_between(@by_start.entries(), window.start, window.end)
 }
@@ -54,14 +54,14 @@ proof fn range_has_the_events<Acc: Owned + Copy>(
 }
 
 // A window has events exactly if a slice starts in it.
-pub proof fn counts_show_slices<Acc: Owned + Copy>(slices: Slices<Acc>, window: Span) {
+internal proof fn counts_show_slices<Acc: Owned + Copy>(slices: Slices<Acc>, window: Span) {
   about slices.count_in(window)
   claim slices.count_in(window) >= 0
   claim (slices.count_in(window) > 0) == any start: Int { slices.has(start) and window.has(start) }
 }
 
 // Whether only the slice at this start has changed, by this many events.
-pub spec fn Slices.differs_at(self, before: Slices<Acc>, start: Int, added: Int) -> Bool {
+internal spec fn Slices.differs_at(self, before: Slices<Acc>, start: Int, added: Int) -> Bool {
   (every other: Int { other == start or @end_of(other) == before.end_of(other) })
     and every window: Span {
       @count_in(window) == before.count_in(window) + if window.has(start) { added } else { 0 }
@@ -69,7 +69,12 @@ pub spec fn Slices.differs_at(self, before: Slices<Acc>, start: Int, added: Int)
 }
 
 // Whether this slice is new, and the others are as they were.
-pub spec fn Slices.has_gained(self, before: Slices<Acc>, span: Span, total: Total<Acc>) -> Bool {
+internal spec fn Slices.has_gained(
+  self,
+  before: Slices<Acc>,
+  span: Span,
+  total: Total<Acc>,
+) -> Bool {
   before.slice_at(span.start) is none
     and @slice_at(span.start) is some(slice)
     and slice.end == span.end
@@ -79,8 +84,18 @@ pub spec fn Slices.has_gained(self, before: Slices<Acc>, span: Span, total: Tota
     }
 }
 
+// Whether just the slices that start before this time have gone.
+internal spec fn Slices.has_released(self, before: Slices<Acc>, keep_from: Int) -> Bool {
+  (every start: Int {
+    @end_of(start) == if start < keep_from { none } else { before.end_of(start) }
+  })
+    and every next: Span {
+      if next.start >= keep_from { @count_in(next) == before.count_in(next) }
+    }
+}
+
 // Whether `joined` is the smallest span that holds this one and every slice that overlaps it.
-pub spec fn Slices.joins_into(self, span: Span, joined: Span) -> Bool {
+internal spec fn Slices.joins_into(self, span: Span, joined: Span) -> Bool {
   joined.holds(span)
     and (every start: Int {
       if @overlaps(start, span) {
@@ -93,7 +108,7 @@ pub spec fn Slices.joins_into(self, span: Span, joined: Span) -> Bool {
 }
 
 // Whether one event with this span has been added, in a session that replaces those it overlaps.
-pub spec fn Slices.has_joined(self, before: Slices<Acc>, span: Span, session: Span) -> Bool {
+internal spec fn Slices.has_joined(self, before: Slices<Acc>, span: Span, session: Span) -> Bool {
   before.joins_into(span, session)
     and @end_of(session.start) == session.end
     and (every start: Int {
@@ -110,7 +125,7 @@ pub spec fn Slices.has_joined(self, before: Slices<Acc>, span: Span, session: Sp
     }
 }
 
-pub proof fn counts_split<Acc: Owned + Copy>(
+internal proof fn counts_split<Acc: Owned + Copy>(
   slices: Slices<Acc>,
   whole: Span,
   first: Span,

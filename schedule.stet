@@ -4,16 +4,16 @@ import sorted { SortedMap }
 
 // A key's place in one schedule. Keys needn't be ordered, so ties go to the lower rank, which has
 // to differ for each key.
-pub type Alarm { pub readonly rank: Int, pub readonly time: Int? }
+internal type Alarm { pub readonly rank: Int, pub readonly time: Int? }
 
-pub type Schedule<K: Owned + Copy> { keys: SortedMap<(Int, Int), K> }
+internal type Schedule<K: Owned + Copy> { keys: SortedMap<(Int, Int), K> }
   claim @keys.is_valid()
 
-pub data Due<K: Owned + Copy> { time: Int, key: K }
+internal data Due<K: Owned + Copy> { time: Int, key: K }
 
-pub fn Alarm.new(rank: Int) -> Alarm { Alarm { rank, time: none } }
+internal fn Alarm.new(rank: Int) -> Alarm { Alarm { rank, time: none } }
 
-pub fn Schedule.new() -> Schedule<K> {
+internal fn Schedule.new() -> Schedule<K> {
   claim every time: Int {
     every rank: Int { result.key_at(time, rank) is none }
   }
@@ -22,7 +22,7 @@ pub fn Schedule.new() -> Schedule<K> {
 }
 
 // Sets an alarm, in place of any time that it had.
-pub fn Schedule.set(edit self, edit alarm: Alarm, take key: K, time: Int) {
+internal fn Schedule.set(edit self, edit alarm: Alarm, take key: K, time: Int) {
   claim alarm.time == time and alarm.rank == old alarm.rank
   claim every at: Int {
     every rank: Int {
@@ -45,17 +45,17 @@ pub fn Schedule.set(edit self, edit alarm: Alarm, take key: K, time: Int) {
 }
 
 // Sets an alarm, unless it's already set to ring by then.
-pub fn Schedule.bring_forward(edit self, edit alarm: Alarm, key: read K, time: Int) {
+internal fn Schedule.bring_forward(edit self, edit alarm: Alarm, key: read K, time: Int) {
   if alarm.time is some(current) and current <= time { return }
   @set(edit alarm, key, time)
 }
 
-pub fn Schedule.cancel(edit self, edit alarm: Alarm) {
+internal fn Schedule.cancel(edit self, edit alarm: Alarm) {
   if alarm.time.take() is some(time) { _ = @keys.remove((time, alarm.rank)) }
 }
 
 // Removes the first key that's due by this time. The caller then has to set or cancel its alarm.
-pub fn Schedule.pop_due(edit self, now: Int) -> Due<K>? {
+internal fn Schedule.pop_due(edit self, now: Int) -> Due<K>? {
   claim if result is some(due) {
     due.time <= now and any rank: Int { @has_only_lost(old self, due, rank) }
   } else {
@@ -70,12 +70,17 @@ pub fn Schedule.pop_due(edit self, now: Int) -> Due<K>? {
 }
 
 // The key whose alarm has this time and rank, if there is one.
-pub spec fn Schedule.key_at(self, time: Int, rank: Int) -> K? {
+internal spec fn Schedule.key_at(self, time: Int, rank: Int) -> K? {
   opaque
   @keys.value_of((time, rank))
 }
 
-pub spec fn Schedule.has_only_lost(self, before: Schedule<K>, due: Due<K>, lost_rank: Int) -> Bool {
+internal spec fn Schedule.has_only_lost(
+  self,
+  before: Schedule<K>,
+  due: Due<K>,
+  lost_rank: Int,
+) -> Bool {
   identical(before.key_at(due.time, lost_rank), some(due.key)) and every time: Int {
     every rank: Int {
       identical(
