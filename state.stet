@@ -276,6 +276,7 @@ fn State.close(edit self, key: read K, end: Time) {
     proof layouts.slices_last_until_next(@layout, @slices_of(key), end, end + 1)
   }
 
+  // Either way, all that the key has left is for windows that end later.
   prove @has_passed(old self, key, end)
   spec passed = self
   @move_alarm(key, position, next?.end)
