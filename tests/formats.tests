@@ -84,3 +84,12 @@ test "a checkpoint of hopping windows is still read" {
     "a 26..36 = 4000",
   ]
 }
+
+// A user who goes back to an earlier version has to be able to read what this one saved. The order
+// in which a record's fields are declared doesn't affect its bytes.
+test "checkpoints are still written as the same bytes" {
+  expect bytes.encode(unused().checkpoint()) == file("unused.bin")
+  expect bytes.encode(hopping().checkpoint()) == file("hopping.bin")
+  expect bytes.encode(sessions().checkpoint()) == file("sessions.bin")
+  expect bytes.encode(ended().checkpoint()) == file("ended.bin")
+}
