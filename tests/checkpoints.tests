@@ -126,6 +126,21 @@ test "a checkpoint can't repeat a standing result, or overflow a count" {
     == :too_many_events
 }
 
+// The window -5..5 is final at 65 s, though its slice is still needed for 0..10.
+test "a saved result or count is refused once its window has finished" {
+  is_finished = each(false, true)
+  watermark = if is_finished { at(65) } else { at(65) - 1us }
+  result_problem = problem_after((edit saved) => saved.watermark = :at(watermark))
+  count_problem = problem_after((edit saved) => {
+    saved.watermark = :at(watermark)
+    saved.keys[0].standing.clear()
+    saved.keys[0].unreported[0].start = at(-5)
+  })
+
+  expect result_problem == if is_finished { some(:bad_result) } else { none }
+  expect count_problem == if is_finished { some(:bad_unreported) } else { none }
+}
+
 // The second key has the sessions 0..12 and 12..23, each with a result, and one unreported event.
 fn session_problem(damage: fn(edit SavedKey<Text, Int>), watermark: Int = 11) -> Problem? {
   var totals = sums(Options { shape: :session(10s), trigger: Trigger { every_events: 2 } })
