@@ -190,5 +190,18 @@ test "a window that has no saved count gives its result in its turn" {
   expect taken(edit totals) == ["a 0..10 = 2 early", "a 5..15 = 3 early"]
 }
 
+test "a session can still be restored after its trigger was turned off" {
+  var totals = sums(Options { shape: :session(10s), trigger: Trigger { every_events: 5 } })
+  add(edit totals, "a", 5, 1)
+  var saved = totals.checkpoint()
+  saved.options.trigger = Trigger {}
+  totals = Sums.restore(saved, itself, add_to)
+  add(edit totals, "a", 1, 2)
+
+  totals = Sums.restore(totals.checkpoint(), itself, add_to)
+  totals.finish()
+  expect taken(edit totals) == ["a 1..15 = 3"]
+}
+
 expect "{BadCheckpoint { position: 1, problem: :repeated_key }}"
   == "key 1 of the checkpoint is there twice"
