@@ -10,8 +10,8 @@ type Saved = Checkpoint<Animal, List<Int>>
 
 // One copy runs straight through, and the other is restarted before every `interval` steps, from
 // JSON and bytes by turns. Outputs are often left waiting at a restart.
-fn check_restarts(setup: Setup, steps: [Step], interval: Int) {
-  var steady = setup.start(), restarted = setup.start()
+fn check_restarts(start: Lists, steps: [Step], interval: Int) {
+  var steady = copy start, restarted = copy start
   for id, step in steps {
     if id % interval == 0 {
       saved = restarted.checkpoint()
@@ -35,11 +35,11 @@ fn check_restarts(setup: Setup, steps: [Step], interval: Int) {
 }
 
 test "a restart goes unnoticed" (setup: Setup, steps: List<NearStep>) {
-  check_restarts(setup, finished(steps), 1)
+  check_restarts(setup.start(), finished(steps), 1)
 }
 
 test "a restart goes unnoticed in a long stream" (setup: Setup, seed: u64) {
-  check_restarts(setup, long_stream(seed), 7)
+  check_restarts(setup.start(), long_stream(seed), 7)
 }
 
 // This pins the format, which users have on their disks.
@@ -96,7 +96,8 @@ test "a checkpoint that contradicts itself is refused" {
   expect problem_after((edit saved) => saved.keys[0].unreported[0].start = at(5)) == :bad_unreported
 }
 
-// The checkpoint is given other options, and an earlier watermark.
+// The checkpoint is given other options, and an earlier watermark. If it's accepted, every later
+// restart has to go unnoticed, as in any other stream.
 test "a mismatched checkpoint is refused or runs on" (
   setup: Setup,
   other: Setup,
@@ -115,8 +116,24 @@ test "a mismatched checkpoint is refused or runs on" (
   if saved.watermark is :at(time) { saved.watermark = :at(time - back * 1us) }
 
   var restored = Lists.restore(saved, only, merge_lists) catch _ { return }
+  check_restarts(restored, steps[40..], 1)
   for id, step in steps[40..] { _ = take_step(edit restored, 40 + id, step) }
   expect restored.key_count() == 0
+}
+
+test "restarts go unnoticed after any change of trigger" (setup: Setup, other: Setup, seed: u64) {
+  steps = long_stream(seed)
+  var lists = setup.start()
+  for id, step in steps {
+    if id % 10 == 0 {
+      var saved = lists.checkpoint()
+      saved.options.trigger = (if id % 20 == 0 { setup } else { other }).options().trigger
+      lists = Lists.restore(saved, only, merge_lists)
+      check_restarts(lists, steps[id..].first_items(10), 1)
+    }
+
+    _ = take_step(edit lists, id, step)
+  }
 }
 
 test "a checkpoint can't repeat a standing result, or overflow a count" {
