@@ -31,6 +31,8 @@
   another period. Periods are counted from the start of 1970, whatever the `origin`.
 - A merged session's count for `every_events` is the sum of its parts' unreported events.
 - An event that's too late is reported as that, even if it's also between windows or out of range.
+- If a checkpoint's trigger is changed, its standing results and unreported counts are kept. A
+  trigger that's turned on may not count the events from before.
 - `restore` checks that a checkpoint's slices, results and counts are for windows that are open,
   given its options and watermark. It can't tell that a value or a count was altered, and passes
   waiting outputs on as they are.

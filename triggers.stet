@@ -93,8 +93,10 @@ fn State.trigger_session(edit self, position: Int, joined: Joined) {
   proved require @is_settled() and @is_open_at(position, joined.session)
   claim @has_only_reported(old self)
 
+  // A checkpoint may have left counts from a trigger that's now off, and they have to follow their
+  // sessions too.
   edit reports = @lanes.value_at(position).reports
-  has_enough = @options.trigger.counts_events()
+  has_enough = (@options.trigger.counts_events() or not reports.unreported.is_empty())
     and reports.count_in_session(joined.session, @options.trigger.every_events)
   is_outdated = joined.is_bridge and reports.has_standing(joined.session)
   proof counts_keep_settled(old self, self, @lanes.key_at(position))
