@@ -176,7 +176,7 @@ Examples and the scripts in test/ check the rest.
 - Checkpoints that the first version wrote, as JSON and as bytes, are still read and resumed.
   The binary ones are still written byte for byte.
 - `restore` refuses each kind of checkpoint that contradicts itself.
-- Long streams, and bursts of keys, stay within a bound on memory.
+- Long streams, bursts of keys, and backlogs of one key's windows stay within a bound on memory.
 - A session that keeps a list takes linear time, whether it grows forwards or backwards.
 
 ## What's checked at run time

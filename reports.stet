@@ -5,14 +5,17 @@
 
 import sorted { SortedMap }
 import ./grid { Grid, Span }
+import ./peak { Peak }
 
 internal type Reports<Result: Owned + Copy> {
   // A result is standing from when it's given until it's retracted.
   pub readonly standing: SortedMap<Int, Result>,
+  standing_peak: Peak,
 
   // How many events a window has had since its last result, if any. They're only counted for the
   // triggers that need it.
   pub readonly unreported: SortedMap<Int, Int>,
+  unreported_peak: Peak,
 }
   claim @standing.is_valid() and @unreported.is_valid()
 
@@ -21,7 +24,12 @@ internal fn Reports.new() -> Reports<Result> {
     result.standing_at(start) is none and not result.has_count(start)
   }
 
-  Reports { standing: SortedMap.new(), unreported: SortedMap.new() }
+  Reports {
+    standing: SortedMap.new(),
+    standing_peak: Peak.new(),
+    unreported: SortedMap.new(),
+    unreported_peak: Peak.new(),
+  }
 }
 
 // Counts one more event in a run of windows that start a hop apart, in one pass. Returns the start
@@ -73,7 +81,7 @@ internal fn Reports.count_in_session(edit self, session: Span, limit: Int?) -> B
 
   var added = 1
   later = Span { ..session, start: session.start + 1 }
-  while pop_in(edit @unreported, later) is some(inherited) {
+  while pop_in(edit @unreported, edit @unreported_peak, later) is some(inherited) {
     invariant @unreported.is_valid() and every start: Int {
       if @has_count(start) { (old self).has_count(start) }
     }
@@ -121,7 +129,7 @@ internal fn Reports.clear_count(edit self, starts: Span) {
     @has_count(start) == ((old self).has_count(start) and not starts.has(start))
   }
 
-  while pop_in(edit @unreported, starts) is not none {
+  while pop_in(edit @unreported, edit @unreported_peak, starts) is not none {
     invariant @unreported.is_valid() and every start: Int {
       if starts.has(start) {
         if @has_count(start) { (old self).has_count(start) }
@@ -151,7 +159,7 @@ internal fn Reports.withdraw(edit self, starts: Span) -> Result? {
     }
   }
 
-  pop_in(edit @standing, starts)
+  pop_in(edit @standing, edit @standing_peak, starts)
 }
 
 fn first_in<V: Owned>(map: SortedMap<Int, V>, starts: Span) -> Int? {
@@ -165,10 +173,12 @@ fn first_in<V: Owned>(map: SortedMap<Int, V>, starts: Span) -> Int? {
   (try inside.next()).key
 }
 
-fn pop_in<V: Owned>(edit map: SortedMap<Int, V>, starts: Span) -> V? {
+fn pop_in<V: Owned>(edit map: SortedMap<Int, V>, edit peak: Peak, starts: Span) -> V? {
   proved require map.is_valid()
 
-  map.remove(try first_in(map, starts))
+  removed = map.remove(try first_in(map, starts))
+  peak.trim(edit map)
+  removed
 }
 
 internal spec fn Reports.standing_at(self, start: Int) -> Result? { @standing.value_of(start) }

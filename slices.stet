@@ -6,13 +6,14 @@ part proofs/slices
 
 import sorted { Entry, Iter, SortedMap }
 import ./grid { Span }
+import ./peak { Peak }
 
 // Some events' accumulator, and how many they are.
 internal data Total<Acc: Owned + Copy> { count: Int, value: Acc }
 
 internal data Slice<Acc: Owned + Copy> { end: Int, total: Total<Acc> }
 
-internal type Slices<Acc: Owned + Copy> { by_start: SortedMap<Int, Slice<Acc>> }
+internal type Slices<Acc: Owned + Copy> { by_start: SortedMap<Int, Slice<Acc>>, peak: Peak }
   claim @by_start.is_valid()
   claim every entry in @by_start.entries() {
     entry.key < entry.value.end and entry.value.total.count > 0
@@ -56,7 +57,7 @@ internal fn Slices.new() -> Slices<Acc> {
   claim every start: Int { not result.has(start) and result.slice_at(start) is none }
   claim every window: Span { result.count_in(window) == 0 }
 
-  Slices { by_start: SortedMap.new() }
+  Slices { by_start: SortedMap.new(), peak: Peak.new() }
 }
 
 // Adds an event's value to a slice of a grid. Returns true if the slice is new.
@@ -147,6 +148,7 @@ fn Slices.remove(edit self, start: Int) -> Total<Acc> {
   claim @differs_at(old self, start, -result.count)
 
   slice = @by_start.remove(start) else panic("the slice was just found")
+  @peak.trim(edit @by_start)
   take slice.total
 }
 
@@ -258,5 +260,6 @@ fn Slices.release(edit self, keep_from: Int) {
 
 fn Slices.pop_first(edit self) -> Total<Acc> {
   entry = @by_start.pop_first() else panic("there's a first slice")
+  @peak.trim(edit @by_start)
   take entry.value.total
 }
