@@ -1,0 +1,56 @@
+// A SortedMap keeps its entries in blocks of up to 512, which the other streams never fill.
+
+import random
+import windows { Options, Output, Result, Timing, Trigger, Window }
+import ./helpers { Sums, add, add_to, at, itself, sums }
+
+type Change = Output<Text, Int>
+
+// The model keeps each window apart, and shares nothing.
+data Tally { sum: Int = 0, count: Int = 0, shown: Result<Text, Int>? = none }
+
+const size = 1200
+
+fn Tally.report(edit self, start: Int, timing: Timing, edit due: List<Change>) {
+  window = Window { start: at(start), end: at(start + size) }
+  given = Result<Text, Int> { key: "a", window, value: @sum, count: @count, timing }
+  if @shown is some(replaced) { due.push(:retraction(replaced)) }
+  due.push(:result(given))
+  @shown = given
+}
+
+test "a key with thousands of open windows matches a tally of each" {
+  options = Options { shape: :hopping(size * 1s, 1s), trigger: Trigger { every_events: 100 } }
+  var totals = sums(options), rng = random.new(1), tallies = List.filled(4 * size, Tally {})
+  for amount in 0..700 {
+    second = size + rng.below(3 * size)
+    var due = List<Change>()
+    for start in second - size + 1..=second {
+      edit tally = tallies[start]
+      tally.sum += amount
+      tally.count += 1
+      if tally.count % 100 == 0 { tally.report(start, :early, edit due) }
+    }
+
+    add(edit totals, "a", second, amount)
+    expect totals.take_outputs() == due
+    if amount % 300 == 0 { totals = Sums.restore(totals.checkpoint(), itself, add_to) }
+  }
+
+  for start in 0..tallies.size {
+    var due = List<Change>()
+    if tallies[start].count > 0 { tallies[start].report(start, :final, edit due) }
+    totals.advance_watermark(at(start + size))
+    expect totals.take_outputs() == due
+  }
+}
+
+// This would run out of time if the key's maps were rebuilt for each window.
+test "a long backlog of one key is finished in about linear time" {
+  var totals = sums(Options { shape: :tumbling(1s), trigger: Trigger { every_events: each(1, 2) } })
+  for second in 0..100_000 { add(edit totals, "a", second, 1) }
+  totals.finish()
+  finals =
+    totals.take_outputs().count(output => output is :result(given) and given.timing == :final)
+  expect finals == 100_000
+}
