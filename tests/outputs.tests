@@ -116,3 +116,13 @@ test "outputs are those that the triggers call for" (setup: Setup, steps: List<N
 test "outputs are those that the triggers call for in a long stream" (setup: Setup, seed: u64) {
   check_outputs(setup, long_stream(seed))
 }
+
+test "outputs are the same however long they wait to be taken" (setup: Setup, seed: u64) {
+  var prompt = setup.start(), patient = setup.start(), taken = List<Change>()
+  for id, step in long_stream(seed) {
+    expect take_step(edit prompt, id, step) == take_step(edit patient, id, step)
+    taken += prompt.take_outputs()
+  }
+
+  expect patient.take_outputs() == taken
+}
