@@ -6,6 +6,16 @@
   handed back even if its window is still open. (Flink and Beam would count it.)
 - The spec doesn't say whether two events that are exactly one gap apart share a session. They
   don't. Otherwise an event that's just within the allowed lateness could join a finished session.
+- May a user change `allowed_lateness` at a restart? `restore` can't tell that it was raised, and a
+  finished window can then give a second, partial final result, so README.md says not to. To allow
+  it, a checkpoint would have to record how far windows have closed, which changes its format.
+- Should `restore` refuse more of what `checkpoint` couldn't have made? It accepts a standing result
+  or an unreported count with more events than its window has, and a `:late` result for a window
+  that hasn't ended. Neither changes a final result.
+- Do very fine hops have to be fast? Each result merges its window's slices afresh. Keeping partial
+  totals would avoid that, but would hold several copies of each accumulator.
+- Should a watermark be allowed to leap any distance? It is, so one that's taken from an event with a
+  bad time makes every key's later events too late, for good. The alternative is an optional limit.
 
 ## Rules that must always hold
 1. **Arrival order doesn't change my totals.** If merging is associative and commutative, the final
@@ -34,5 +44,5 @@
 - If a checkpoint's trigger is changed, its standing results and unreported counts are kept. A
   trigger that's turned on may not count the events from before.
 - `restore` checks that a checkpoint's slices, results and counts are for windows that are open,
-  given its options and watermark. It can't tell that a value or a count was altered, and passes
+  given its options and watermark. It doesn't check that values or counts agree, and passes
   waiting outputs on as they are.

@@ -62,7 +62,7 @@ retractions and a restart.
 | `finish()` | Ends the stream, and so makes every window final. |
 | `take_outputs()` | Removes and returns the results and retractions that are waiting. |
 | `checkpoint()` | Returns all of the state as plain data. |
-| `Windows.restore(checkpoint, make, merge)` | Continues from one, or fails with `BadCheckpoint` if it contradicts itself. |
+| `Windows.restore(checkpoint, make, merge)` | Continues from one, or fails with `BadCheckpoint` if what it keeps isn't for open windows. |
 | `watermark()`, `key_count()` | Return the watermark, and the number of keys with an open window. |
 
 ## Windows and lateness
@@ -88,7 +88,7 @@ is retracted. For more, set any of these, as in `trigger: Trigger { every_events
 
 | Trigger | A window gives a result |
 |-|-|
-| `on_watermark: true` | When the watermark reaches its end (`:on_time`), and for each event after that. |
+| `on_watermark: true` | When the watermark reaches its end (`:on_time`), unless that makes it final, and for each event after that. |
 | `every_events: 100` | When it has had 100 events since its last result. |
 | `every_period: 10s` | When `advance_clock` enters another 10 seconds, if it has changed since its last result. |
 
@@ -106,6 +106,11 @@ and any outputs that you hadn't taken. Save it together with your position in th
 you took after it will be given again when you replay that input, so apply them in the same
 transaction as the save, or make applying them safe to repeat.
 
+You may change a checkpoint's `trigger` before you restore it, but leave the rest as it is. A
+checkpoint doesn't list the windows that have finished. So with a longer `allowed_lateness` or an
+earlier watermark, one can give a second final result, with only some of its events. Nor does
+`restore` notice an altered value or count, so keep a checksum if your storage may damage one.
+
 ## Cost
 Memory follows the open windows and the outputs that you haven't taken. Events aren't kept.
 
@@ -120,7 +125,8 @@ bench/main.stet measured these for each of 30 million events over 1,000 keys, ou
 | `:hopping(1h, 1m)` | 130 ns | 1,200 ns |
 | `:session(2s)` | 200 ns | 260 ns |
 
-A very fine hop is slow. With an event each second, one key's day of `:hopping(24h, 1s)` takes 10 s.
+A very fine hop is slow. With an event each second, one key's day of `:hopping(24h, 1s)` takes 10 s,
+and that grows with the square of size / hop.
 
 ## What's proved
 The proofs are checked with Int keys, events and accumulators, and again for the calls that the
@@ -169,15 +175,18 @@ Generated streams, for every shape and mix of triggers, are checked after each s
 
 - Final values match a batch model, in any arrival order, and at both ends of a Moment's range.
 - Results and retractions are exactly those that a model of the triggers calls for, in its order.
-- Restarting from JSON or bytes changes no output.
+- Restarting from JSON or bytes changes no output, even after a change of trigger.
+- Outputs keep their values and order while they wait to be taken.
 
 Examples and the scripts in test/ check the rest.
 
 - Checkpoints that the first version wrote, as JSON and as bytes, are still read and resumed.
   The binary ones are still written byte for byte.
-- `restore` refuses each kind of checkpoint that contradicts itself.
+- `restore` refuses a checkpoint for each `Problem`, such as a repeated key, or a slice, result or
+  count that isn't for an open window.
 - Long streams, bursts of keys, and backlogs of one key's windows stay within a bound on memory.
-- A session that keeps a list takes linear time, whether it grows forwards or backwards.
+- A session that keeps a list takes linear time, whether it grows forwards or backwards. With a
+  trigger, each result before the final one copies the list.
 
 ## What's checked at run time
 Lengths and counts in `Options` are ranged types, so one that's out of range panics where it's made.

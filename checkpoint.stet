@@ -86,7 +86,8 @@ fn State.checkpoint(self) -> Checkpoint<K, Acc> {
   }
 }
 
-// Continues from a checkpoint, with its options. Pass the functions that it was made with.
+// Continues from a checkpoint, with its options. Pass the functions that it was made with. Only its
+// trigger may have been changed: with a longer lateness, finished windows would open again.
 pub fn Windows.restore(
   take checkpoint: Checkpoint<K, Acc>,
   take make: fn(Event) -> Acc,

@@ -18,7 +18,8 @@ pub type Shape = tumbling(size: Length) | hopping(size: Length, hop: Length) | s
 // When a window gives results before its final one. By default it gives none, and so nothing is
 // ever retracted.
 pub data Trigger {
-  // When the watermark reaches its end, and after each event that's added behind the watermark.
+  // When the watermark reaches its end, unless that makes it final, and then after each event that
+  // leaves its end at or behind the watermark.
   on_watermark: Bool = false,
 
   // When it has had this many events since its last result.
