@@ -25,15 +25,12 @@ fn State.advance_clock(edit self, now: Moment) {
     invariant @has_only_reported(old self)
 
     position = @lane_of(entry.value)
-    spec listed = self
     starts = @lanes.value_at(position).reports.unreported.keys()
     prove every start in starts {
       @layout.is_needed(@slices_of(entry.value), start, @horizon() + 1)
     }
 
     for start in starts {
-      invariant @has_only_reported(listed)
-
       @report_change(position, @layout.window_from(@lanes.value_at(position).slices, start))
     }
   }
