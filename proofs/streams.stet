@@ -51,6 +51,23 @@ fn Windows.run_stream(edit self, steps: [Step<K, Event>]) -> List<Accepted<K>> {
   accepted
 }
 
+// Restores a checkpoint with this lateness and trigger.
+fn Windows.restart(edit self, allowed_lateness: Lateness, trigger: Trigger) fails BadCheckpoint {
+  // A time that was once too late is always too late.
+  claim every time: Int {
+    if (old self).is_too_late(time) { @is_too_late(time) }
+  }
+
+  // No window is opened again, and none is dropped without its final result.
+  claim if succeeds {
+    @state.has_closed(old @state) and @state.is_balanced(old @state)
+  }
+
+  var saved = @checkpoint()
+  saved.options = Options { ..saved.options, allowed_lateness, trigger }
+  self = Windows.restore(saved, @state.make, @state.merge)
+}
+
 // Whether each window has the events that a batch would give it: in its one final result if it's
 // over, and otherwise in its slices.
 spec fn State.matches_batch(self, accepted: [Accepted<K>]) -> Bool {

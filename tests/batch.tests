@@ -2,7 +2,9 @@
 
 import random
 import windows { Result }
-import ./scenarios { Animal, Lists, NearStep, Setup, Step, finished, long_stream, take_step }
+import ./scenarios {
+  Animal, Lists, NearStep, Setup, Step, finished, long_stream, take_step, with_restarts,
+}
 
 pub data Event { id: Int, animal: Animal, time: Int }
 pub data Bounds { animal: Animal, start: Int, end: Int }
@@ -46,6 +48,9 @@ fn windows_around(setup: Setup, event: Event) -> List<Bounds> {
 pub data Model {
   setup: Setup,
   watermark: Int = -1_000_000,
+
+  // The latest time that the watermark less the allowed lateness has ever reached.
+  cutoff: Int = -1_000_000,
   period: Int? = none,
   events: List<Event> = [],
 }
@@ -55,20 +60,20 @@ pub fn Model.take_step(edit self, id: Int, step: Step) -> Bool {
   match step {
     :add(animal, time) => {
       event = Event { id, animal, time }
-      if @watermark - time > @setup.lateness or group(@setup, [event]).is_empty() { return false }
+      if time < @cutoff or group(@setup, [event]).is_empty() { return false }
       @events.push(event)
     }
     :watermark(time) => @watermark = max(@watermark, Int(time))
     :clock(time) => @period = @setup.every_period.map(length => Int(time).floor_div(length))
+    :restart(lateness, _) => @setup.lateness = lateness
     :finish => @watermark = 1_000_000
   }
 
+  @cutoff = max(@cutoff, @watermark - @setup.lateness)
   true
 }
 
-pub fn Model.is_finished(self, bounds: Bounds) -> Bool {
-  bounds.end + @setup.lateness <= @watermark
-}
+pub fn Model.is_finished(self, bounds: Bounds) -> Bool { bounds.end <= @cutoff }
 
 pub fn bounds_of(given: Result<Animal, List<Int>>) -> Bounds {
   Bounds { animal: given.key, start: given.window.start.micros(), end: given.window.end.micros() }
@@ -104,6 +109,15 @@ test "final results match a batch" (setup: Setup, steps: List<NearStep>) {
 
 test "final results match a batch in a long stream" (setup: Setup, seed: u64) {
   check_finals(setup, long_stream(seed))
+}
+
+test "final results match a batch, however the lateness and trigger change" (
+  setup: Setup,
+  other: Setup,
+  seed: u64,
+) {
+  triggers = [setup.options().trigger, other.options().trigger]
+  check_finals(setup, with_restarts(long_stream(seed), triggers, seed))
 }
 
 // Each watermark is as far on as it can be without making a later event too late.

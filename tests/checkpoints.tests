@@ -1,12 +1,10 @@
-import bytes
 import json
 import windows { BadCheckpoint, Checkpoint, Options, Problem, SavedKey, Trigger, Window }
 import ./helpers { Sums, add, add_to, at, itself, sums, taken }
 import ./scenarios {
-  Animal, Lists, NearStep, Setup, Slack, Step, finished, long_stream, merge_lists, only, take_step,
+  Lists, NearStep, Setup, Slack, Step, finished, long_stream, merge_lists, only, read_back,
+  take_step, with_restarts,
 }
-
-type Saved = Checkpoint<Animal, List<Int>>
 
 // One copy runs straight through, and the other is restarted before every `interval` steps, from
 // JSON and bytes by turns. Outputs are often left waiting at a restart.
@@ -16,13 +14,7 @@ fn check_restarts(start: Lists, steps: [Step], interval: Int) {
     if id % interval == 0 {
       saved = restarted.checkpoint()
       expect saved == steady.checkpoint()
-      read_back = if id % 2 == 0 {
-        json.decode<Saved>(json.encode(saved))
-      } else {
-        bytes.try_decode<Saved>(bytes.encode(saved)) else panic("it reads back")
-      }
-
-      restarted = Lists.restore(read_back, only, merge_lists)
+      restarted = Lists.restore(read_back(saved, id), only, merge_lists)
     }
 
     expect take_step(edit restarted, id, step) == take_step(edit steady, id, step)
@@ -40,6 +32,11 @@ test "a restart goes unnoticed" (setup: Setup, steps: List<NearStep>) {
 
 test "a restart goes unnoticed in a long stream" (setup: Setup, seed: u64) {
   check_restarts(setup.start(), long_stream(seed), 7)
+}
+
+test "a restart goes unnoticed after any change of lateness" (setup: Setup, seed: u64) {
+  steps = with_restarts(long_stream(seed), [setup.options().trigger], seed)
+  check_restarts(setup.start(), steps, 3)
 }
 
 // This pins the format, which users have on their disks.

@@ -3,7 +3,9 @@
 
 import windows { Output, Result, Timing, Window }
 import ./batch { Bounds, Model, bounds_of, group }
-import ./scenarios { Animal, NearStep, Setup, Step, finished, long_stream, moment, take_step }
+import ./scenarios {
+  Animal, NearStep, Setup, Step, finished, long_stream, moment, take_step, with_restarts,
+}
 
 type Given = Result<Animal, List<Int>>
 type Change = Output<Animal, List<Int>>
@@ -115,6 +117,31 @@ test "outputs are those that the triggers call for" (setup: Setup, steps: List<N
 
 test "outputs are those that the triggers call for in a long stream" (setup: Setup, seed: u64) {
   check_outputs(setup, long_stream(seed))
+}
+
+test "outputs are those that are called for, however the lateness changes" (
+  setup: Setup,
+  seed: u64,
+) {
+  check_outputs(setup, with_restarts(long_stream(seed), [setup.options().trigger], seed))
+}
+
+// The model can't say when a trigger that was just turned on fires.
+test "applying the outputs leaves the final results, however the lateness and trigger change" (
+  setup: Setup,
+  other: Setup,
+  seed: u64,
+) {
+  triggers = [setup.options().trigger, other.options().trigger]
+  var lists = setup.start(), model = Model { setup }, table = Table()
+  for id, step in with_restarts(long_stream(seed), triggers, seed) {
+    expect take_step(edit lists, id, step) == model.take_step(id, step)
+  }
+
+  for output in lists.take_outputs() { apply(edit table, setup, output) }
+  expect table.all((_, given) => given.timing == :final)
+  expect Map.of_pairs(table.map((bounds, given) => (bounds, given.value)))
+    == group(setup, model.events)
 }
 
 test "outputs are the same however long they wait to be taken" (setup: Setup, seed: u64) {

@@ -3,7 +3,7 @@
 import bytes { Bytes }
 import json { Json }
 import random
-import windows { Length, Options, Shape, Trigger, Windows }
+import windows { Checkpoint, Length, Options, Shape, Trigger, Windows }
 
 // A variant has no order, which shows that keys don't need one.
 pub type Animal = fox | hare | owl
@@ -28,7 +28,7 @@ pub data Setup {
   every_period: Short?,
 }
 
-pub type Step = add(Animal, i16) | watermark(i16) | clock(i16) | finish
+pub type Step = add(Animal, i16) | watermark(i16) | clock(i16) | restart(Slack, Trigger) | finish
 
 // A step for Stet to generate and shrink.
 pub type NearStep = add(Animal, Near) | watermark(Near) | clock(Near)
@@ -36,6 +36,7 @@ pub type NearStep = add(Animal, Near) | watermark(Near) | clock(Near)
 // An event is its step's position, and an accumulator lists its events in order. So a result shows
 // exactly which events were counted, and how often.
 pub type Lists = Windows<Animal, Int, List<Int>>
+pub type Saved = Checkpoint<Animal, List<Int>>
 
 pub fn only(id: Int) -> List<Int> { [id] }
 
@@ -66,6 +67,12 @@ pub fn Setup.options(self) -> Options {
   Options { shape, allowed_lateness: @lateness * 1us, origin: moment(@origin), trigger }
 }
 
+// Writes a checkpoint and reads it again, as JSON and bytes by turns.
+pub fn read_back(saved: Saved, turn: Int) -> Saved {
+  if turn % 2 == 0 { return json.decode<Saved>(json.encode(saved)) }
+  bytes.try_decode<Saved>(bytes.encode(saved)) else panic("it reads back")
+}
+
 // Returns false if the step is an event that's handed back.
 pub fn take_step(edit lists: Lists, id: Int, step: Step) -> Bool {
   match step {
@@ -75,6 +82,12 @@ pub fn take_step(edit lists: Lists, id: Int, step: Step) -> Bool {
     }
     :watermark(time) => lists.advance_watermark(moment(time))
     :clock(time) => lists.advance_clock(moment(time))
+    :restart(lateness, trigger) => {
+      var saved = read_back(lists.checkpoint(), id)
+      saved.options.allowed_lateness = lateness * 1us
+      saved.options.trigger = trigger
+      lists = Lists.restore(saved, only, merge_lists)
+    }
     :finish => lists.finish()
   }
 
@@ -107,4 +120,16 @@ pub fn long_stream(seed: u64) -> List<Step> {
   }
 
   steps + [:finish]
+}
+
+// Puts restarts before, among and after the steps, sometimes several in a row. Each has any
+// lateness, and one of these triggers.
+pub fn with_restarts(steps: [Step], triggers: [Trigger], seed: u64) -> List<Step> {
+  var rng = random.new(seed), all = copy steps
+  for _ in 0..=steps.size / 6 {
+    trigger = rng.choice(triggers) else panic("there's a trigger")
+    all.insert(rng.below(all.size + 1), :restart(rng.below(13), trigger))
+  }
+
+  all
 }
