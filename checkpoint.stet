@@ -174,14 +174,14 @@ fn State.restore_key(edit self, take saved: SavedKey<K, Acc>) fails Problem {
     invariant has_slices(@slices_of(key), (old saved).slices[..done])
       and @rank_of(key) == old @next_rank
     invariant @lanes.position(key) == position and @differs_only_at(old self, key)
-    invariant @alarm_of(key) is none and @layout.all_last_until(@slices_of(key), @horizon() + 1)
+    invariant @alarm_of(key) is none and @layout.all_last_until(@slices_of(key), @cutoff() + 1)
     invariant identical(@reports_of(key), (old self).reports_of(key))
 
     @restore_slice(key, position, slice)
   }
 
-  first = @next_window(position, @horizon()) else fail :no_slices
-  proof layouts.slices_last_until_next(@layout, @slices_of(key), @horizon() + 1, first.end)
+  first = @next_window(position, @cutoff()) else fail :no_slices
+  proof layouts.slices_last_until_next(@layout, @slices_of(key), @cutoff() + 1, first.end)
   @set_alarms(key, position, first.end, @next_window(position, @mark)?.end)
 
   spec scheduled = self
@@ -207,12 +207,12 @@ fn State.restore_key(edit self, take saved: SavedKey<K, Acc>) fails Problem {
 fn State.restore_slice(edit self, key: read K, position: Int, take slice: SavedSlice<Acc>)
     fails Problem {
   proved require @lanes.position(key) == position
-  proved require @layout.all_last_until(@slices_of(key), @horizon() + 1)
+  proved require @layout.all_last_until(@slices_of(key), @cutoff() + 1)
   claim if succeeds {
     @lanes.position(key) == position
       and @differs_only_at(old self, key)
       and @alarm_of(key) == (old self).alarm_of(key)
-      and @layout.all_last_until(@slices_of(key), @horizon() + 1)
+      and @layout.all_last_until(@slices_of(key), @cutoff() + 1)
       and identical(@reports_of(key), (old self).reports_of(key))
       and @rank_of(key) == (old self).rank_of(key)
       and @slices_of(key).has_gained((old self).slices_of(key), old slice.span.span(), Total {
@@ -223,7 +223,7 @@ fn State.restore_slice(edit self, key: read K, position: Int, take slice: SavedS
 
   span = slice.span.span()
   reach = @layout.slice_reach(span) else fail :bad_slice
-  if reach.end <= @horizon() or window_of(reach) is none { fail :bad_slice }
+  if reach.end <= @cutoff() or window_of(reach) is none { fail :bad_slice }
   total = Total { count: Int(slice.count), value: take slice.value }
   if not @lanes.value_at(position).slices.append(span, total) { fail :bad_slice }
 }
@@ -298,6 +298,6 @@ fn State.open_window_at(self, position: Int, time: Time) -> Span? {
     :sessions(_) => time
   }
 
-  window = try @next_window(position, max(last_time, @horizon()))
+  window = try @next_window(position, max(last_time, @cutoff()))
   if window.start <= time { window } else { none }
 }

@@ -43,9 +43,9 @@ spec fn State.keeps_only_open_windows(self) -> Bool {
   every key, lane in @lanes {
     (any window: Span { @is_open(key, window) })
       and (every start: Int {
-        if lane.reports.keeps(start) { @layout.is_needed(lane.slices, start, @horizon() + 1) }
+        if lane.reports.keeps(start) { @layout.is_needed(lane.slices, start, @cutoff() + 1) }
       })
-      and @layout.all_last_until(lane.slices, @horizon() + 1)
+      and @layout.all_last_until(lane.slices, @cutoff() + 1)
   }
 }
 

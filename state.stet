@@ -107,12 +107,12 @@ fn State.watermark(self) -> Watermark {
 }
 
 // Events before this time are too late, so a window that ends by it can't change.
-fn State.horizon(self) -> Time { @mark - @options.allowed_lateness.micros() }
+fn State.cutoff(self) -> Time { @mark - @options.allowed_lateness.micros() }
 
 fn State.refusal(self, time: Moment) -> Reason? {
   claim (result is none) == @can_accept(time.micros())
 
-  if time.micros() < @horizon() { return :too_late }
+  if time.micros() < @cutoff() { return :too_late }
   reach = @layout.reach(time.micros()) else return :between_windows
   if window_of(reach) is none { :out_of_range } else { none }
 }
@@ -191,7 +191,7 @@ fn State.insert_in_grid(edit self, key: read K, grid: Grid, time: Time, take val
 // Takes the session that the event would have by itself.
 fn State.insert_in_session(edit self, key: read K, own: Span, take value: Acc) {
   proved require @is_settled() and @layout is :sessions(_) and @layout.opens(own.start, own)
-  proved require own.is_in_range() and own.start >= @horizon()
+  proved require own.is_in_range() and own.start >= @cutoff()
   claim @is_settled() and has_same_finals(@outputs, old @outputs) and @is_balanced(old self)
   claim @has_counted(old self, key, own.start)
 
@@ -236,7 +236,7 @@ fn State.advance(edit self, mark: Mark) {
   @most_lanes = max(@most_lanes, @lanes.size)
 
   // Closing comes first, so that a window doesn't give a result only to retract it in this call.
-  while @closing.pop_due(@horizon()) is some(due) {
+  while @closing.pop_due(@cutoff()) is some(due) {
     invariant @are_alarms_listed() and every key: K { @is_scheduled(key) }
     invariant @has_closed_some(old self) and @is_balanced(old self)
 

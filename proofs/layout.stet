@@ -90,19 +90,19 @@ internal spec fn Layout.all_last_until<Acc: Owned + Copy>(
   }
 }
 
-// Whether an alarm at this time comes soon enough for every window that ends after the horizon, and
+// Whether an alarm at this time comes soon enough for every window that ends after the cutoff, and
 // the slices are just those of the windows that are still to close, of which there's at least one.
 internal spec fn Layout.is_due_at<Acc: Owned + Copy>(
   self,
   slices: Slices<Acc>,
   alarm: Int,
-  horizon: Int,
+  cutoff: Int,
 ) -> Bool {
   opaque
   (any window: Span { @has_window(slices, window) and window.end >= alarm })
     and @all_last_until(slices, alarm)
     and every window: Span {
-      if @has_window(slices, window) { window.end <= horizon or window.end >= alarm }
+      if @has_window(slices, window) { window.end <= cutoff or window.end >= alarm }
     }
 }
 
@@ -208,16 +208,16 @@ internal proof fn alarm_covers_event<Acc: Owned + Copy>(
   after: Slices<Acc>,
   first: Span,
   alarm: Int?,
-  horizon: Int,
+  cutoff: Int,
 ) {
   require layout.has_grown(before, after, first)
   require if alarm is some(time) {
-    layout.is_due_at(before, time, horizon)
+    layout.is_due_at(before, time, cutoff)
   } else {
     every start: Int { not before.has(start) }
   }
 
-  claim layout.is_due_at(after, min(alarm else first.end, first.end), horizon)
+  claim layout.is_due_at(after, min(alarm else first.end, first.end), cutoff)
   claim every start: Int {
     if alarm is some(time) and layout.is_needed(before, start, time) {
       layout.is_needed(after, start, min(time, first.end))
@@ -232,17 +232,17 @@ internal proof fn windows_are_in_range<Acc: Owned + Copy>(layout: Layout, slices
   }
 }
 
-// Nothing is kept past the horizon while a key's alarm isn't due.
+// Nothing is kept past the cutoff while a key's alarm isn't due.
 internal proof fn undue_slices_are_open<Acc: Owned + Copy>(
   layout: Layout,
   slices: Slices<Acc>,
   alarm: Int,
-  horizon: Int,
+  cutoff: Int,
 ) {
-  require layout.fits(slices) and layout.is_due_at(slices, alarm, horizon) and alarm > horizon
-  claim layout.all_last_until(slices, horizon + 1)
+  require layout.fits(slices) and layout.is_due_at(slices, alarm, cutoff) and alarm > cutoff
+  claim layout.all_last_until(slices, cutoff + 1)
   claim any window: Span {
-    layout.has_window(slices, window) and window.is_in_range() and window.end > horizon
+    layout.has_window(slices, window) and window.is_in_range() and window.end > cutoff
   }
 }
 
