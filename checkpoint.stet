@@ -8,6 +8,11 @@ pub data Checkpoint<K: Owned + Copy, Acc: Owned + Copy> {
   options: Options,
   watermark: Watermark,
 
+  // How far the cutoff is behind the watermark. It isn't saved as a time, since a long lateness
+  // puts it before the first Moment. Older checkpoints have none, which stands for their allowed
+  // lateness.
+  cutoff_lag: Lateness? = none,
+
   // The number of the period that the clock was last in.
   period: Int?,
 
@@ -54,15 +59,20 @@ BadCheckpoint is Shown {
 // No stream gets this far, and a key's counts can't overflow if they start below it.
 const most_events = 1 << 62
 
+fn Checkpoint.cutoff(self) -> Time {
+  if @watermark == :not_set { return stream_start }
+  @watermark.mark() - (@cutoff_lag else @options.allowed_lateness).micros()
+}
+
 // Returns a copy of the state, and changes nothing.
 pub fn Windows.checkpoint(self) -> Checkpoint<K, Acc> {
-  claim @state.is_saved_in(result)
+  claim @state.is_saved_in(result) and result.cutoff_lag is not none
 
   @state.checkpoint()
 }
 
 fn State.checkpoint(self) -> Checkpoint<K, Acc> {
-  claim @is_saved_in(result)
+  claim @is_saved_in(result) and result.cutoff_lag is not none
 
   var positions = List.filled_by(@lanes.size, position => position)
   positions.sort_by_int(position => @lanes.value_at(position).rank)
@@ -80,23 +90,61 @@ fn State.checkpoint(self) -> Checkpoint<K, Acc> {
   Checkpoint {
     options: @options,
     watermark: @watermark(),
+    cutoff_lag: (@mark - @cutoff) * 1us,
     period: @period,
     keys,
     outputs: @outputs,
   }
 }
 
-// Continues from a checkpoint, with its options. Pass the functions that it was made with. Only its
-// trigger may have been changed: with a longer lateness, finished windows would open again.
+// Continues from a checkpoint, with its options. Pass the functions that it was made with.
+//
+// Its trigger and its allowed lateness may have been changed. A longer lateness leaves the cutoff
+// where it was. A shorter one takes effect now, so windows may give their final results. If it has
+// no `cutoff_lag`, restore it and save it again before you change its lateness.
 pub fn Windows.restore(
   take checkpoint: Checkpoint<K, Acc>,
   take make: fn(Event) -> Acc,
   take merge: fn(edit Acc, Acc),
 ) -> Windows<K, Event, Acc> fails BadCheckpoint {
-  claim if succeeds { result.state.is_saved_in(old checkpoint) }
+  spec saved = old checkpoint
+  spec cutoff =
+    max(saved.cutoff(), saved.watermark.mark() - saved.options.allowed_lateness.micros())
+
+  claim if succeeds {
+    result.state.cutoff == cutoff
+      and result.watermark() == saved.watermark
+      and result.state.options == saved.options
+      and result.state.period == saved.period
+  }
+
+  claim if succeeds and cutoff == saved.cutoff() { result.state.is_saved_in(saved) }
+
+  // A shorter lateness closes windows just as a watermark does.
+  claim if succeeds {
+    any loaded: State<K, Event, Acc> {
+      loaded.is_saved_in(saved)
+        and result.state.has_closed(loaded)
+        and result.state.is_balanced(loaded)
+    }
+  }
+
+  var state = State<K, Event, Acc>.load(checkpoint, make, merge)
+  state.advance(state.mark)
+  Windows { state }
+}
+
+// Returns the state as it was saved, with the cutoff that it had then.
+fn State.load(
+  take checkpoint: Checkpoint<K, Acc>,
+  take make: fn(Event) -> Acc,
+  take merge: fn(edit Acc, Acc),
+) -> State<K, Event, Acc> fails BadCheckpoint {
+  claim if succeeds { result.is_settled() and result.is_saved_in(old checkpoint) }
 
   var restored = State<K, Event, Acc>.new(checkpoint.options, make, merge)
   restored.mark = checkpoint.watermark.mark()
+  restored.cutoff = checkpoint.cutoff()
   restored.period = checkpoint.period
   restored.outputs = take checkpoint.outputs
   for position, saved in take checkpoint.keys {
@@ -105,7 +153,7 @@ pub fn Windows.restore(
     restored.restore_key(saved) catch problem { fail BadCheckpoint { position, problem } }
   }
 
-  Windows { state: restored }
+  restored
 }
 
 fn Lane.saved(self, key: read K) -> SavedKey<K, Acc> {
@@ -174,14 +222,14 @@ fn State.restore_key(edit self, take saved: SavedKey<K, Acc>) fails Problem {
     invariant has_slices(@slices_of(key), (old saved).slices[..done])
       and @rank_of(key) == old @next_rank
     invariant @lanes.position(key) == position and @differs_only_at(old self, key)
-    invariant @alarm_of(key) is none and @layout.all_last_until(@slices_of(key), @cutoff() + 1)
+    invariant @alarm_of(key) is none and @layout.all_last_until(@slices_of(key), @cutoff + 1)
     invariant identical(@reports_of(key), (old self).reports_of(key))
 
     @restore_slice(key, position, slice)
   }
 
-  first = @next_window(position, @cutoff()) else fail :no_slices
-  proof layouts.slices_last_until_next(@layout, @slices_of(key), @cutoff() + 1, first.end)
+  first = @next_window(position, @cutoff) else fail :no_slices
+  proof layouts.slices_last_until_next(@layout, @slices_of(key), @cutoff + 1, first.end)
   @set_alarms(key, position, first.end, @next_window(position, @mark)?.end)
 
   spec scheduled = self
@@ -207,12 +255,12 @@ fn State.restore_key(edit self, take saved: SavedKey<K, Acc>) fails Problem {
 fn State.restore_slice(edit self, key: read K, position: Int, take slice: SavedSlice<Acc>)
     fails Problem {
   proved require @lanes.position(key) == position
-  proved require @layout.all_last_until(@slices_of(key), @cutoff() + 1)
+  proved require @layout.all_last_until(@slices_of(key), @cutoff + 1)
   claim if succeeds {
     @lanes.position(key) == position
       and @differs_only_at(old self, key)
       and @alarm_of(key) == (old self).alarm_of(key)
-      and @layout.all_last_until(@slices_of(key), @cutoff() + 1)
+      and @layout.all_last_until(@slices_of(key), @cutoff + 1)
       and identical(@reports_of(key), (old self).reports_of(key))
       and @rank_of(key) == (old self).rank_of(key)
       and @slices_of(key).has_gained((old self).slices_of(key), old slice.span.span(), Total {
@@ -223,7 +271,7 @@ fn State.restore_slice(edit self, key: read K, position: Int, take slice: SavedS
 
   span = slice.span.span()
   reach = @layout.slice_reach(span) else fail :bad_slice
-  if reach.end <= @cutoff() or window_of(reach) is none { fail :bad_slice }
+  if reach.end <= @cutoff or window_of(reach) is none { fail :bad_slice }
   total = Total { count: Int(slice.count), value: take slice.value }
   if not @lanes.value_at(position).slices.append(span, total) { fail :bad_slice }
 }
@@ -298,6 +346,6 @@ fn State.open_window_at(self, position: Int, time: Time) -> Span? {
     :sessions(_) => time
   }
 
-  window = try @next_window(position, max(last_time, @cutoff()))
+  window = try @next_window(position, max(last_time, @cutoff))
   if window.start <= time { window } else { none }
 }

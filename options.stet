@@ -33,7 +33,8 @@ pub data Trigger {
 pub data Options {
   shape: Shape,
 
-  // How far behind the watermark an event may be, and still count.
+  // How far behind the watermark an event may be, and still count. If it's raised in a checkpoint,
+  // the times that were already too late stay so.
   allowed_lateness: Lateness = 0s,
 
   // A time at which a tumbling or hopping window starts, such as a local midnight.

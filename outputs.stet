@@ -8,7 +8,7 @@ pub data Window { start: Moment, end: Moment }
 // - early: the watermark hasn't reached the window's end.
 // - on_time: it has just done so.
 // - late: it had already done so.
-// - final: the allowed lateness has passed too. Every window gives one, as its last output.
+// - final: the cutoff has reached its end too. Every window gives one, as its last output.
 pub type Timing = early | on_time | late | final
 
 // What the events of one key in one window add up to, and how many they are.

@@ -7,8 +7,24 @@ part of windows
 spec fn State.is_too_late(self, time: Int) -> Bool {
   match @watermark() {
     :not_set => false
+    :at(_) => time < @cutoff
+    :finished => true
+  }
+}
+
+// Whether this time is behind the watermark by more than the lateness that's allowed now.
+spec fn State.exceeds_lateness(self, time: Int) -> Bool {
+  match @watermark() {
+    :not_set => false
     :at(mark) => mark.micros() - time > @options.allowed_lateness.micros()
     :finished => true
+  }
+}
+
+// Whether the times that are too late are those that were, and those that exceed the lateness.
+spec fn State.has_raised_cutoff(self, before: State<K, Event, Acc>) -> Bool {
+  every time: Int {
+    @is_too_late(time) == (before.is_too_late(time) or @exceeds_lateness(time))
   }
 }
 
@@ -43,9 +59,9 @@ spec fn State.keeps_only_open_windows(self) -> Bool {
   every key, lane in @lanes {
     (any window: Span { @is_open(key, window) })
       and (every start: Int {
-        if lane.reports.keeps(start) { @layout.is_needed(lane.slices, start, @cutoff() + 1) }
+        if lane.reports.keeps(start) { @layout.is_needed(lane.slices, start, @cutoff + 1) }
       })
-      and @layout.all_last_until(lane.slices, @cutoff() + 1)
+      and @layout.all_last_until(lane.slices, @cutoff + 1)
   }
 }
 
@@ -143,6 +159,7 @@ spec fn State.is_balanced(self, before: State<K, Event, Acc>) -> Bool {
 spec fn State.is_saved_in(self, saved: Checkpoint<K, Acc>) -> Bool {
   @options == saved.options
     and @watermark() == saved.watermark
+    and @cutoff == saved.cutoff()
     and @period == saved.period
     and identical(@outputs, saved.outputs)
     and @has_keys(saved.keys)

@@ -24,6 +24,10 @@ type State<K: Key + Owned + Copy, Event: Owned + Copy, Acc: Owned + Copy> {
   make: fn(Event) -> Acc,
   merge: fn(edit Acc, Acc),
   mark: Mark,
+
+  // The latest time that the watermark less the allowed lateness has ever reached. Events before it
+  // are too late, so a window that ends by it can't change.
+  cutoff: Time,
   lanes: Map<K, Lane<K, Acc>>,
   next_rank: Int,
 
@@ -42,6 +46,9 @@ type State<K: Key + Owned + Copy, Event: Owned + Copy, Acc: Owned + Copy> {
   changed: SortedMap<Int, K>,
   outputs: List<Output<K, Acc>>,
 }
+  // The cutoff is behind the watermark by some Lateness, so a checkpoint can hold it exactly.
+  claim 0 <= @mark - @cutoff <= 1 << 60 and @cutoff >= stream_start
+
   claim @layout == @options.layout()
   claim every _, lane in @lanes { @layout.fits(lane.slices) }
 
@@ -90,6 +97,7 @@ fn State.new(
     make,
     merge,
     mark: stream_start,
+    cutoff: stream_start,
     lanes: Map(),
     next_rank: 0,
     most_lanes: 0,
@@ -106,13 +114,10 @@ fn State.watermark(self) -> Watermark {
   if @mark < 0 { :not_set } else { :finished }
 }
 
-// Events before this time are too late, so a window that ends by it can't change.
-fn State.cutoff(self) -> Time { @mark - @options.allowed_lateness.micros() }
-
 fn State.refusal(self, time: Moment) -> Reason? {
   claim (result is none) == @can_accept(time.micros())
 
-  if time.micros() < @cutoff() { return :too_late }
+  if time.micros() < @cutoff { return :too_late }
   reach = @layout.reach(time.micros()) else return :between_windows
   if window_of(reach) is none { :out_of_range } else { none }
 }
@@ -191,7 +196,7 @@ fn State.insert_in_grid(edit self, key: read K, grid: Grid, time: Time, take val
 // Takes the session that the event would have by itself.
 fn State.insert_in_session(edit self, key: read K, own: Span, take value: Acc) {
   proved require @is_settled() and @layout is :sessions(_) and @layout.opens(own.start, own)
-  proved require own.is_in_range() and own.start >= @cutoff()
+  proved require own.is_in_range() and own.start >= @cutoff
   claim @is_settled() and has_same_finals(@outputs, old @outputs) and @is_balanced(old self)
   claim @has_counted(old self, key, own.start)
 
@@ -225,18 +230,22 @@ fn State.set_alarms(edit self, key: read K, position: Int, first_end: Int, unrea
   }
 }
 
+// Moves the watermark up to this mark, and the cutoff up to the allowed lateness before it.
 fn State.advance(edit self, mark: Mark) {
   proved require @is_settled()
   claim @mark == max(old @mark, mark) and @is_settled()
+  claim @cutoff == max(old @cutoff, mark - @options.allowed_lateness.micros())
   claim @has_closed(old self) and @is_balanced(old self)
 
   proof open_windows_are_pending(self)
-  if mark <= @mark { return }
-  @mark = mark
+  cutoff = mark - @options.allowed_lateness.micros()
+  if mark <= @mark and cutoff <= @cutoff { return }
+  @mark = max(@mark, mark)
+  @cutoff = max(@cutoff, cutoff)
   @most_lanes = max(@most_lanes, @lanes.size)
 
   // Closing comes first, so that a window doesn't give a result only to retract it in this call.
-  while @closing.pop_due(@cutoff()) is some(due) {
+  while @closing.pop_due(@cutoff) is some(due) {
     invariant @are_alarms_listed() and every key: K { @is_scheduled(key) }
     invariant @has_closed_some(old self) and @is_balanced(old self)
 

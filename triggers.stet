@@ -27,7 +27,7 @@ fn State.advance_clock(edit self, now: Moment) {
     position = @lane_of(entry.value)
     starts = @lanes.value_at(position).reports.unreported.keys()
     prove every start in starts {
-      @layout.is_needed(@slices_of(entry.value), start, @cutoff() + 1)
+      @layout.is_needed(@slices_of(entry.value), start, @cutoff + 1)
     }
 
     for start in starts {
@@ -115,7 +115,7 @@ fn State.report_on_time(edit self, key: read K, end: Time) {
   claim @has_only_reported(old self)
 
   position = @lane_of(key)
-  var next = @next_window(position, max(end - 1, @cutoff()))
+  var next = @next_window(position, max(end - 1, @cutoff))
   if next is some(window) and window.end == end {
     @report(position, window, :on_time)
     next = @next_window(position, end)

@@ -35,6 +35,10 @@ pub type Windows<K: Key + Owned + Copy, Event: Owned + Copy, Acc: Owned + Copy> 
   // Finished windows release their memory.
   claim @state.keeps_only_open_windows()
 
+  // The cutoff keeps up with the watermark, and never goes back.
+  claim @state.cutoff >= @state.mark - @state.options.allowed_lateness.micros()
+  claim every pub method { @state.cutoff >= old @state.cutoff }
+
 // `make` returns the accumulator of a single event, and `merge` adds its second argument to its
 // first. Results don't depend on arrival order, provided that `merge` is associative and
 // commutative.
@@ -65,7 +69,7 @@ pub fn Windows.add(edit self, key: read K, time: Moment, event: Event) -> Admiss
   :accepted
 }
 
-// Says that events before this time should have arrived by now. Windows that end at least the
+// Says that events before this time should have arrived by now. Open windows that end at least the
 // allowed lateness before it give their final results, in order of their ends, and are released. A
 // watermark never goes back, so an earlier time does nothing.
 pub fn Windows.advance_watermark(edit self, time: Moment) {
@@ -75,6 +79,7 @@ pub fn Windows.advance_watermark(edit self, time: Moment) {
     :finished => @watermark() == :finished
   }
 
+  claim @state.has_raised_cutoff(old @state)
   claim @state.has_closed(old @state) and @state.is_balanced(old @state)
 
   @state.advance(time.micros())

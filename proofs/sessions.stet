@@ -224,6 +224,7 @@ proof fn join_matches_batch<K: Key + Owned + Copy, Event: Owned + Copy, Acc: Own
     and before.layout.opens(added.time, own)
   require after.options == before.options
     and after.mark == before.mark
+    and after.cutoff == before.cutoff
     and not before.is_too_late(added.time)
   require after.slices_of(key).has_joined(before.slices_of(key), own, joined)
   require every other: K {

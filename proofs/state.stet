@@ -28,7 +28,7 @@ spec fn State.reports_of(self, key: K) -> Reports<Result<K, Acc>> {
 spec fn State.is_open_at(self, position: Int, window: Span) -> Bool {
   0 <= position < @lanes.size
     and @layout.has_window(@slices_of(@lanes.key_at(position)), window)
-    and window.end > @cutoff()
+    and window.end > @cutoff
 }
 
 spec fn State.alarm_of(self, key: K) -> Int? {
@@ -49,7 +49,7 @@ spec fn State.are_alarms_listed(self) -> Bool {
 spec fn State.is_scheduled(self, key: K) -> Bool {
   if @lanes.get(key) is some(lane) {
     lane.closing.time is some(alarm)
-      and @layout.is_due_at(lane.slices, alarm, @cutoff())
+      and @layout.is_due_at(lane.slices, alarm, @cutoff)
       and every start: Int {
         if lane.reports.keeps(start) { @layout.is_needed(lane.slices, start, alarm) }
       }
@@ -59,7 +59,7 @@ spec fn State.is_scheduled(self, key: K) -> Bool {
 // What holds between calls: every key has an alarm, which isn't due yet.
 spec fn State.is_settled(self) -> Bool {
   @are_alarms_listed() and every key: K {
-    @is_scheduled(key) and if @alarm_of(key) is some(alarm) { alarm > @cutoff() }
+    @is_scheduled(key) and if @alarm_of(key) is some(alarm) { alarm > @cutoff }
   }
 }
 
@@ -74,14 +74,14 @@ proof fn settled_keys_are_open<K: Key + Owned + Copy, Event: Owned + Copy, Acc: 
       (any window: Span { state.is_open(key, window) })
         and (every start: Int {
           if lane.reports.keeps(start) {
-            state.layout.is_needed(lane.slices, start, state.cutoff() + 1)
+            state.layout.is_needed(lane.slices, start, state.cutoff + 1)
           }
         })
-        and state.layout.all_last_until(lane.slices, state.cutoff() + 1)
+        and state.layout.all_last_until(lane.slices, state.cutoff + 1)
     }
   } by {
     if state.is_settled() and lane.closing.time is some(alarm) {
-      layouts.undue_slices_are_open(state.layout, lane.slices, alarm, state.cutoff())
+      layouts.undue_slices_are_open(state.layout, lane.slices, alarm, state.cutoff)
     }
   }
 }
@@ -107,7 +107,7 @@ spec fn State.has_closed_some(self, before: State<K, Event, Acc>) -> Bool {
     every window: Span {
       events = before.pending_count(key, window)
       is_closed = @pending_count(key, window) != events
-      (if is_closed { @pending_count(key, window) == 0 and window.end <= @cutoff() })
+      (if is_closed { @pending_count(key, window) == 0 and window.end <= @cutoff })
         and every count: Int {
           finals(@outputs, key, window, count)
             == finals(before.outputs, key, window, count)
@@ -200,14 +200,17 @@ proof fn counts_keep_settled<K: Key + Owned + Copy, Event: Owned + Copy, Acc: Ow
   after: State<K, Event, Acc>,
   key: K,
 ) {
-  require before.is_settled() and after.options == before.options and after.mark == before.mark
+  require before.is_settled()
+    and after.options == before.options
+    and after.mark == before.mark
+    and after.cutoff == before.cutoff
   require identical(after.closing, before.closing) and identical(after.outputs, before.outputs)
   require after.has_same_events(before) and after.differs_only_at(before, key)
   require identical(after.reports_of(key).standing, before.reports_of(key).standing)
   require every start: Int {
     if after.reports_of(key).has_count(start) {
       before.reports_of(key).has_count(start)
-        or before.layout.is_needed(before.slices_of(key), start, before.cutoff() + 1)
+        or before.layout.is_needed(before.slices_of(key), start, before.cutoff + 1)
     }
   }
 
@@ -223,11 +226,14 @@ proof fn event_keeps_settled<K: Key + Owned + Copy, Event: Owned + Copy, Acc: Ow
   key: K,
   first: Span,
 ) {
-  require before.is_settled() and after.options == before.options and after.mark == before.mark
+  require before.is_settled()
+    and after.options == before.options
+    and after.mark == before.mark
+    and after.cutoff == before.cutoff
   require after.differs_only_at(before, key) and identical(after.outputs, before.outputs)
   require identical(after.reports_of(key), before.reports_of(key))
   require before.layout.has_grown(before.slices_of(key), after.slices_of(key), first)
-  require first.end > before.cutoff() and after.are_alarms_listed()
+  require first.end > before.cutoff and after.are_alarms_listed()
   require after.alarm_of(key) == min(before.alarm_of(key) else first.end, first.end)
   claim after.is_settled() and after.is_balanced(before)
 
@@ -237,7 +243,7 @@ proof fn event_keeps_settled<K: Key + Owned + Copy, Event: Owned + Copy, Acc: Ow
     after.slices_of(key),
     first,
     before.alarm_of(key),
-    before.cutoff(),
+    before.cutoff,
   )
 }
 
@@ -271,8 +277,9 @@ proof fn alarm_moves_on<K: Key + Owned + Copy, Event: Owned + Copy, Acc: Owned +
 
   require before.options == passed.options == after.options
     and before.mark == passed.mark == after.mark
+    and before.cutoff == passed.cutoff == after.cutoff
   require before.alarm_of(key) == end
-    and end <= before.cutoff()
+    and end <= before.cutoff
     and passed.has_passed(before, key, end)
   require after.differs_only_at(passed, key) and identical(after.outputs, passed.outputs)
   require every window: Span {

@@ -106,6 +106,7 @@ proof fn event_matches_batch<K: Key + Owned + Copy, Event: Owned + Copy, Acc: Ow
 ) {
   require after.options == before.options
     and after.mark == before.mark
+    and after.cutoff == before.cutoff
     and not before.is_too_late(added.time)
   require after.has_counted(before, added.key, added.time)
     and has_same_finals(after.outputs, before.outputs)

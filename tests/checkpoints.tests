@@ -59,7 +59,8 @@ fn resume(text: [u8]) -> List<Text> {
 }
 
 test "a checkpoint that was saved as JSON is still read" {
-  expect json.decode<Checkpoint<Text, Int>>(sample) == sample_sums().checkpoint()
+  expect json.decode<Checkpoint<Text, Int>>(sample)
+    == Checkpoint { ..sample_sums().checkpoint(), cutoff_lag: none }
   expect resume(sample) == [
     "a -5..5 = 1 on_time",
     "retract a -5..5 = 1 on_time",

@@ -37,6 +37,24 @@ test "a window may be as long as all of time" {
   expect final_spans(edit totals) == [(first, last, 1)]
 }
 
+// The cutoff is as much as all of time before the first Moment.
+test "the longest lateness can be lowered and raised again" {
+  longest = last - first - each(0us, 1us)
+  start = each(first, Moment.epoch(), last - 10s)
+  var totals = sums(Options { shape: :session(10s), allowed_lateness: longest })
+  expect totals.add("a", start, 1) == :accepted
+  totals.advance_watermark(start + 10s)
+  for lateness in [longest, 0s, longest] {
+    var saved = json.decode<Checkpoint<Text, Int>>(json.encode(totals.checkpoint()))
+    expect saved == totals.checkpoint()
+    saved.options.allowed_lateness = lateness
+    totals = Sums.restore(saved, itself, add_to)
+    expect final_spans(edit totals) == if lateness == 0s { [(start, start + 10s, 1)] } else { [] }
+  }
+
+  expect totals.add("a", start, 2) == :handed_back(2, :too_late)
+}
+
 test "a saved slice is refused if one of its windows is out of range" {
   var totals = sums(Options { shape: :tumbling(1us) })
   expect totals.add("a", each(first, last - 1us), 1) == :accepted

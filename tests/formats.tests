@@ -1,5 +1,5 @@
-// Pins both formats of a checkpoint, which users have on their disks. The files in formats/ were
-// written by the first version of the package, so add to them, and never write them again.
+// Pins both formats of a checkpoint, which users have on their disks. Add to the files in formats/,
+// and never write them again. Those without "-cutoff" were written before checkpoints recorded one.
 //
 // Between them they have every field and case. Fields of one type hold different values, so that
 // two can't change places unnoticed.
@@ -28,6 +28,13 @@ fn hopping() -> Sums {
   totals
 }
 
+// Its cutoff is still a minute behind its watermark.
+fn raised() -> Sums {
+  var saved = hopping().checkpoint()
+  saved.options.allowed_lateness = 2m
+  Sums.restore(saved, itself, add_to)
+}
+
 fn sessions() -> Sums {
   var totals = sums(Options { shape: :session(10s), trigger: Trigger { every_events: 2 } })
   add(edit totals, "a", 5, 100)
@@ -48,13 +55,14 @@ fn file(name: Str) -> List<u8> {
   copy contents
 }
 
-// Both files have to read as the checkpoint of `totals`. Returns the outputs from there on.
+// Both of the older files have to restore as `totals`. Returns the outputs from there on.
 fn resume(name: Str, totals: Sums) -> List<Text> {
   saved = json.decode<Saved>(file("{name}.json"))
-  expect saved == totals.checkpoint()
+  expect saved == Saved { ..totals.checkpoint(), cutoff_lag: none }
   expect bytes.try_decode<Saved>(file("{name}.bin")) == saved
 
   var restored = Sums.restore(saved, itself, add_to)
+  expect restored.checkpoint() == totals.checkpoint()
   restored.finish()
   taken(edit restored)
 }
@@ -85,11 +93,25 @@ test "a checkpoint of hopping windows is still read" {
   ]
 }
 
-// A user who goes back to an earlier version has to be able to read what this one saved. The order
-// in which a record's fields are declared doesn't affect its bytes.
-test "checkpoints are still written as the same bytes" {
-  expect bytes.encode(unused().checkpoint()) == file("unused.bin")
-  expect bytes.encode(hopping().checkpoint()) == file("hopping.bin")
-  expect bytes.encode(sessions().checkpoint()) == file("sessions.bin")
-  expect bytes.encode(ended().checkpoint()) == file("ended.bin")
+// The order in which a record's fields are declared doesn't affect its bytes.
+fn check_current(name: Str, totals: Sums) {
+  saved = totals.checkpoint()
+  expect json.decode<Saved>(file("{name}-cutoff.json")) == saved
+  expect bytes.try_decode<Saved>(file("{name}-cutoff.bin")) == saved
+  expect bytes.encode(saved) == file("{name}-cutoff.bin")
+}
+
+test "checkpoints with a cutoff are still read, and written as the same bytes" {
+  check_current("unused", unused())
+  check_current("hopping", raised())
+  check_current("sessions", sessions())
+  check_current("ended", ended())
+}
+
+test "an older checkpoint's lateness can be changed once it has been restored and saved" {
+  var saved = Sums.restore(json.decode<Saved>(file("hopping.json")), itself, add_to).checkpoint()
+  saved.options.allowed_lateness = 0s
+  var restored = Sums.restore(saved, itself, add_to)
+  expect taken(edit restored)[saved.outputs.size..]
+    == ["retract b -4..6 = 150 late", "b -4..6 = 150"]
 }
