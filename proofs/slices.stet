@@ -135,3 +135,15 @@ internal proof fn counts_split<Acc: Owned + Copy>(
     and first.end == rest.start <= rest.end == whole.end
   claim slices.count_in(whole) == slices.count_in(first) + slices.count_in(rest)
 }
+
+// Slices that agree at every start have the same events in every window.
+internal proof fn same_slices_count_alike<Acc: Owned + Copy>(one: Slices<Acc>, other: Slices<Acc>) {
+  require every start: Int { identical(one.slice_at(start), other.slice_at(start)) }
+  claim every start: Int { one.end_of(start) == other.end_of(start) }
+  claim every window: Span { one.count_in(window) == other.count_in(window) }
+
+  prove every entry in one.entries() { identical(other.slice_at(entry.key), some(entry.value)) }
+  prove every entry in other.entries() { identical(one.slice_at(entry.key), some(entry.value)) }
+
+  same_members_sorted(one.entries(), other.entries(), (a, b) => a.key < b.key)
+}

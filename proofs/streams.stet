@@ -65,6 +65,18 @@ fn Windows.restart(edit self, allowed_lateness: Lateness, trigger: Trigger) fail
 
   var saved = @checkpoint()
   saved.options = Options { ..saved.options, allowed_lateness, trigger }
+  spec edited = State { ..@state, options: saved.options }
+  prove edited.is_saved_in(saved)
+  prove every loaded: State<K, Event, Acc> {
+    if loaded.is_saved_in(saved) {
+      every key: K { loaded.has_same_windows_of(old @state, key) }
+    }
+  } by {
+    prove every key: K { loaded.has_same_windows_of(edited, key) } by {
+      checkpoint_decides_windows(loaded, edited, saved, key)
+    }
+  }
+
   self = Windows.restore(saved, @state.make, @state.merge)
 }
 
@@ -134,4 +146,34 @@ proof fn event_matches_batch<K: Key + Owned + Copy, Event: Owned + Copy, Acc: Ow
       join_matches_batch(before, after, accepted, added, gap, own, joined)
     }
   }
+}
+
+// Whether the key has the same open windows, with the same counts and standing results.
+spec fn State.has_same_windows_of(self, other: State<K, Event, Acc>, key: K) -> Bool {
+  (every window: Span { @open_count(key, window) == other.open_count(key, window) })
+    and every given: Result<K, Acc> {
+      times_standing(@reports_of(key).standing, given)
+        == times_standing(other.reports_of(key).standing, given)
+    }
+}
+
+// Two states that have the same checkpoint have the same windows.
+proof fn checkpoint_decides_windows<K: Key + Owned + Copy, Event: Owned + Copy, Acc: Owned + Copy>(
+  one: State<K, Event, Acc>,
+  other: State<K, Event, Acc>,
+  saved: Checkpoint<K, Acc>,
+  key: K,
+) {
+  require one.is_saved_in(saved) and other.is_saved_in(saved)
+  claim one.has_same_windows_of(other, key)
+
+  prove every start: Int {
+    identical(one.slices_of(key).slice_at(start), other.slices_of(key).slice_at(start))
+  }
+
+  prove every start: Int {
+    identical(one.reports_of(key).standing_at(start), other.reports_of(key).standing_at(start))
+  }
+
+  slicing.same_slices_count_alike(one.slices_of(key), other.slices_of(key))
 }
