@@ -3,7 +3,7 @@
 
 part of windows
 
-// The spec's rule for lateness.
+// Whether this time is before the cutoff, or the stream has finished.
 spec fn State.is_too_late(self, time: Int) -> Bool {
   match @watermark() {
     :not_set => false

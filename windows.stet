@@ -37,7 +37,9 @@ pub type Windows<K: Key + Owned + Copy, Event: Owned + Copy, Acc: Owned + Copy> 
 
   // The cutoff keeps up with the watermark, and never goes back.
   claim @state.cutoff >= @state.mark - @state.options.allowed_lateness.micros()
-  claim every pub method { @state.cutoff >= old @state.cutoff }
+  claim every pub method {
+    @state.cutoff == max(old @state.cutoff, @state.mark - @state.options.allowed_lateness.micros())
+  }
 
 // `make` returns the accumulator of a single event, and `merge` adds its second argument to its
 // first. Results don't depend on arrival order, provided that `merge` is associative and
@@ -106,5 +108,5 @@ pub fn Windows.watermark(self) -> Watermark { @state.watermark() }
 // The number of keys that have an open window.
 pub fn Windows.key_count(self) -> Int { @state.lanes.size }
 
-// The spec's rule for lateness, for claims. The time is in microseconds.
+// For claims: whether this time, in microseconds, is before the cutoff, or the stream has finished.
 pub spec fn Windows.is_too_late(self, time: Int) -> Bool { @state.is_too_late(time) }

@@ -6,6 +6,7 @@ type Step<K: Owned + Copy, Event: Owned + Copy> =
   | add(K, Moment, Event)
   | watermark(Moment)
   | clock(Moment)
+  | restart(Lateness, Trigger)
 
 data Accepted<K: Owned + Copy> { key: K, time: Int }
 
@@ -16,14 +17,17 @@ fn Windows.run_stream(edit self, steps: [Step<K, Event>]) -> List<Accepted<K>> {
   // Each window that has an accepted event gives one final result, which counts just those events,
   // and there are no others. This doesn't depend on the order that they came in.
   claim @state.matches_batch(result) and @watermark() == :finished
-  claim @state.options == old @state.options
+  claim @state.layout == old @state.layout
+  claim @state.options == old @state.options or any step in steps { step is :restart(_, _) }
 
   // Every result that isn't final is retracted as often as it's given, and nothing else is.
   claim every given: Result<K, Acc> { times_shown(@state.outputs, given) == 0 }
 
   var accepted = List<Accepted<K>>()
-  for step in steps {
-    invariant @state.matches_batch(accepted)
+  for done, step in steps {
+    invariant @state.matches_batch(accepted) and @state.layout == old @state.layout
+    invariant @state.options == old @state.options
+      or any earlier in steps[..done] { earlier is :restart(_, _) }
 
     // Every event is in some session, so a new one can't miss a neighbor.
     invariant if @state.layout is :sessions(gap) {
@@ -44,6 +48,7 @@ fn Windows.run_stream(edit self, steps: [Step<K, Event>]) -> List<Accepted<K>> {
       }
       :watermark(time) => @advance_watermark(time)
       :clock(time) => @advance_clock(time)
+      :restart(lateness, trigger) => @restart(lateness, trigger)
     }
   }
 
@@ -51,17 +56,18 @@ fn Windows.run_stream(edit self, steps: [Step<K, Event>]) -> List<Accepted<K>> {
   accepted
 }
 
-// Restores a checkpoint with this lateness and trigger.
-fn Windows.restart(edit self, allowed_lateness: Lateness, trigger: Trigger) fails BadCheckpoint {
+// Restores a checkpoint with this lateness and trigger. That it's never refused is only tested.
+fn Windows.restart(edit self, allowed_lateness: Lateness, trigger: Trigger) {
   // A time that was once too late is always too late.
   claim every time: Int {
     if (old self).is_too_late(time) { @is_too_late(time) }
   }
 
+  claim @state.options == Options { ..old @state.options, allowed_lateness, trigger }
+  claim @watermark() == (old self).watermark() and @state.has_raised_cutoff(old @state)
+
   // No window is opened again, and none is dropped without its final result.
-  claim if succeeds {
-    @state.has_closed(old @state) and @state.is_balanced(old @state)
-  }
+  claim @state.has_closed(old @state) and @state.is_balanced(old @state)
 
   var saved = @checkpoint()
   saved.options = Options { ..saved.options, allowed_lateness, trigger }
@@ -77,7 +83,7 @@ fn Windows.restart(edit self, allowed_lateness: Lateness, trigger: Trigger) fail
     }
   }
 
-  self = Windows.restore(saved, @state.make, @state.merge)
+  self = Windows.restore(saved, @state.make, @state.merge) catch _ { panic("it's genuine") }
 }
 
 // Whether each window has the events that a batch would give it: in its one final result if it's
