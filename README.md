@@ -72,10 +72,13 @@ retractions and a restart.
 | `:hopping(1h, 5m)` | Are an hour long, and start every five minutes from `origin`. |
 | `:session(10m)` | Run from an event until ten minutes have passed with no other for that key. |
 
-A window includes its start and not its end, and one with no events gives nothing. It's final once
-the watermark is `allowed_lateness` (by default 0s) past its end. An event is handed back if it's:
+A window includes its start and not its end, and one with no events gives nothing. Events that are
+exactly one gap apart are in different sessions.
 
-- `:too_late`: behind the watermark by more than the allowed lateness, even if its window is open;
+The *cutoff* is the latest time that the watermark less `allowed_lateness` (by default 0s) has ever
+reached. A window is final once the cutoff reaches its end. An event is handed back if it's:
+
+- `:too_late`: before the cutoff, even if its window is open, or added after `finish`;
 - `:between_windows`: in the gap that's left by a hop longer than the size;
 - `:out_of_range`: in a window that a Moment can't hold, some 18,000 years from 1970.
 
@@ -106,10 +109,26 @@ and any outputs that you hadn't taken. Save it together with your position in th
 you took after it will be given again when you replay that input, so apply them in the same
 transaction as the save, or make applying them safe to repeat.
 
-You may change a checkpoint's `trigger` before you restore it, but leave the rest as it is. A
-checkpoint doesn't list the windows that have finished. So with a longer `allowed_lateness` or an
-earlier watermark, one can give a second final result, with only some of its events. Nor does
-`restore` notice an altered value or count, so keep a checksum if your storage may damage one.
+You may change a checkpoint's `allowed_lateness`, its `trigger` or both before you restore it:
+
+    var saved = usage.checkpoint()
+    saved.options.allowed_lateness = 30m
+    usage = Windows<Text, Call, Int>.restore(saved, bytes_of, add_bytes)
+
+- **A longer lateness** takes effect gradually. The cutoff stays where it was until the watermark
+  less the new lateness passes it, so a time that was too late stays too late.
+- **A shorter lateness** takes effect at the restore. Windows that it makes final give their
+  retractions and final results then, after any outputs that were waiting, and in the order that a
+  watermark would give them. They're released, and the watermark doesn't move.
+
+**An older checkpoint must be restored and saved once before you change its lateness.** That's one
+whose `cutoff_lag` is none. It doesn't record a cutoff, so that's taken from its watermark and
+lateness as they stand, and changing the lateness first could repeat or lose a final result. Older
+versions of this package can't read the newer bytes, and they ignore the cutoff in JSON.
+
+Leave the rest of a checkpoint as it is. `cutoff_lag` is how far the cutoff is behind the watermark,
+so altering either of those can repeat or lose a final result too. `restore` doesn't check that
+values, counts and timings are possible, so keep a checksum if your storage may damage one.
 
 ## Cost
 Memory follows the open windows and the outputs that you haven't taken. Events aren't kept.
@@ -136,20 +155,22 @@ rules.stet defines the terms that the claims use. Your project only proves them 
 your own relies on this package, which takes about half a minute (slow/relying.sh).
 
 **Events and the watermark**
-- An event is handed back as too late exactly when it's behind the watermark by more than the
-  allowed lateness, or the stream has finished. Any other is accepted exactly when it has a window,
-  and none that's out of range.
+- An event is handed back as too late exactly when it's before the cutoff, or the stream has
+  finished. Any other is accepted exactly when it has a window, and none that's out of range.
+- Each call, and each restart with any lateness, leaves the cutoff at the later of where it was and
+  the watermark less the lateness. So a time that was once too late is always too late.
 - An event that's handed back, for any reason, comes back as it was and changes nothing.
 - An accepted event is counted once in each window that has its time, and in no other window or key.
   A key's sessions never overlap, and an event joins just those that it's less than a gap from.
 - Advancing the watermark sets it to the later of the two times, and doesn't undo `finish`.
 
 **Final results**
-- Once every time in an open window is too late, that same call of `advance_watermark` or `finish`
-  gives it one final result, which counts all of its events. No other final result is ever given.
-- For any stream of events, watermarks and clock times that ends with `finish`, the final results
-  have the windows and counts of a batch of the accepted events, once each. So those don't depend on
-  arrival order. This is proved for a stream with no restart, whose outputs are taken at its end.
+- Once every time in an open window is too late, that same call of `advance_watermark`, `finish` or
+  `restore` gives it one final result, which counts all of its events. No other is ever given.
+- For any stream of events, watermarks, clock times and restarts that ends with `finish`, the final
+  results have the windows and counts of a batch of the accepted events, once each. So those don't
+  depend on arrival order. Each restart may change the lateness and the trigger. This is proved for
+  a stream whose outputs are taken at its end, and whose checkpoints `restore` accepts.
 
 **Early results and retractions**
 - The one function that makes results is only asked for an early, on-time or late one for an open
@@ -160,10 +181,12 @@ your own relies on this package, which takes about half a minute (slow/relying.s
   the end of a stream none is. The order of the outputs within a call is only tested.
 
 **Checkpoints**
-- A checkpoint has the options, watermark, clock period and waiting outputs, and each key's slices,
-  standing results and unreported counts, values included, with the keys in order. If `restore`
-  accepts a checkpoint, the new state has exactly those, and the rules for each call go on holding.
-  That it accepts every genuine one, and then gives the same outputs, is only tested.
+- A checkpoint has the options, watermark, cutoff, clock period and waiting outputs, and each key's
+  slices, standing results and unreported counts, values included, with the keys in order. If
+  `restore` accepts a checkpoint, the new state has exactly those, unless a shorter lateness moves
+  the cutoff, which closes windows as a watermark does. The rules for each call go on holding. That
+  it accepts every genuine one, and then gives the same outputs, is only tested, as is writing one
+  as JSON or bytes.
 
 **Release**
 - Between calls, every key that's kept has an open window, and every slice, standing result and
@@ -175,13 +198,14 @@ Generated streams, for every shape and mix of triggers, are checked after each s
 
 - Final values match a batch model, in any arrival order, and at both ends of a Moment's range.
 - Results and retractions are exactly those that a model of the triggers calls for, in its order.
-- Restarting from JSON or bytes changes no output, even after a change of trigger.
+- Restarting from JSON or bytes changes no output, even after a change of trigger or lateness.
+- No change of lateness or trigger gets a checkpoint refused, and final values still match the batch.
 - Outputs keep their values and order while they wait to be taken.
 
 Examples and the scripts in test/ check the rest.
 
 - Checkpoints that the first version wrote, as JSON and as bytes, are still read and resumed.
-  The binary ones are still written byte for byte.
+  Those with a cutoff are pinned too, the binary ones byte for byte.
 - `restore` refuses a checkpoint for each `Problem`, such as a repeated key, or a slice, result or
   count that isn't for an open window.
 - Long streams, bursts of keys, and backlogs of one key's windows stay within a bound on memory.
