@@ -152,7 +152,7 @@ The proofs are checked with Int keys, events and accumulators, and again for the
 demos and benchmarks make with their own types. They cover calls that return, and are about each
 result's key, window and `count`. That its `value` is merged from those same events is only tested.
 rules.stet defines the terms that the claims use. Your project only proves them again if a claim of
-your own relies on this package, which takes about half a minute (slow/relying.sh).
+your own relies on this package, which takes about a minute (slow/relying.sh).
 
 **Events and the watermark**
 - An event is handed back as too late exactly when it's before the cutoff, or the stream has
