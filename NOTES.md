@@ -13,12 +13,16 @@ None.
 4. **Nothing is counted twice.** Applying every output in order leaves just the latest results. A
    retraction repeats exactly a result that's standing, and comes before what replaces it.
 5. **A restart goes unnoticed.** Windows restored from an unchanged checkpoint give the same
-   outputs, in the same order, as if nothing had stopped.
-6. **Memory follows the open windows.** Nothing is kept for a finished window, or for a key that has
-   no open one.
+   outputs, in the same order, as if nothing had stopped. That includes when sources go idle.
+6. **Memory follows the open windows and sources.** Nothing is kept for a finished window, a key
+   that has no open one or a closed source, and a source takes no more for reporting often.
 7. **A time that was once too late is always too late.** The cutoff never goes back, across any
    number of restarts.
 8. **A genuine checkpoint is never refused** because its lateness or its trigger was changed.
+9. **The watermark waits for the slowest active source.** Unless I advance it myself or finish, it
+   never moves while an active source has no progress, or to a time beyond an active source's.
+10. **Sources only decide the watermark.** They give the outputs that advancing it directly would,
+    and never pull it back.
 
 ## Other rules
 - One watermark gives its final results first, and then its on-time results, each in order of their
@@ -37,3 +41,10 @@ None.
   trigger that's turned on may not count the events from before.
 - `restore` checks that a checkpoint's slices, results and counts are for windows that are open,
   given its shape and the cutoff that it was saved with. It passes waiting outputs on as they are.
+- After `finish`, opening a source is refused as `:finished`, and reporting for or closing one as
+  `:not_open`. `finish` closes all the sources at once, so it gives no on-time result.
+- Sources' names are compared exactly, and may be empty. A source that's opened while it's open
+  keeps its place in the list.
+- A clock time that's earlier than the start of a source's silence doesn't start it again.
+- `restore` also refuses a checkpoint that has a source though its stream has finished. It doesn't
+  count as hearing from any source, and never moves the watermark.
