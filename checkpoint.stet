@@ -131,7 +131,7 @@ pub fn Windows.restore(
 
   var state = State<K, Event, Acc>.load(checkpoint, make, merge)
   state.advance(state.mark)
-  Windows { state }
+  Windows { state, roster: Roster.new() }
 }
 
 // Returns the state as it was saved, with the cutoff that it had then.

@@ -50,9 +50,17 @@ internal fn Schedule.bring_forward(edit self, edit alarm: Alarm, key: read K, ti
   @set(edit alarm, key, time)
 }
 
+// Sets an alarm for this time, or cancels it if there's none.
+internal fn Schedule.move(edit self, edit alarm: Alarm, key: read K, time: Int?) {
+  if alarm.time == time { return }
+  if time is some(at) { @set(edit alarm, key, at) } else { @cancel(edit alarm) }
+}
+
 internal fn Schedule.cancel(edit self, edit alarm: Alarm) {
   if alarm.time.take() is some(time) { _ = @keys.remove((time, alarm.rank)) }
 }
+
+internal fn Schedule.first_time(self) -> Int? { (try @keys.first()).key.0 }
 
 // Removes the first key that's due by this time. The caller then has to set or cancel its alarm.
 internal fn Schedule.pop_due(edit self, now: Int) -> Due<K>? {

@@ -9,6 +9,7 @@ part proofs/sessions
 part proofs/state
 part proofs/streams
 part rules
+part sources
 part state
 part triggers
 
@@ -19,6 +20,7 @@ import time { Seconds }
 import ./grid { Grid, Span, Time }
 import ./layout as layouts { Layout }
 import ./reports { Reports }
+import ./roster { Roster, Status }
 import ./schedule { Alarm, Schedule }
 import ./slices as slicing { Joined, Slices, Total }
 
@@ -28,6 +30,9 @@ import ./slices as slicing { Joined, Slices, Total }
 // here.
 pub type Windows<K: Key + Owned + Copy, Event: Owned + Copy, Acc: Owned + Copy> {
   state: State<K, Event, Acc>,
+
+  // Sources only decide the watermark, so the state knows nothing of them.
+  roster: Roster,
 }
   // No window's end can be missed, since each key's alarm is set in time for it.
   claim @state.is_settled()
@@ -52,7 +57,7 @@ pub fn Windows.new(
   claim result.key_count() == 0 and result.state.outputs.is_empty()
   claim result.watermark() == :not_set and result.state.options == options
 
-  Windows { state: State.new(options, make, merge) }
+  Windows { state: State.new(options, make, merge), roster: Roster.new() }
 }
 
 // Counts an event in each of its key's windows that has this time, or else hands it back and
@@ -92,6 +97,7 @@ pub fn Windows.finish(edit self) {
   claim @watermark() == :finished and @key_count() == 0
   claim @state.has_closed(old @state) and @state.is_balanced(old @state)
 
+  @roster = Roster.new()
   @state.advance(stream_end)
 }
 

@@ -15,6 +15,10 @@ pub fn add(edit totals: Sums, key: Text, seconds: Int, amount: Int) {
   expect totals.add(key, at(seconds), amount) == :accepted
 }
 
+pub fn add_too_late(edit totals: Sums, seconds: Int, amount: Int) {
+  expect totals.add("a", at(seconds), amount) == :handed_back(amount, :too_late)
+}
+
 // Takes the waiting outputs, as in "a 0..10 = 3" for a final result, or "retract a 0..10 = 1
 // early".
 pub fn taken(edit totals: Sums) -> List<Text> { totals.take_outputs().map(describe) }

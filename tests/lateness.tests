@@ -3,7 +3,7 @@
 import bytes
 import json
 import windows { Checkpoint, Lateness, Options, Trigger }
-import ./helpers { Sums, add, add_to, at, itself, sums, taken }
+import ./helpers { Sums, add, add_to, add_too_late, at, itself, sums, taken }
 
 type Saved = Checkpoint<Text, Int>
 
@@ -11,10 +11,6 @@ fn restore_with(edit totals: Sums, lateness: Lateness) {
   var saved = totals.checkpoint()
   saved.options.allowed_lateness = lateness
   totals = Sums.restore(saved, itself, add_to)
-}
-
-fn add_too_late(edit totals: Sums, seconds: Int, amount: Int) {
-  expect totals.add("a", at(seconds), amount) == :handed_back(amount, :too_late)
 }
 
 fn taken_at(edit totals: Sums, watermark: Int) -> List<Text> {
