@@ -62,6 +62,12 @@ internal fn Schedule.cancel(edit self, edit alarm: Alarm) {
 
 internal fn Schedule.first_time(self) -> Int? { (try @keys.first()).key.0 }
 
+// Returns the first key that's due by this time, and leaves its alarm set.
+internal fn Schedule.first_due(self, now: Int) -> K? {
+  first = try @keys.first()
+  if first.key.0 <= now { first.value } else { none }
+}
+
 // Removes the first key that's due by this time. The caller then has to set or cancel its alarm.
 internal fn Schedule.pop_due(edit self, now: Int) -> Due<K>? {
   claim if result is some(due) {

@@ -2,8 +2,13 @@
 
 part of windows
 
-// An open source. Its events from before its progress should all have arrived.
-pub data Source { name: Text, progress: Moment? }
+// An open source. Its events from before its progress should all have arrived. The watermark
+// doesn't wait for one that's idle.
+pub data Source { name: Text, progress: Moment?, timeout: Length?, is_idle: Bool }
+
+// A source's silence is counted from the first clock time after it was heard from. That of a source
+// with no timeout isn't counted, so it stays `:just_heard`.
+pub type Silence = just_heard | since(Moment) | idle
 
 // Why a call about a source was refused. It then changes nothing.
 pub table SourceRefusal | message: Str {
@@ -16,18 +21,19 @@ SourceRefusal is Shown {
 }
 
 // Opens a source, which holds the watermark still until it reports. One that's already open keeps
-// its progress.
-pub fn Windows.open_source(edit self, name: Text) fails SourceRefusal {
+// its progress, becomes active, and has its timeout replaced. With no timeout it never goes idle.
+pub fn Windows.open_source(edit self, name: Text, timeout: Length? = none) fails SourceRefusal {
   if @watermark() == :finished { fail :finished }
-  @roster.put(name, Status { progress: @roster.get(name)?.progress })
+  @roster.put(name, Status { progress: @roster.get(name)?.progress, timeout, silence: :just_heard })
   @follow_sources()
 }
 
 // Says that a source's events from before this time should all have arrived. Its progress never
-// goes back.
+// goes back, but any report makes it active.
 pub fn Windows.report_progress(edit self, name: Text, time: Moment) fails SourceRefusal {
   status = @roster.get(name) else fail :not_open
-  @roster.put(name, Status { progress: max(status.progress else time, time) })
+  progress = max(status.progress else time, time)
+  @roster.put(name, Status { ..status, progress, silence: :just_heard })
   @follow_sources()
 }
 
@@ -39,7 +45,10 @@ pub fn Windows.close_source(edit self, name: Text) fails SourceRefusal {
 
 // Returns the open sources, oldest first.
 pub fn Windows.sources(self) -> List<Source> {
-  @roster.list().map(((name, status)) => Source { name, progress: status.progress })
+  @roster.list().map(((name, status)) => {
+    is_idle = status.silence == :idle
+    Source { name, progress: status.progress, timeout: status.timeout, is_idle }
+  })
 }
 
 fn Windows.follow_sources(edit self) {

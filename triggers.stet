@@ -2,13 +2,17 @@
 
 part of windows
 
-// Tells the windows the time, for the trigger `every_period`, and does nothing without it. Periods
-// are counted from the start of 1970. If this is the first call, or the last was in another period,
-// each window that has had an event since its last result gives one. The clock never closes a
-// window, and may be set back.
+// Tells the windows the time, which may be set back. Sources that have timed out all go idle, and
+// the watermark then follows the rest. That's the only way in which the clock closes a window.
+//
+// The trigger `every_period` comes last. Periods are counted from the start of 1970. If this is the
+// first call, or the last was in another period, each window that has had an event since its last
+// result gives one.
 pub fn Windows.advance_clock(edit self, now: Moment) {
-  claim @state.has_only_reported(old @state)
+  claim if @watermark() == (old self).watermark() { @state.has_only_reported(old @state) }
 
+  @roster.advance_clock(now)
+  @follow_sources()
   @state.advance_clock(now)
 }
 

@@ -63,6 +63,24 @@ test "a saved slice is refused if one of its windows is out of range" {
   expect Sums.restore(saved, itself, add_to) fails BadCheckpoint { problem: :bad_slice, .. }
 }
 
+test "a source may report the first Moment and the last" {
+  var totals = sums(Options { shape: :tumbling(10s) })
+  totals.open_source("east")
+  for time in [first, last] {
+    totals.report_progress("east", time)
+    expect totals.watermark() == :at(time)
+  }
+}
+
+test "a timeout that would end after the last Moment never does" {
+  start = each(first, first + 1us, last)
+  var totals = sums(Options { shape: :tumbling(10s) })
+  totals.open_source("east", last - first)
+  totals.advance_clock(start)
+  totals.advance_clock(last)
+  expect totals.sources()[0].is_idle == (start == first)
+}
+
 fn final_spans(edit totals: Sums) -> List<(Moment, Moment, Int)> {
   totals.take_outputs().map(output => {
     :result(given) = output else panic("nothing was given early")

@@ -11,6 +11,16 @@ fn report(edit totals: Sums, name: Str, seconds: Int) -> List<Text> {
   taken(edit totals)
 }
 
+// The same for a clock time.
+fn clock(edit totals: Sums, seconds: Int) -> List<Text> {
+  totals.advance_clock(at(seconds))
+  taken(edit totals)
+}
+
+fn idle_names(totals: Sums) -> List<Text> {
+  totals.sources().filter(source => source.is_idle).map(source => source.name)
+}
+
 test "the watermark follows the slowest source" {
   var totals = sums(tens)
   totals.open_source("east")
@@ -54,7 +64,8 @@ test "a source that joins behind the watermark holds it still until it's closed"
 
   totals.close_source("east")
   totals.open_source("west")
-  expect totals.sources() == [Source { name: "west", progress: none }]
+  expect totals.sources()
+    == [Source { name: "west", progress: none, timeout: none, is_idle: false }]
   expect totals.watermark() == :at(at(30))
   expect taken(edit totals).is_empty()
 }
@@ -81,6 +92,76 @@ test "finishing closes all the sources at once" {
   expect totals.report_progress("east", at(20)) fails :not_open
   expect totals.close_source("east") fails :not_open
   expect totals.sources().is_empty()
+}
+
+test "a silent source goes idle, and holds the watermark again once it reports" {
+  var totals = sums(tens)
+  totals.open_source("east", 60s)
+  totals.open_source("west", 60s)
+  add(edit totals, "a", 5, 1)
+  expect report(edit totals, "east", 25).is_empty()
+  expect report(edit totals, "west", 8).is_empty()
+  expect clock(edit totals, 1000).is_empty()
+  expect report(edit totals, "east", 25).is_empty()
+  expect clock(edit totals, 1059).is_empty()
+  expect clock(edit totals, 1060) == ["a 0..10 = 1"]
+  expect totals.watermark() == :at(at(25))
+
+  expect clock(edit totals, 900).is_empty()
+  expect idle_names(totals) == ["west"]
+  expect report(edit totals, "west", 6).is_empty()
+  expect totals.sources()[1]
+    == Source { name: "west", progress: at(8), timeout: 60s, is_idle: false }
+
+  add_too_late(edit totals, 9, 2)
+  add(edit totals, "a", 26, 4)
+  expect report(edit totals, "east", 40).is_empty()
+  expect totals.watermark() == :at(at(25))
+  expect report(edit totals, "west", 30) == ["a 20..30 = 4"]
+  expect totals.watermark() == :at(at(30))
+}
+
+test "sources that time out in one call go idle together" {
+  var totals = sums(tens)
+  totals.open_source("east", 60s)
+  totals.open_source("west", 30s)
+  add(edit totals, "a", 5, 1)
+  expect report(edit totals, "east", 25).is_empty()
+  expect report(edit totals, "west", 8).is_empty()
+  expect clock(edit totals, 0).is_empty()
+  expect clock(edit totals, 100).is_empty()
+  expect idle_names(totals) == ["east", "west"]
+  expect totals.watermark() == :at(at(8))
+
+  totals.open_source("east")
+  expect taken(edit totals) == ["a 0..10 = 1"]
+  expect totals.watermark() == :at(at(25))
+  expect clock(edit totals, 200).is_empty()
+  expect clock(edit totals, 10_000).is_empty()
+  expect totals.sources() == [
+    Source { name: "east", progress: at(25), timeout: none, is_idle: false },
+    Source { name: "west", progress: at(8), timeout: 30s, is_idle: true },
+  ]
+}
+
+test "a timeout advances the watermark before periodic results are given" {
+  trigger = Trigger { on_watermark: true, every_period: 60s }
+  var totals = sums(Options { ..tens, allowed_lateness: 5s, trigger })
+  totals.open_source("east")
+  totals.open_source("west", 60s)
+  expect report(edit totals, "east", 22).is_empty()
+  expect clock(edit totals, 0).is_empty()
+  for (second, amount) in [(5, 1), (15, 2), (25, 4)] { add(edit totals, "a", second, amount) }
+  expect clock(edit totals, 60) == ["a 0..10 = 1", "a 10..20 = 2 on_time", "a 20..30 = 4 early"]
+}
+
+test "setting the clock back doesn't start a silence again" {
+  var totals = sums(tens)
+  totals.open_source("east", 60s)
+  for second in [1000, 0, 60, 1059] { totals.advance_clock(at(second)) }
+  expect idle_names(totals).is_empty()
+  totals.advance_clock(at(1060))
+  expect idle_names(totals) == ["east"]
 }
 
 expect "{SourceRefusal.not_open}" == "no source of that name is open"
