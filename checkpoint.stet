@@ -21,6 +21,9 @@ pub data Checkpoint<K: Owned + Copy, Acc: Owned + Copy> {
 
   // The outputs that hadn't been taken.
   outputs: List<Output<K, Acc>>,
+
+  // The open sources, oldest first. Older checkpoints have none.
+  sources: List<SavedSource> = [],
 }
 
 pub Checkpoint<K: Json + Owned + Copy, Acc: Json + Owned + Copy> is Json { is_saved = true }
@@ -40,20 +43,27 @@ pub data SavedSlice<Acc: Owned + Copy> { span: Window, count: Count, value: Acc 
 // How many events the window with this start has had since its last result.
 pub data Unreported { start: Moment, count: Count }
 
-// A checkpoint that `checkpoint` couldn't have made. The position is in its `keys`.
+pub data SavedSource { name: Text, progress: Moment?, timeout: Length?, silence: Silence }
+
+// A checkpoint that `checkpoint` couldn't have made. The position is in its `keys`, or in its
+// `sources` if the problem's subject is one of those.
 pub data BadCheckpoint { position: Int, problem: Problem }
 
-pub table Problem | message: Str {
-  repeated_key    | "is there twice"
-  no_slices       | "has no events"
-  too_many_events | "has more events than could have been added"
-  bad_slice       | "has a slice that's out of order, or isn't part of an open window"
-  bad_result      | "has a standing result that isn't for one of its open windows"
-  bad_unreported  | "has unreported events that aren't in one of its open windows"
+pub table Problem | subject: Str | message: Str {
+  repeated_key    | "key"        | "is there twice"
+  no_slices       | "key"        | "has no events"
+  too_many_events | "key"        | "has more events than could have been added"
+  bad_slice       | "key"        | "has a slice that's out of order, or isn't part of an open window"
+  bad_result      | "key"        | "has a standing result that isn't for one of its open windows"
+  bad_unreported  | "key"        | "has unreported events that aren't in one of its open windows"
+  repeated_source | "source"     | "is there twice"
+  unclosed_source | "source"     | "is open, though the stream has finished"
 }
 
 BadCheckpoint is Shown {
-  fn text(self) -> Text { "key {@position} of the checkpoint {@problem.message}" }
+  fn text(self) -> Text {
+    "{@problem.subject} {@position} of the checkpoint {@problem.message}"
+  }
 }
 
 // No stream gets this far, and a key's counts can't overflow if they start below it.
@@ -68,7 +78,7 @@ fn Checkpoint.cutoff(self) -> Time {
 pub fn Windows.checkpoint(self) -> Checkpoint<K, Acc> {
   claim @state.is_saved_in(result) and result.cutoff_lag is not none
 
-  @state.checkpoint()
+  Checkpoint { ..@state.checkpoint(), sources: @roster.saved() }
 }
 
 fn State.checkpoint(self) -> Checkpoint<K, Acc> {
@@ -129,9 +139,14 @@ pub fn Windows.restore(
     }
   }
 
+  if checkpoint.watermark == :finished and not checkpoint.sources.is_empty() {
+    fail BadCheckpoint { position: 0, problem: :unclosed_source }
+  }
+
+  roster = Roster.restore(checkpoint.sources)
   var state = State<K, Event, Acc>.load(checkpoint, make, merge)
   state.advance(state.mark)
-  Windows { state, roster: Roster.new() }
+  Windows { state, roster }
 }
 
 // Returns the state as it was saved, with the cutoff that it had then.

@@ -2,7 +2,7 @@
 // have timed out.
 
 import ./schedule { Alarm, Schedule }
-import ./windows { Length, Silence }
+import ./windows { BadCheckpoint, Length, SavedSource, Silence }
 
 // Earlier than any Moment, in microseconds.
 const before_all = -(1 << 61)
@@ -91,9 +91,23 @@ internal fn Roster.advance_clock(edit self, now: Moment) {
 // progress.
 internal fn Roster.slowest(self) -> Moment? { Moment.checked_from_micros(try @holds.first_time()) }
 
-// Returns each source's name and status, oldest first.
-internal fn Roster.list(self) -> List<(Text, Status)> {
+// Returns the sources, oldest first.
+internal fn Roster.saved(self) -> List<SavedSource> {
   var positions = List.filled_by(@entries.size, position => position)
   positions.sort_by_int(position => @entries.value_at(position).hold.rank)
-  positions.map(position => (copy @entries.key_at(position), @entries.value_at(position).status))
+  positions.map(position => {
+    Status { progress, timeout, silence } = @entries.value_at(position).status
+    SavedSource { name: @entries.key_at(position), progress, timeout, silence }
+  })
+}
+
+internal fn Roster.restore(sources: [SavedSource]) -> Roster fails BadCheckpoint {
+  var restored = Roster.new()
+  for position, saved in sources {
+    SavedSource { name, progress, timeout, silence } = saved
+    if restored.get(name) is not none { fail BadCheckpoint { position, problem: :repeated_source } }
+    restored.put(name, Status { progress, timeout, silence })
+  }
+
+  restored
 }

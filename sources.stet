@@ -45,9 +45,9 @@ pub fn Windows.close_source(edit self, name: Text) fails SourceRefusal {
 
 // Returns the open sources, oldest first.
 pub fn Windows.sources(self) -> List<Source> {
-  @roster.list().map(((name, status)) => {
-    is_idle = status.silence == :idle
-    Source { name, progress: status.progress, timeout: status.timeout, is_idle }
+  @roster.saved().map(saved => {
+    SavedSource { name, progress, timeout, silence } = saved
+    Source { name, progress, timeout, is_idle: silence == :idle }
   })
 }
 

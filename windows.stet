@@ -20,7 +20,7 @@ import time { Seconds }
 import ./grid { Grid, Span, Time }
 import ./layout as layouts { Layout }
 import ./reports { Reports }
-import ./roster { Roster, Status }
+import ./roster as rosters { Roster, Status }
 import ./schedule { Alarm, Schedule }
 import ./slices as slicing { Joined, Slices, Total }
 

@@ -1,5 +1,6 @@
 // Pins both formats of a checkpoint, which users have on their disks. Add to the files in formats/,
-// and never write them again. Those without "-cutoff" were written before checkpoints recorded one.
+// and never write them again. Those with "-cutoff" were written once checkpoints recorded one, and
+// those with "-sources" once they listed sources too.
 //
 // Between them they have every field and case. Fields of one type hold different values, so that
 // two can't change places unnoticed.
@@ -50,6 +51,18 @@ fn ended() -> Sums {
   totals
 }
 
+fn collectors() -> Sums {
+  var totals = unused()
+  totals.open_source("west", 1500ms)
+  totals.open_source("east", 1m)
+  totals.open_source("north")
+  totals.report_progress("east", at(25))
+  totals.report_progress("north", at(8))
+  totals.advance_clock(at(1000))
+  totals.advance_clock(at(1002))
+  totals
+}
+
 fn file(name: Str) -> List<u8> {
   (_, contents) = files.first_where(entry => entry.0 == name) else panic("there's no {name}")
   copy contents
@@ -93,19 +106,32 @@ test "a checkpoint of hopping windows is still read" {
   ]
 }
 
-// The order in which a record's fields are declared doesn't affect its bytes.
-fn check_current(name: Str, totals: Sums) {
+fn check_read(name: Str, totals: Sums) {
   saved = totals.checkpoint()
-  expect json.decode<Saved>(file("{name}-cutoff.json")) == saved
-  expect bytes.try_decode<Saved>(file("{name}-cutoff.bin")) == saved
-  expect bytes.encode(saved) == file("{name}-cutoff.bin")
+  expect json.decode<Saved>(file("{name}.json")) == saved
+  expect bytes.try_decode<Saved>(file("{name}.bin")) == saved
+  expect Sums.restore(saved, itself, add_to).checkpoint() == saved
 }
 
-test "checkpoints with a cutoff are still read, and written as the same bytes" {
+test "checkpoints with a cutoff are still read, with no sources" {
+  check_read("unused-cutoff", unused())
+  check_read("hopping-cutoff", raised())
+  check_read("sessions-cutoff", sessions())
+  check_read("ended-cutoff", ended())
+}
+
+// The order in which a record's fields are declared doesn't affect its bytes.
+fn check_current(name: Str, totals: Sums) {
+  check_read("{name}-sources", totals)
+  expect bytes.encode(totals.checkpoint()) == file("{name}-sources.bin")
+}
+
+test "checkpoints that list their sources are still read, and written as the same bytes" {
   check_current("unused", unused())
   check_current("hopping", raised())
   check_current("sessions", sessions())
   check_current("ended", ended())
+  check_current("collectors", collectors())
 }
 
 test "an older checkpoint's lateness can be changed once it has been restored and saved" {

@@ -1,7 +1,11 @@
 // Examples of a watermark that follows sources.
 
-import windows { Options, Source, SourceRefusal, Trigger }
-import ./helpers { Sums, add, add_too_late, at, sums, taken }
+import bytes
+import json
+import windows { BadCheckpoint, Checkpoint, Options, Source, SourceRefusal, Trigger }
+import ./helpers { Sums, add, add_to, add_too_late, at, itself, sums, taken }
+
+type Saved = Checkpoint<Text, Int>
 
 const tens = Options { shape: :tumbling(10s) }
 
@@ -163,5 +167,77 @@ test "setting the clock back doesn't start a silence again" {
   totals.advance_clock(at(1060))
   expect idle_names(totals) == ["east"]
 }
+
+// Restarts from JSON, and again from bytes.
+fn restart(edit totals: Sums) {
+  totals = Sums.restore(json.decode<Saved>(json.encode(totals.checkpoint())), itself, add_to)
+  saved = bytes.try_decode<Saved>(bytes.encode(totals.checkpoint())) else panic("it reads back")
+  totals = Sums.restore(saved, itself, add_to)
+}
+
+test "a source's silence outlasts restarts" {
+  var totals = sums(Options { shape: :session(10s) })
+  totals.open_source("east")
+  totals.open_source("west", 60s)
+  add(edit totals, "a", 0, 1)
+  expect report(edit totals, "east", 50).is_empty()
+  expect report(edit totals, "west", 5).is_empty()
+  add(edit totals, "a", 15, 2)
+  add(edit totals, "a", 8, 4)
+  expect clock(edit totals, 1000).is_empty()
+
+  restart(edit totals)
+  expect clock(edit totals, 1059).is_empty()
+  expect clock(edit totals, 1060) == ["a 0..25 = 7"]
+  expect totals.watermark() == :at(at(50))
+
+  restart(edit totals)
+  expect totals.sources()[1]
+    == Source { name: "west", progress: at(5), timeout: 60s, is_idle: true }
+  expect taken(edit totals).is_empty()
+}
+
+test "sources don't stop a change of lateness, a direct watermark or the finish" {
+  var totals = sums(Options { ..tens, allowed_lateness: 10s })
+  totals.open_source("east")
+  totals.open_source("west")
+  for (second, amount) in [(5, 1), (15, 2), (25, 4)] { add(edit totals, "a", second, amount) }
+  expect report(edit totals, "east", 40).is_empty()
+  expect report(edit totals, "west", 12).is_empty()
+
+  var saved = totals.checkpoint()
+  saved.options.allowed_lateness = 0s
+  totals = Sums.restore(saved, itself, add_to)
+  expect taken(edit totals) == ["a 0..10 = 1"]
+
+  totals.advance_watermark(at(20))
+  expect taken(edit totals) == ["a 10..20 = 2"]
+  expect report(edit totals, "west", 19).is_empty()
+  expect totals.watermark() == :at(at(20))
+
+  totals.finish()
+  expect taken(edit totals) == ["a 20..30 = 4"]
+  expect totals.sources().is_empty()
+  expect totals.open_source("east") fails :finished
+}
+
+test "a checkpoint is refused if it has a source twice, or one after the finish" {
+  var totals = sums(tens)
+  for name in ["east", "west", "north"] { totals.open_source(name) }
+  var saved = totals.checkpoint()
+  expect Sums.restore(Saved { ..saved, watermark: :finished }, itself, add_to) fails BadCheckpoint {
+    position: 0,
+    problem: :unclosed_source,
+  }
+
+  saved.sources[2].name = "east"
+  expect Sums.restore(saved, itself, add_to) fails BadCheckpoint {
+    position: 2,
+    problem: :repeated_source,
+  }
+}
+
+expect "{BadCheckpoint { position: 2, problem: :repeated_source }}"
+  == "source 2 of the checkpoint is there twice"
 
 expect "{SourceRefusal.not_open}" == "no source of that name is open"
