@@ -50,6 +50,8 @@ internal fn Roster.new() -> Roster {
   }
 }
 
+internal fn Roster.is_empty(self) -> Bool { @entries.is_empty() }
+
 internal fn Roster.get(self, name: Text) -> Status? { @entries.get(name)?.status }
 
 // Sets a source's status. One that wasn't open becomes the newest.

@@ -51,6 +51,11 @@ pub fn Windows.sources(self) -> List<Source> {
   })
 }
 
+fn Windows.time_out_sources(edit self, now: Moment) {
+  @roster.advance_clock(now)
+  @follow_sources()
+}
+
 fn Windows.follow_sources(edit self) {
   if @roster.slowest() is some(time) { @advance_watermark(time) }
 }

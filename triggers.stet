@@ -8,11 +8,11 @@ part of windows
 // The trigger `every_period` comes last. Periods are counted from the start of 1970. If this is the
 // first call, or the last was in another period, each window that has had an event since its last
 // result gives one.
-pub fn Windows.advance_clock(edit self, now: Moment) {
+pub inline fn Windows.advance_clock(edit self, now: Moment) {
   claim if @watermark() == (old self).watermark() { @state.has_only_reported(old @state) }
 
-  @roster.advance_clock(now)
-  @follow_sources()
+  // This test and `inline` keep the call cheap for a stream that has no sources.
+  if not @roster.is_empty() { @time_out_sources(now) }
   @state.advance_clock(now)
 }
 
