@@ -77,6 +77,7 @@ fn Checkpoint.cutoff(self) -> Time {
 // Returns a copy of the state, and changes nothing.
 pub fn Windows.checkpoint(self) -> Checkpoint<K, Acc> {
   claim @state.is_saved_in(result) and result.cutoff_lag is not none
+  claim @roster.is_saved_in(result.sources) and rosters.have_different_names(result.sources)
 
   Checkpoint { ..@state.checkpoint(), sources: @roster.saved() }
 }
@@ -129,6 +130,9 @@ pub fn Windows.restore(
   }
 
   claim if succeeds and cutoff == saved.cutoff() { result.state.is_saved_in(saved) }
+  claim if succeeds {
+    result.roster.is_saved_in(saved.sources) and rosters.have_different_names(saved.sources)
+  }
 
   // A shorter lateness closes windows just as a watermark does.
   claim if succeeds {

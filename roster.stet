@@ -39,8 +39,39 @@ internal type Roster {
   holds: Schedule<Text>,
   deadlines: Schedule<Text>,
 }
+  // No two sources share a rank.
+  claim every _, entry in @entries { entry.deadline.rank == entry.hold.rank < @next_rank }
+  claim every name, entry in @entries {
+    every other_name, other in @entries { name == other_name or entry.hold.rank != other.hold.rank }
+  }
+
+  // The schedules have each source's hold and deadline, and nothing else.
+  claim every _, entry in @entries {
+    entry.hold.time == entry.status.hold() and entry.deadline.time == entry.status.deadline()
+  }
+  claim every name, entry in @entries {
+    @holds.lists(entry.hold, name) and @deadlines.lists(entry.deadline, name)
+  }
+  claim every time: Int {
+    every rank: Int {
+      if @holds.key_at(time, rank) is some(name) {
+        @entries.get(name) is some(entry) and entry.hold.time == time and entry.hold.rank == rank
+      }
+    }
+  }
+  claim every time: Int {
+    every rank: Int {
+      if @deadlines.key_at(time, rank) is some(name) {
+        @entries.get(name) is some(entry)
+          and entry.deadline.time == time
+          and entry.deadline.rank == rank
+      }
+    }
+  }
 
 internal fn Roster.new() -> Roster {
+  claim result.is_empty()
+
   Roster {
     entries: Map(),
     next_rank: 0,
@@ -56,6 +87,8 @@ internal fn Roster.get(self, name: Text) -> Status? { @entries.get(name)?.status
 
 // Sets a source's status. One that wasn't open becomes the newest.
 internal fn Roster.put(edit self, name: Text, status: Status) {
+  claim @get(name) == status and @differs_only_at(old self, name)
+
   alarm = Alarm.new(@next_rank)
   edit entry = @entries.get_or_insert(name, Entry { status, hold: alarm, deadline: alarm })
   if entry.hold.rank == @next_rank { @next_rank += 1 }
@@ -66,23 +99,51 @@ internal fn Roster.put(edit self, name: Text, status: Status) {
 
 // Returns false if the source wasn't open.
 internal fn Roster.remove(edit self, name: Text) -> Bool {
+  claim result == ((old self).get(name) is not none) and (result or identical(self, old self))
+  claim @get(name) is none and @differs_only_at(old self, name)
+
   var entry = @entries.swap_remove(name) else return false
   @holds.cancel(edit entry.hold)
   @deadlines.cancel(edit entry.deadline)
+  prove every other, kept in @entries {
+    identical((old @entries).get(other), some(kept)) and kept.hold.rank != entry.hold.rank
+  }
 
-  // A Map keeps its capacity, so a burst of sources would otherwise hold its memory for good.
+  prove every time: Int {
+    every rank: Int {
+      rank == entry.hold.rank
+        or identical(@deadlines.key_at(time, rank), (old @deadlines).key_at(time, rank))
+    }
+  }
+
+  prove every other, kept in @entries {
+    (old @deadlines).lists(kept.deadline, other) and kept.deadline.rank != entry.hold.rank
+  }
+
+  @trim()
+  true
+}
+
+// A Map keeps its capacity, so a burst of sources would otherwise hold its memory for good.
+fn Roster.trim(edit self) {
+  claim every name: Text { @get(name) == (old self).get(name) }
+
   @most_entries = max(@most_entries, @entries.size + 1)
   if @entries.size * 4 < @most_entries {
     @entries.shrink_to_fit()
     @most_entries = @entries.size
   }
-
-  true
 }
 
 // Starts the silence of the sources that were just heard from, and idles those that have timed out.
 internal fn Roster.advance_clock(edit self, now: Moment) {
+  claim @has_seen_clock(old self, now)
+
   while @deadlines.first_due(now.micros()) is some(name) {
+    invariant every other: Text {
+      @get(other) == (old self).get(other) or @get(other) == (old self).after_clock(other, now)
+    }
+
     status = @get(name) else panic("a scheduled source is open")
     silence: Silence = if status.silence == :just_heard { :since(now) } else { :idle }
     @put(name, Status { ..status, silence })
@@ -91,12 +152,34 @@ internal fn Roster.advance_clock(edit self, now: Moment) {
 
 // Returns the earliest progress of the active sources, unless there are none or one has no
 // progress.
-internal fn Roster.slowest(self) -> Moment? { Moment.checked_from_micros(try @holds.first_time()) }
+internal fn Roster.slowest(self) -> Moment? {
+  claim every time: Moment {
+    @have_reached(time) == (result is some(earliest) and time <= earliest)
+  }
+
+  first = @holds.first_time()
+  prove every name: Text {
+    if @get(name) is some(status) and status.hold() is some(hold) {
+      first is some(earliest) and earliest <= hold
+    }
+  }
+
+  prove first is none or any name: Text { @get(name) is some(status) and status.hold() == first }
+  Moment.checked_from_micros(try first)
+}
 
 // Returns the sources, oldest first.
 internal fn Roster.saved(self) -> List<SavedSource> {
+  claim @is_saved_in(result) and have_different_names(result)
+
   var positions = List.filled_by(@entries.size, position => position)
   positions.sort_by_int(position => @entries.value_at(position).hold.rank)
+  prove every position in 0..@entries.size { positions.has(position) }
+  prove every position in positions { 0 <= position < @entries.size }
+  prove every later in 0..positions.size {
+    every earlier in 0..later { positions[earlier] != positions[later] }
+  }
+
   positions.map(position => {
     Status { progress, timeout, silence } = @entries.value_at(position).status
     SavedSource { name: @entries.key_at(position), progress, timeout, silence }
@@ -104,12 +187,65 @@ internal fn Roster.saved(self) -> List<SavedSource> {
 }
 
 internal fn Roster.restore(sources: [SavedSource]) -> Roster fails BadCheckpoint {
+  claim succeeds == have_different_names(sources)
+  claim if succeeds { result.is_saved_in(sources) }
+
   var restored = Roster.new()
   for position, saved in sources {
+    invariant restored.is_saved_in(sources[..position])
+      and have_different_names(sources[..position])
+
     SavedSource { name, progress, timeout, silence } = saved
     if restored.get(name) is not none { fail BadCheckpoint { position, problem: :repeated_source } }
     restored.put(name, Status { progress, timeout, silence })
   }
 
   restored
+}
+
+internal spec fn Roster.differs_only_at(self, before: Roster, name: Text) -> Bool {
+  every other: Text { other == name or @get(other) == before.get(other) }
+}
+
+internal spec fn Roster.is_active(self, name: Text) -> Bool {
+  @get(name) is some(status) and status.silence != :idle
+}
+
+// Whether some source is active, and all that are have made progress up to this time.
+internal spec fn Roster.have_reached(self, time: Moment) -> Bool {
+  (any name: Text { @is_active(name) }) and every name: Text {
+    if @is_active(name) { @get(name)?.progress is some(progress) and time <= progress }
+  }
+}
+
+// What a clock time makes of a source.
+spec fn Roster.after_clock(self, name: Text, now: Moment) -> Status? {
+  status = try @get(name)
+  timeout = status.timeout else return status
+  match status.silence {
+    :just_heard => Status { ..status, silence: :since(now) }
+    :since(start) if now - start >= timeout => Status { ..status, silence: :idle }
+    else => status
+  }
+}
+
+internal spec fn Roster.has_seen_clock(self, before: Roster, now: Moment) -> Bool {
+  every name: Text { @get(name) == before.after_clock(name, now) }
+}
+
+// Whether the list has just the open sources, with all that's known of each.
+internal spec fn Roster.is_saved_in(self, sources: [SavedSource]) -> Bool {
+  (every saved in sources {
+    @get(saved.name)
+      == Status { progress: saved.progress, timeout: saved.timeout, silence: saved.silence }
+  })
+    and every name: Text {
+      @get(name) is none or any saved in sources { saved.name == name }
+    }
+}
+
+internal spec fn have_different_names(sources: [SavedSource]) -> Bool {
+  every later in 0..sources.size {
+    every earlier in 0..later { sources[earlier].name != sources[later].name }
+  }
 }

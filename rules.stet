@@ -28,6 +28,23 @@ spec fn State.has_raised_cutoff(self, before: State<K, Event, Acc>) -> Bool {
   }
 }
 
+// Whether every active source has progress, and the watermark isn't beyond it.
+spec fn Windows.waits_for_active_sources(self) -> Bool {
+  every name: Text {
+    if @roster.get(name) is some(status) and status.silence != :idle {
+      status.progress is some(progress) and @watermark() is :at(mark) and mark <= progress
+    }
+  }
+}
+
+// Whether the watermark is at the later of where it was and the active sources' earliest progress,
+// and windows have closed as if it had been advanced directly.
+spec fn Windows.has_followed_sources(self, before: State<K, Event, Acc>) -> Bool {
+  @state.mark == max(before.mark, @roster.slowest()?.micros() else before.mark)
+    and @state.has_closed(before)
+    and @state.is_balanced(before)
+}
+
 // Whether an event at this time is in time, has a window, and has none that's out of range.
 spec fn State.can_accept(self, time: Int) -> Bool {
   not @is_too_late(time)

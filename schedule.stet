@@ -60,10 +60,32 @@ internal fn Schedule.cancel(edit self, edit alarm: Alarm) {
   if alarm.time.take() is some(time) { _ = @keys.remove((time, alarm.rank)) }
 }
 
-internal fn Schedule.first_time(self) -> Int? { (try @keys.first()).key.0 }
+internal fn Schedule.first_time(self) -> Int? {
+  claim if result is some(time) {
+    any rank: Int { @key_at(time, rank) is not none }
+  }
+
+  claim every time: Int {
+    every rank: Int {
+      @key_at(time, rank) is none or (result is some(first) and first <= time)
+    }
+  }
+
+  (try @keys.first()).key.0
+}
 
 // Returns the first key that's due by this time, and leaves its alarm set.
 internal fn Schedule.first_due(self, now: Int) -> K? {
+  claim if result is none {
+    every time: Int {
+      every rank: Int { time > now or @key_at(time, rank) is none }
+    }
+  } else {
+    any time: Int {
+      any rank: Int { time <= now and identical(@key_at(time, rank), result) }
+    }
+  }
+
   first = try @keys.first()
   if first.key.0 <= now { first.value } else { none }
 }
@@ -103,4 +125,9 @@ internal spec fn Schedule.has_only_lost(
       )
     }
   }
+}
+
+// Whether this alarm is in the schedule under this key, if it's set.
+internal spec fn Schedule.lists(self, alarm: Alarm, key: K) -> Bool {
+  if alarm.time is some(time) { identical(@key_at(time, alarm.rank), some(key)) }
 }

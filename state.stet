@@ -236,6 +236,7 @@ fn State.advance(edit self, mark: Mark) {
   claim @mark == max(old @mark, mark) and @is_settled()
   claim @cutoff == max(old @cutoff, mark - @options.allowed_lateness.micros())
   claim @has_closed(old self) and @is_balanced(old self)
+  claim if @mark == old @mark and @cutoff == old @cutoff { identical(self, old self) }
 
   proof open_windows_are_pending(self)
   cutoff = mark - @options.allowed_lateness.micros()

@@ -9,6 +9,7 @@ part of windows
 // first call, or the last was in another period, each window that has had an event since its last
 // result gives one.
 pub inline fn Windows.advance_clock(edit self, now: Moment) {
+  claim @roster.has_seen_clock(old @roster, now) and @has_followed_sources(old @state)
   claim if @watermark() == (old self).watermark() { @state.has_only_reported(old @state) }
 
   // This test and `inline` keep the call cheap for a stream that has no sources.

@@ -46,6 +46,13 @@ pub type Windows<K: Key + Owned + Copy, Event: Owned + Copy, Acc: Owned + Copy> 
     @state.cutoff == max(old @state.cutoff, @state.mark - @state.options.allowed_lateness.micros())
   }
 
+  // Unless it's advanced directly, the watermark never overtakes an active source.
+  claim every pub method except [advance_watermark, finish] {
+    @watermark() == (old self).watermark() or @waits_for_active_sources()
+  }
+
+  claim @watermark() != :finished or @roster.is_empty()
+
 // `make` returns the accumulator of a single event, and `merge` adds its second argument to its
 // first. Results don't depend on arrival order, provided that `merge` is associative and
 // commutative.
@@ -56,6 +63,7 @@ pub fn Windows.new(
 ) -> Windows<K, Event, Acc> {
   claim result.key_count() == 0 and result.state.outputs.is_empty()
   claim result.watermark() == :not_set and result.state.options == options
+  claim result.roster.is_empty()
 
   Windows { state: State.new(options, make, merge), roster: Roster.new() }
 }
@@ -78,7 +86,7 @@ pub fn Windows.add(edit self, key: read K, time: Moment, event: Event) -> Admiss
 
 // Says that events before this time should have arrived by now. Open windows that end at least the
 // allowed lateness before it give their final results, in order of their ends, and are released. A
-// watermark never goes back, so an earlier time does nothing.
+// watermark never goes back, so an earlier time does nothing. This doesn't wait for any source.
 pub fn Windows.advance_watermark(edit self, time: Moment) {
   claim match (old self).watermark() {
     :not_set => @watermark() == :at(time)
@@ -86,19 +94,21 @@ pub fn Windows.advance_watermark(edit self, time: Moment) {
     :finished => @watermark() == :finished
   }
 
-  claim @state.has_raised_cutoff(old @state)
+  claim @state.has_raised_cutoff(old @state) and identical(@roster, old @roster)
   claim @state.has_closed(old @state) and @state.is_balanced(old @state)
 
   @state.advance(time.micros())
 }
 
-// Ends the stream. Every open window gives its final result, and any further event is too late.
+// Ends the stream. Every source is closed, every open window gives its final result, and any
+// further event is too late.
 pub fn Windows.finish(edit self) {
-  claim @watermark() == :finished and @key_count() == 0
+  claim @watermark() == :finished and @key_count() == 0 and @roster.is_empty()
   claim @state.has_closed(old @state) and @state.is_balanced(old @state)
 
   @roster = Roster.new()
   @state.advance(stream_end)
+  proof finished_has_no_keys(@state)
 }
 
 // Removes and returns the outputs that are waiting, oldest first.

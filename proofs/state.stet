@@ -308,3 +308,14 @@ proof fn alarm_moves_on<K: Key + Owned + Copy, Event: Owned + Copy, Acc: Owned +
     layouts.slices_last_until_next(passed.layout, slices, end + 1, first.end)
   }
 }
+
+proof fn finished_has_no_keys<K: Key + Owned + Copy, Event: Owned + Copy, Acc: Owned + Copy>(
+  state: State<K, Event, Acc>,
+) {
+  require state.keeps_only_open_windows() and state.watermark() == :finished
+  claim state.lanes.is_empty()
+
+  if not state.lanes.is_empty() {
+    prove any window: Span { state.is_open(state.lanes.key_at(0), window) }
+  }
+}

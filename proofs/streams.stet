@@ -7,6 +7,9 @@ type Step<K: Owned + Copy, Event: Owned + Copy> =
   | watermark(Moment)
   | clock(Moment)
   | restart(Lateness, Trigger)
+  | open(Text, Length?)
+  | report(Text, Moment)
+  | close(Text)
 
 data Accepted<K: Owned + Copy> { key: K, time: Int }
 
@@ -49,6 +52,9 @@ fn Windows.run_stream(edit self, steps: [Step<K, Event>]) -> List<Accepted<K>> {
       :watermark(time) => @advance_watermark(time)
       :clock(time) => @advance_clock(time)
       :restart(lateness, trigger) => @restart(lateness, trigger)
+      :open(name, timeout) => @open_source(name, timeout) catch _ {}
+      :report(name, time) => @report_progress(name, time) catch _ {}
+      :close(name) => @close_source(name) catch _ {}
     }
   }
 
@@ -65,6 +71,9 @@ fn Windows.restart(edit self, allowed_lateness: Lateness, trigger: Trigger) {
 
   claim @state.options == Options { ..old @state.options, allowed_lateness, trigger }
   claim @watermark() == (old self).watermark() and @state.has_raised_cutoff(old @state)
+
+  // No source is lost, woken or given more time.
+  claim every name: Text { @roster.get(name) == (old @roster).get(name) }
 
   // No window is opened again, and none is dropped without its final result.
   claim @state.has_closed(old @state) and @state.is_balanced(old @state)
