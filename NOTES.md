@@ -1,7 +1,10 @@
 # Notes
 
 ## Open questions
-None.
+- **Should there be a call that opens several sources at once?** If all are idle, opening the fastest
+  again takes the watermark to its progress before the slower ones can be opened (as in the sources
+  ticket's case 4), and their events may then be too late. For now, README.md says to open idle
+  sources slowest first.
 
 ## Rules that must always hold
 1. **Arrival order doesn't change my totals.** If merging is associative and commutative, the final

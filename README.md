@@ -58,11 +58,15 @@ retractions and a restart.
 | `Windows<Key, Event, Acc>.new(options, make, merge)` | Starts with no events. A key is anything that a Map takes. |
 | `add(key, time, event)` | Returns `:accepted`, or `:handed_back(event, reason)` having changed nothing. |
 | `advance_watermark(time)` | Says that earlier events should have arrived by now. It never goes back. |
-| `advance_clock(now)` | Supplies the time for the trigger `every_period`. |
-| `finish()` | Ends the stream, and so makes every window final. |
+| `advance_clock(now)` | Supplies the time for idle timeouts, and for the trigger `every_period`. |
+| `open_source(name, timeout)` | Opens a source for the watermark to follow. The idle timeout is optional. |
+| `report_progress(name, time)` | Says that a source's earlier events should have arrived by now. It never goes back. |
+| `close_source(name)` | Forgets a source. Its name may be opened again as a new one. |
+| `sources()` | Lists the open sources, oldest first, each with its `name`, `progress`, `timeout` and `is_idle`. |
+| `finish()` | Ends the stream, and so closes every source and makes every window final. |
 | `take_outputs()` | Removes and returns the results and retractions that are waiting. |
 | `checkpoint()` | Returns all of the state as plain data. |
-| `Windows.restore(checkpoint, make, merge)` | Continues from one, or fails with `BadCheckpoint` if what it keeps isn't for open windows. |
+| `Windows.restore(checkpoint, make, merge)` | Continues from one, or fails with `BadCheckpoint` if what it keeps isn't for open windows, or it has a source twice. |
 | `watermark()`, `key_count()` | Return the watermark, and the number of keys with an open window. |
 
 ## Windows and lateness
@@ -85,6 +89,69 @@ reached. A window is final once the cutoff reaches its end. An event is handed b
 One watermark serves all keys. If you take it from your events, as the example does, check their
 times first, since one that's far in the future would make all the others too late.
 
+## Sources
+If your events come from several collectors, open a source for each and report its progress. The
+watermark then waits for the slowest, but not forever for a dead one. Events don't name a source.
+
+```stet
+import acme/windows { Options, Windows }
+
+fn itself(bytes: Int) -> Int { bytes }
+fn add_bytes(edit total: Int, more: Int) { total += more }
+fn at(minute: Int) -> Moment { Moment.epoch() + minute * 1m }
+
+fn main() {
+  var usage = Windows<Text, Int, Int>.new(Options { shape: :tumbling(1h) }, itself, add_bytes)
+  for name in ["east", "west"] { usage.open_source(name, timeout: 30m) }
+
+  // Each call has the minute that it arrives, its source, its own minute and its bytes. West is
+  // 20 minutes behind, and then dies.
+  calls = [(50, "east", 50, 100), (70, "east", 70, 7), (75, "west", 55, 20), (105, "east", 105, 2)]
+  for (now, name, minute, bytes) in calls {
+    if usage.add("ann", at(minute), bytes) is :handed_back(_, reason) {
+      Console.print("minute {minute}: {reason}")
+    }
+
+    usage.report_progress(name, at(minute))
+    usage.advance_clock(at(now))
+    for output in usage.take_outputs() {
+      if output is :result(hour) { Console.print("minute {now}: bill {hour.key} for {hour.value}") }
+    }
+  }
+
+  for source in usage.sources() {
+    if source.is_idle { Console.print("{source.name} is idle") }
+  }
+}
+```
+```text
+minute 105: bill ann for 120
+west is idle
+```
+
+- **Open all of your sources before any of them reports.** The watermark only waits for those that
+  are open, so an early report could make the others' events too late.
+- **After an outage, open them all again before you supply the clock,** so that your downtime isn't
+  counted as their silence. Opening one that's already open keeps its progress and replaces its
+  timeout, so pass that again.
+
+Whenever the sources change, the watermark advances to the earliest progress among the active ones,
+with the same outputs as if you had advanced it. It stays where it is if that time is earlier, if an
+active source has no progress, or if none is active. So a source that joins or wakes behind the
+watermark holds it still, and never pulls it back. `advance_watermark` overrides the sources.
+
+A source is heard from whenever it's opened or reports, even with no new progress, and that makes it
+active. Its silence is counted from the next time that you give `advance_clock`, and it goes idle
+when you give one that's at least its timeout later. With no timeout it never does, and setting the
+clock back wakes none. Sources that time out in one call go idle together. Then the watermark
+advances, and then come any periodic results.
+
+If all of your sources are idle, the first to be heard from takes the watermark to its own progress.
+So open idle ones again slowest first, starting with any that has no progress.
+
+Opening a source after `finish` fails with the `SourceRefusal` `:finished`, and reporting for or
+closing one that isn't open fails with `:not_open`. A call that fails changes nothing.
+
 ## Early results and retractions
 Every window gives exactly one result whose `timing` is `:final`. By default that's all, and nothing
 is retracted. For more, set any of these, as in `trigger: Trigger { every_events: 100 }`.
@@ -104,10 +171,10 @@ from a table, or subtract its value from a total. When an event joins two sessio
 are replaced at once. A session that only grows keeps its last result until it gives the next.
 
 ## Checkpoints
-A `Checkpoint<Key, Acc>` can be written as JSON or bytes if your two types can. It holds the options,
-and any outputs that you hadn't taken. Save it together with your position in the input. Outputs that
-you took after it will be given again when you replay that input, so apply them in the same
-transaction as the save, or make applying them safe to repeat.
+A `Checkpoint<Key, Acc>` can be written as JSON or bytes if your two types can. It holds the
+options, the sources, and any outputs that you hadn't taken. Save it together with your position in
+the input. Outputs that you took after it will be given again when you replay that input, so apply
+them in the same transaction as the save, or make applying them safe to repeat.
 
 You may change a checkpoint's `allowed_lateness`, its `trigger` or both before you restore it:
 
@@ -123,15 +190,19 @@ You may change a checkpoint's `allowed_lateness`, its `trigger` or both before y
 
 **An older checkpoint must be restored and saved once before you change its lateness.** That's one
 whose `cutoff_lag` is none. It doesn't record a cutoff, so that's taken from its watermark and
-lateness as they stand, and changing the lateness first could repeat or lose a final result. Older
-versions of this package can't read the newer bytes, and they ignore the cutoff in JSON.
+lateness as they stand, and changing the lateness first could repeat or lose a final result.
+
+Checkpoints from before there were sources open with none. Older versions of this package can't read
+the newer bytes, even with no sources, and in JSON they ignore the sources or a cutoff that they
+don't know of.
 
 Leave the rest of a checkpoint as it is. `cutoff_lag` is how far the cutoff is behind the watermark,
 so altering either of those can repeat or lose a final result too. `restore` doesn't check that
 values, counts and timings are possible, so keep a checksum if your storage may damage one.
 
 ## Cost
-Memory follows the open windows and the outputs that you haven't taken. Events aren't kept.
+Memory follows the open windows and sources, and the outputs that you haven't taken. Events and
+reports aren't kept.
 
 Overlapping windows share slices of time, so an event is merged once, and a result merges the
 window's slices that have events: about size / hop at most, or twice that if the hop doesn't divide
@@ -146,6 +217,10 @@ bench/main.stet measured these for each of 30 million events over 1,000 keys, ou
 
 A very fine hop is slow. With an event each second, one key's day of `:hopping(24h, 1s)` takes 10 s,
 and that grows with the square of size / hop.
+
+In bench/sensors.stet, 100,000 sources make a million reports, each followed by a clock time, in 3 s
+and 40 MB. With three sources, a report and a clock time take 250 ns. `sources()` copies and sorts
+them all, so don't call it for every report.
 
 ## What's proved
 The proofs are checked with Int keys, events and accumulators, and again for the calls that the
@@ -164,13 +239,25 @@ your own relies on this package, which takes about a minute (slow/relying.sh).
   A key's sessions never overlap, and an event joins just those that it's less than a gap from.
 - Advancing the watermark sets it to the later of the two times, and doesn't undo `finish`.
 
+**Sources**
+- If a call other than `advance_watermark` or `finish` moves the watermark, every source that it
+  leaves active has progress, and the watermark isn't beyond it.
+- Opening, reporting, closing and a clock time each leave the watermark at the later of where it was
+  and the active sources' earliest progress. It stays if none is active, or one has no progress.
+- Opening and reporting make a source active and never take its progress back. Those and closing
+  change no other source. They're refused exactly as said above, and then change nothing.
+- A clock time starts the silence of each source with a timeout that was just heard from, idles
+  exactly those that have been silent for their timeout, and wakes none. `finish` leaves no source.
+  That `sources()` shows all this, oldest first, is only tested.
+
 **Final results**
-- Once every time in an open window is too late, that same call of `advance_watermark`, `finish` or
-  `restore` gives it one final result, which counts all of its events. No other is ever given.
-- For any stream of events, watermarks, clock times and restarts that ends with `finish`, the final
-  results have the windows and counts of a batch of the accepted events, once each. So those don't
-  depend on arrival order. Each restart may change the lateness and the trigger. This is proved for
-  a stream whose outputs are taken at its end, and whose checkpoints `restore` accepts.
+- Once every time in an open window is too late, the call that made it so gives it one final result,
+  which counts all of its events. No other is ever given.
+- For any stream of events, watermarks, calls about sources, clock times and restarts that ends with
+  `finish`, the final results have the windows and counts of a batch of the accepted events, once
+  each. So those don't depend on arrival order. Each restart may change the lateness and the trigger.
+  This is proved for a stream whose outputs are taken at its end, and whose checkpoints `restore`
+  accepts.
 
 **Early results and retractions**
 - The one function that makes results is only asked for an early, on-time or late one for an open
@@ -187,6 +274,8 @@ your own relies on this package, which takes about a minute (slow/relying.sh).
   the cutoff, which closes windows as a watermark does. The rules for each call go on holding. That
   it accepts every genuine one, and then gives the same outputs, is only tested, as is writing one
   as JSON or bytes.
+- A checkpoint has each open source once, with its progress, timeout and silence, and the restored
+  state has just those. One that has a name twice is refused. The sources' order is only tested.
 
 **Release**
 - Between calls, every key that's kept has an open window, and every slice, standing result and
@@ -201,20 +290,24 @@ Generated streams, for every shape and mix of triggers, are checked after each s
 - Restarting from JSON or bytes changes no output, even after a change of trigger or lateness.
 - No change of lateness or trigger gets a checkpoint refused, and final values still match the batch.
 - Outputs keep their values and order while they wait to be taken.
+- The list of sources and the refusals match a model. The outputs are those of a stream with no
+  sources whose watermark that model advances, in the same order, with or without restarts.
 
 Examples and the scripts in test/ check the rest.
 
 - Checkpoints that the first version wrote, as JSON and as bytes, are still read and resumed.
-  Those with a cutoff are pinned too, the binary ones byte for byte.
+  So are those with a cutoff. Those with sources are pinned too, the binary ones byte for byte.
 - `restore` refuses a checkpoint for each `Problem`, such as a repeated key, or a slice, result or
   count that isn't for an open window.
 - Long streams, bursts of keys, and backlogs of one key's windows stay within a bound on memory.
+- A million reports from 100,000 sources take seconds. More reports take no more memory, and closed
+  sources give theirs back.
 - A session that keeps a list takes linear time, whether it grows forwards or backwards. With a
   trigger, each result before the final one copies the list.
 
 ## What's checked at run time
-Lengths and counts in `Options` are ranged types, so one that's out of range panics where it's made.
-Use `Length.of(duration)`, `Lateness.of` or `Count.of` for a value from outside.
+Timeouts, and lengths and counts in `Options`, are ranged types, so one that's out of range panics
+where it's made. Use `Length.of(duration)`, `Lateness.of` or `Count.of` for a value from outside.
 
 For the triggers `every_events` and `every_period`, each event in a tumbling or hopping window
 checks that SortedMap visited no count past the event's last window, which the proofs rely on. That

@@ -30,7 +30,10 @@ fn main() {
   var usage = Usage.new(Options { shape: :tumbling(1h) }, bytes_of, append)
   Console.print("{is_missed(edit usage, Moment.epoch())}")
   usage.advance_watermark(Moment.epoch())
+  usage.open_source("east", 1m)
+  usage.report_progress("east", Moment.epoch())
   usage.advance_clock(Moment.epoch())
+  for source in usage.sources() { usage.close_source(source.name) }
   usage = Usage.restore(usage.checkpoint(), bytes_of, append)
   usage.finish()
   Console.print("{usage.take_outputs().size}")

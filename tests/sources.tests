@@ -197,6 +197,19 @@ test "a source's silence outlasts restarts" {
   expect taken(edit totals).is_empty()
 }
 
+test "an outage isn't counted as silence if the sources are opened again before the clock" {
+  var totals = sums(tens)
+  for name in ["east", "west"] { totals.open_source(name, 60s) }
+  totals.advance_clock(at(0))
+
+  restart(edit totals)
+  totals.open_source("east", 60s)
+  for second in [5000, 5059] { totals.advance_clock(at(second)) }
+  expect idle_names(totals) == ["west"]
+  totals.advance_clock(at(5060))
+  expect idle_names(totals) == ["east", "west"]
+}
+
 test "sources don't stop a change of lateness, a direct watermark or the finish" {
   var totals = sums(Options { ..tens, allowed_lateness: 10s })
   totals.open_source("east")
