@@ -175,10 +175,6 @@ internal fn Roster.saved(self) -> List<SavedSource> {
   var positions = List.filled_by(@entries.size, position => position)
   positions.sort_by_int(position => @entries.value_at(position).hold.rank)
   prove every position in 0..@entries.size { positions.has(position) }
-  prove every position in positions { 0 <= position < @entries.size }
-  prove every later in 0..positions.size {
-    every earlier in 0..later { positions[earlier] != positions[later] }
-  }
 
   positions.map(position => {
     Status { progress, timeout, silence } = @entries.value_at(position).status

@@ -314,8 +314,4 @@ proof fn finished_has_no_keys<K: Key + Owned + Copy, Event: Owned + Copy, Acc: O
 ) {
   require state.keeps_only_open_windows() and state.watermark() == :finished
   claim state.lanes.is_empty()
-
-  if not state.lanes.is_empty() {
-    prove any window: Span { state.is_open(state.lanes.key_at(0), window) }
-  }
 }
