@@ -1,24 +1,27 @@
 # Notes
 
 ## Open questions
-- **Should there be a call that opens several sources at once?** If all are idle, opening the fastest
-  again takes the watermark to its progress before the slower ones can be opened (as in the sources
-  ticket's case 4), and their events may then be too late. For now, README.md says to open idle
-  sources slowest first.
+- **Should dropping a key retract the early, on-time and late results that it has standing?** The
+  ticket doesn't say, and none of its cases has one. It does retract them, with nothing in their
+  place. Otherwise they'd stand for good, beside any new results of the key, against rule 4.
 
 ## Rules that must always hold
 1. **Arrival order doesn't change my totals.** If merging is associative and commutative, the final
-   results are those of sorting and grouping the accepted events in one batch.
-2. **No event is silently lost.** Each is either counted in all of its windows or handed back. One
-   that's before the cutoff is handed back and changes nothing.
+   results are those of sorting and grouping the accepted events in one batch, leaving each out of
+   any window that a drop discarded.
+2. **No event is silently lost.** Each is counted in all of its windows, handed back, or counted
+   once in the answer of the drop that discards its open windows. One that's before the cutoff is
+   handed back and changes nothing.
 3. **Final means final.** However often the lateness changes, each window with an accepted event
-   gets exactly one final result, and nothing after it.
+   gets exactly one final result, and nothing after it, unless a drop discards it while it's open.
+   A drop never touches a final result, even one that's waiting to be taken.
 4. **Nothing is counted twice.** Applying every output in order leaves just the latest results. A
    retraction repeats exactly a result that's standing, and comes before what replaces it.
 5. **A restart goes unnoticed.** Windows restored from an unchanged checkpoint give the same
    outputs, in the same order, as if nothing had stopped. That includes when sources go idle.
-6. **Memory follows the open windows and sources.** Nothing is kept for a finished window, a key
-   that has no open one or a closed source, and a source takes no more for reporting often.
+6. **Memory follows the open windows and sources.** Nothing is kept for a finished or discarded
+   window, a key that has no open one or a closed source, and a source takes no more for reporting
+   often. A drop gives memory back without waiting for the watermark.
 7. **A time that was once too late is always too late.** The cutoff never goes back, across any
    number of restarts.
 8. **A genuine checkpoint is never refused** because its lateness or its trigger was changed.
@@ -26,14 +29,18 @@
    never moves while an active source has no progress, or to a time beyond an active source's.
 10. **Sources only decide the watermark.** They give the outputs that advancing it directly would,
     and never pull it back.
+11. **A dropped event never comes back.** No result that's made after a drop includes an event that
+    was added for that key before it, with or without a restart.
+12. **A drop only affects its own key.** It changes no other key's outputs, or their order.
 
 ## Other rules
 - One watermark gives its final results first, and then its on-time results, each in order of their
   windows' ends. A window that becomes final in that call gives no on-time result.
 - One event gives its windows' results in order of their ends. `advance_clock` goes key by key, and
-  gives each key's in that order. The retractions before a result are in order of their starts.
+  gives each key's in that order. The retractions before a result, and those of a drop, are in order
+  of their starts.
 - Keys that are due together go in the order that they came in. A key whose windows have all
-  finished counts as new when it comes back.
+  finished, or that was dropped, counts as new when it comes back.
 - The first call of `advance_clock` starts a period, and so does one that sets the clock back into
   another period. Periods are counted from the start of 1970, whatever the `origin`.
 - A merged session's count for `every_events` is the sum of its parts' unreported events.
