@@ -147,7 +147,8 @@ clock back wakes none. Sources that time out in one call go idle together. Then 
 advances, and then come any periodic results.
 
 If all of your sources are idle, the first to be heard from takes the watermark to its own progress.
-So open idle ones again slowest first, starting with any that has no progress.
+So open a spare source under an unused name, which holds the watermark still, then open the others
+again, and then close the spare.
 
 Opening a source after `finish` fails with the `SourceRefusal` `:finished`, and reporting for or
 closing one that isn't open fails with `:not_open`. A call that fails changes nothing.

@@ -210,6 +210,26 @@ test "an outage isn't counted as silence if the sources are opened again before 
   expect idle_names(totals) == ["east", "west"]
 }
 
+test "a spare source holds the watermark still while idle ones are opened again" {
+  var totals = sums(tens)
+  totals.open_source("east", 60s)
+  totals.open_source("west", 30s)
+  expect report(edit totals, "east", 25).is_empty()
+  expect report(edit totals, "west", 8).is_empty()
+  expect clock(edit totals, 0).is_empty()
+  expect clock(edit totals, 100).is_empty()
+  expect idle_names(totals) == ["east", "west"]
+
+  totals.open_source("spare")
+  totals.open_source("east", 60s)
+  totals.open_source("west", 30s)
+  totals.close_source("spare")
+  expect totals.sources().map(source => source.name) == ["east", "west"]
+  expect idle_names(totals).is_empty()
+  expect totals.watermark() == :at(at(8))
+  expect taken(edit totals).is_empty()
+}
+
 test "sources don't stop a change of lateness, a direct watermark or the finish" {
   var totals = sums(Options { ..tens, allowed_lateness: 10s })
   totals.open_source("east")
