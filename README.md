@@ -57,6 +57,7 @@ retractions and a restart.
 |-|-|
 | `Windows<Key, Event, Acc>.new(options, make, merge)` | Starts with no events. A key is anything that a Map takes. |
 | `add(key, time, event)` | Returns `:accepted`, or `:handed_back(event, reason)` having changed nothing. |
+| `drop_key(key)` | Discards the key's open windows, and returns how many events were in them. |
 | `advance_watermark(time)` | Says that earlier events should have arrived by now. It never goes back. |
 | `advance_clock(now)` | Supplies the time for idle timeouts, and for the trigger `every_period`. |
 | `open_source(name, timeout)` | Opens a source for the watermark to follow. The idle timeout is optional. |
@@ -154,8 +155,9 @@ Opening a source after `finish` fails with the `SourceRefusal` `:finished`, and 
 closing one that isn't open fails with `:not_open`. A call that fails changes nothing.
 
 ## Early results and retractions
-Every window gives exactly one result whose `timing` is `:final`. By default that's all, and nothing
-is retracted. For more, set any of these, as in `trigger: Trigger { every_events: 100 }`.
+Every window gives exactly one result whose `timing` is `:final`, unless you drop its key first. By
+default that's all, and nothing is retracted. For more, set any of these, as in
+`trigger: Trigger { every_events: 100 }`.
 
 | Trigger | A window gives a result |
 |-|-|
@@ -170,6 +172,25 @@ Just before each result come the retractions of those that it replaces, even if 
 the same as the last. A retraction repeats its result exactly, so you can delete its key and window
 from a table, or subtract its value from a total. When an event joins two sessions, their results
 are replaced at once. A session that only grows keeps its last result until it gives the next.
+
+## Dropping a key
+If a key turns out to be junk, such as a test account or a stuck sensor, drop it:
+
+    discarded = usage.drop_key("test account")
+
+Its open windows are discarded at once, and give no final result. The call returns how many events
+were in them, counting each once, even if it was in several. If the key has no open window, as after
+`finish`, it returns 0 and changes nothing.
+
+- **Early, on-time and late results that stand for those windows are retracted** in that call, and
+  nothing replaces them. So applying the outputs leaves nothing of the discarded windows.
+- **Final results stay,** even those that you haven't taken yet. With hopping windows, an event may
+  be both in a final result and in the number that's returned.
+- **The key isn't banned.** A later event is accepted or handed back as usual, and starts afresh, as
+  for a key that has just come in.
+
+Other keys, the watermark, the cutoff and the sources stay as they are. A checkpoint from before the
+drop still has the key, so if you restore one and replay your input, replay the drop in its place.
 
 ## Checkpoints
 A `Checkpoint<Key, Acc>` can be written as JSON or bytes if your two types can. It holds the

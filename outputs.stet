@@ -8,7 +8,8 @@ pub data Window { start: Moment, end: Moment }
 // - early: the watermark hasn't reached the window's end.
 // - on_time: it has just done so.
 // - late: it had already done so.
-// - final: the cutoff has reached its end too. Every window gives one, as its last output.
+// - final: the cutoff has reached its end too. Every window gives one, as its last output, unless
+//   its key is dropped first.
 pub type Timing = early | on_time | late | final
 
 // What the events of one key in one window add up to, and how many they are.
@@ -21,6 +22,7 @@ pub data Result<K: Owned + Copy, Acc: Owned + Copy> {
 }
 
 // A retraction repeats an earlier result exactly, and comes just before the one that replaces it.
+// Nothing replaces those that dropping a key retracts.
 pub type Output<K: Owned + Copy, Acc: Owned + Copy> =
   | result(Result<K, Acc>)
   | retraction(Result<K, Acc>)

@@ -172,6 +172,12 @@ internal fn Slices.map<Acc: Owned + Copy, R: Owned>(self, f: fn(Span, Total<Acc>
   @by_start.iter().map((start, slice) => f(Span { start, end: slice.end }, slice.total))
 }
 
+internal fn Slices.event_count(self) -> Int {
+  var count = 0
+  for entry in @by_start.iter() { count += entry.value.total.count }
+  count
+}
+
 // Returns the last slice that starts at or before this time.
 internal fn Slices.last_until(self, time: Int) -> Span? {
   claim if result is some(found) { @end_of(found.start) == found.end and found.start <= time }

@@ -7,6 +7,8 @@ part of windows
 const stream_start = -(1 << 61)
 const stream_end = 1 << 61
 
+const all_time = Span { start: stream_start, end: stream_end }
+
 // A watermark in microseconds.
 type Mark = Int where it == stream_start or it == stream_end or -(1 << 59) <= it <= 1 << 59
 
@@ -31,7 +33,7 @@ type State<K: Key + Owned + Copy, Event: Owned + Copy, Acc: Owned + Copy> {
   lanes: Map<K, Lane<K, Acc>>,
   next_rank: Int,
 
-  // The most lanes that a watermark has found since their table was last shrunk.
+  // The most lanes that a watermark or a drop has found since their table was last shrunk.
   most_lanes: Size,
 
   // Each key's alarm is at or before the end of its first open window. It isn't put back when a
@@ -262,7 +264,25 @@ fn State.advance(edit self, mark: Mark) {
     @report_on_time(due.key, due.time)
   }
 
-  // A Map keeps its capacity, so a burst of keys would otherwise hold its memory for good.
+  @trim_lanes()
+}
+
+// Between calls every slice is part of an open window, and an event is in just one slice. So the
+// slices' events are those of the open windows, once each.
+fn State.drop_key(edit self, key: read K) -> Int {
+  position = @lanes.position(key) else return 0
+  @most_lanes = max(@most_lanes, @lanes.size)
+  edit lane = @lanes.value_at(position)
+  events = lane.slices.event_count()
+  retract(edit lane.reports, edit @outputs, all_time)
+  @closing.cancel(edit lane.closing)
+  @move_alarm(key, position, none)
+  @trim_lanes()
+  events
+}
+
+// A Map keeps its capacity, so a burst of keys would otherwise hold its memory for good.
+fn State.trim_lanes(edit self) {
   if @lanes.size * 4 < @most_lanes {
     @lanes.shrink_to_fit()
     @most_lanes = @lanes.size

@@ -84,6 +84,11 @@ pub fn Windows.add(edit self, key: read K, time: Moment, event: Event) -> Admiss
   :accepted
 }
 
+// Discards a key's open windows, and returns how many events were in them, counting each once. They
+// give no final result, and any results that they have standing are retracted. The key's next event
+// starts afresh.
+pub fn Windows.drop_key(edit self, key: read K) -> Int { @state.drop_key(key) }
+
 // Says that events before this time should have arrived by now. Open windows that end at least the
 // allowed lateness before it give their final results, in order of their ends, and are released. A
 // watermark never goes back, so an earlier time does nothing. This doesn't wait for any source.
