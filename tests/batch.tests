@@ -3,7 +3,7 @@
 import random
 import windows { Result }
 import ./scenarios {
-  Animal, Lists, NearStep, Setup, Step, finished, long_stream, take_step, with_restarts,
+  Animal, Lists, NearStep, Setup, Step, finished, long_stream, take_step, with_drops, with_restarts,
 }
 
 pub data Event { id: Int, animal: Animal, time: Int }
@@ -52,7 +52,10 @@ pub data Model {
   // The latest time that the watermark less the allowed lateness has ever reached.
   cutoff: Int = -1_000_000,
   period: Int? = none,
+
+  // The accepted events since each key was last dropped, and the windows that were final by a drop.
   events: List<Event> = [],
+  spared: Groups = Groups(),
 }
 
 // Returns false if the step is an event that has to be handed back.
@@ -62,6 +65,10 @@ pub fn Model.take_step(edit self, id: Int, step: Step) -> Bool {
       event = Event { id, animal, time }
       if time < @cutoff or group(@setup, [event]).is_empty() { return false }
       @events.push(event)
+    }
+    :drop(animal) => {
+      @spared = @groups().filter((bounds, _) => @is_finished(bounds))
+      @events.retain(event => event.animal != animal)
     }
     :watermark(time) => @watermark = max(@watermark, Int(time))
     :clock(time) => @period = @setup.every_period.map(length => Int(time).floor_div(length))
@@ -73,7 +80,19 @@ pub fn Model.take_step(edit self, id: Int, step: Step) -> Bool {
   true
 }
 
+// Returns each window that has an event and wasn't discarded.
+pub fn Model.groups(self) -> Groups {
+  var groups = group(@setup, @events)
+  for bounds, ids in @spared { groups[bounds] = ids }
+  groups
+}
+
 pub fn Model.is_finished(self, bounds: Bounds) -> Bool { bounds.end <= @cutoff }
+
+fn Model.open_events(self, animal: Animal) -> Set<Int> {
+  open = @groups().filter((bounds, _) => bounds.animal == animal and not @is_finished(bounds))
+  Set.of(open.values().join([]))
+}
 
 pub fn bounds_of(given: Result<Animal, List<Int>>) -> Bounds {
   Bounds { animal: given.key, start: given.window.start.micros(), end: given.window.end.micros() }
@@ -92,10 +111,15 @@ pub fn collect_finals(edit lists: Lists, edit finals: Groups) {
 fn check_finals(setup: Setup, steps: [Step]) {
   var lists = setup.start(), model = Model { setup }, finals = Groups()
   for id, step in steps {
-    expect take_step(edit lists, id, step) == model.take_step(id, step)
-    collect_finals(edit lists, edit finals)
+    if step is :drop(animal) {
+      expect lists.drop_key(animal) == model.open_events(animal).size
+      _ = model.take_step(id, step)
+    } else {
+      expect take_step(edit lists, id, step) == model.take_step(id, step)
+    }
 
-    groups = group(setup, model.events)
+    collect_finals(edit lists, edit finals)
+    groups = model.groups()
     expect finals == groups.filter((bounds, _) => model.is_finished(bounds))
 
     open = groups.keys().filter(bounds => not model.is_finished(bounds))
@@ -118,6 +142,17 @@ test "final results match a batch, however the lateness and trigger change" (
 ) {
   triggers = [setup.options().trigger, other.options().trigger]
   check_finals(setup, with_restarts(long_stream(seed), triggers, seed))
+}
+
+test "a drop counts its open windows' events, and the rest match a batch" (
+  setup: Setup,
+  other: Setup,
+  steps: List<NearStep>,
+  seed: u64,
+) {
+  triggers = [setup.options().trigger, other.options().trigger]
+  check_finals(setup, with_drops(finished(steps), seed))
+  check_finals(setup, with_restarts(with_drops(long_stream(seed), seed), triggers, seed))
 }
 
 // Each watermark is as far on as it can be without making a later event too late.

@@ -3,7 +3,7 @@ import windows { BadCheckpoint, Checkpoint, Options, Problem, SavedKey, Trigger,
 import ./helpers { Sums, add, add_to, at, itself, sums, taken }
 import ./scenarios {
   Lists, NearStep, Setup, Slack, Step, finished, long_stream, merge_lists, only, read_back,
-  take_step, with_restarts,
+  take_step, with_drops, with_restarts,
 }
 
 // One copy runs straight through, and the other is restarted before every `interval` steps, from
@@ -37,6 +37,10 @@ test "a restart goes unnoticed in a long stream" (setup: Setup, seed: u64) {
 test "a restart goes unnoticed after any change of lateness" (setup: Setup, seed: u64) {
   steps = with_restarts(long_stream(seed), [setup.options().trigger], seed)
   check_restarts(setup.start(), steps, 3)
+}
+
+test "a restart goes unnoticed when keys are dropped" (setup: Setup, seed: u64) {
+  check_restarts(setup.start(), with_drops(long_stream(seed), seed), 3)
 }
 
 // This pins the format, which users have on their disks.

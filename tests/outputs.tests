@@ -4,7 +4,8 @@
 import windows { Output, Result, Timing, Window }
 import ./batch { Bounds, Model, bounds_of, group }
 import ./scenarios {
-  Animal, NearStep, Setup, Step, finished, long_stream, moment, take_step, with_restarts,
+  Animal, NearStep, Setup, Step, finished, long_stream, moment, take_step, with_drops,
+  with_restarts,
 }
 
 type Given = Result<Animal, List<Int>>
@@ -56,7 +57,7 @@ fn place_in_step(step: Step, keys: [Animal], given: Given) -> (Int, Int, Int) {
 // Returns the results that a step has to give, in no particular order.
 fn due_results(before: Model, after: Model, id: Int, table: Table) -> List<Given> {
   var due = List<Given>()
-  for bounds, ids in group(after.setup, after.events) {
+  for bounds, ids in after.groups() {
     if before.is_finished(bounds) { continue }
     shown = shown_for(table, after.setup, bounds, ids)
     timing = due_timing(before, after, id, bounds, ids, shown) else continue
@@ -70,11 +71,17 @@ fn due_results(before: Model, after: Model, id: Int, table: Table) -> List<Given
 // Puts the retractions of what each result replaces just before it, earliest first.
 fn with_retractions(results: [Given], setup: Setup, table: Table) -> List<Change> {
   results.flat_map(given => {
-    replaced = shown_for(table, setup, bounds_of(given), given.value).values()
-    retractions =
-      replaced.sorted_by(shown => shown.window.start).map(shown => Change.retraction(shown))
-    retractions + [:result(given)]
+    retractions(shown_for(table, setup, bounds_of(given), given.value)) + [:result(given)]
   })
+}
+
+fn retractions(withdrawn: Table) -> List<Change> {
+  withdrawn.values().sorted_by(shown => shown.window.start).map(shown => Change.retraction(shown))
+}
+
+// Returns the results in the table that are for windows which this step discards.
+fn discarded(table: Table, step: Step) -> Table {
+  table.filter((_, given) => step == :drop(given.key) and given.timing != :final)
 }
 
 // No retraction may miss, and no event may be shown twice for one window.
@@ -100,15 +107,14 @@ fn check_outputs(setup: Setup, steps: [Step]) {
 
     due = due_results(before, model, id, table).sorted_by(given => place_in_step(step, keys, given))
     outputs = lists.take_outputs()
-    expect outputs == with_retractions(due, setup, table)
+    expect outputs == retractions(discarded(table, step)) + with_retractions(due, setup, table)
     for output in outputs { apply(edit table, setup, output) }
 
-    open = group(setup, model.events).keys().filter(bounds => not model.is_finished(bounds))
+    open = model.groups().keys().filter(bounds => not model.is_finished(bounds))
     keys.retain(animal => open.any(bounds => bounds.animal == animal))
   }
 
-  expect Map.of_pairs(table.map((bounds, given) => (bounds, given.value)))
-    == group(setup, model.events)
+  expect Map.of_pairs(table.map((bounds, given) => (bounds, given.value))) == model.groups()
 }
 
 test "outputs are those that the triggers call for" (setup: Setup, steps: List<NearStep>) {
@@ -126,6 +132,15 @@ test "outputs are those that are called for, however the lateness changes" (
   check_outputs(setup, with_restarts(long_stream(seed), [setup.options().trigger], seed))
 }
 
+test "outputs are those that are called for when keys are dropped" (
+  setup: Setup,
+  steps: List<NearStep>,
+  seed: u64,
+) {
+  check_outputs(setup, with_drops(finished(steps), seed))
+  check_outputs(setup, with_drops(long_stream(seed), seed))
+}
+
 // The model can't say when a trigger that was just turned on fires.
 test "applying the outputs leaves the final results, however the lateness and trigger change" (
   setup: Setup,
@@ -140,8 +155,7 @@ test "applying the outputs leaves the final results, however the lateness and tr
 
   for output in lists.take_outputs() { apply(edit table, setup, output) }
   expect table.all((_, given) => given.timing == :final)
-  expect Map.of_pairs(table.map((bounds, given) => (bounds, given.value)))
-    == group(setup, model.events)
+  expect Map.of_pairs(table.map((bounds, given) => (bounds, given.value))) == model.groups()
 }
 
 test "outputs are the same however long they wait to be taken" (setup: Setup, seed: u64) {

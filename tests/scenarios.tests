@@ -28,7 +28,13 @@ pub data Setup {
   every_period: Short?,
 }
 
-pub type Step = add(Animal, i16) | watermark(i16) | clock(i16) | restart(Slack, Trigger) | finish
+pub type Step =
+  | add(Animal, i16)
+  | drop(Animal)
+  | watermark(i16)
+  | clock(i16)
+  | restart(Slack, Trigger)
+  | finish
 
 // A step for Stet to generate and shrink.
 pub type NearStep = add(Animal, Near) | watermark(Near) | clock(Near)
@@ -80,6 +86,7 @@ pub fn take_step(edit lists: Lists, id: Int, step: Step) -> Bool {
       expect event == id
       return false
     }
+    :drop(animal) => _ = lists.drop_key(animal)
     :watermark(time) => lists.advance_watermark(moment(time))
     :clock(time) => lists.advance_clock(moment(time))
     :restart(lateness, trigger) => {
@@ -129,6 +136,16 @@ pub fn with_restarts(steps: [Step], triggers: [Trigger], seed: u64) -> List<Step
   for _ in 0..=steps.size / 6 {
     trigger = rng.choice(triggers) else panic("there's a trigger")
     all.insert(rng.below(all.size + 1), :restart(rng.below(13), trigger))
+  }
+
+  all
+}
+
+// Puts drops before, among and after the steps. Owls are never dropped.
+pub fn with_drops(steps: [Step], seed: u64) -> List<Step> {
+  var rng = random.new(~seed), all = copy steps
+  for _ in 0..=steps.size / 10 {
+    all.insert(rng.below(all.size + 1), :drop(if rng.below(3) == 0 { :hare } else { :fox }))
   }
 
   all
