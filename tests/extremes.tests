@@ -4,7 +4,7 @@ import bytes
 import json
 import windows { Admission, BadCheckpoint, Checkpoint, Options, Shape, Trigger }
 import ./batch { Event, Groups, collect_finals, group }
-import ./helpers { Sums, add_to, itself, sums }
+import ./helpers { Sums, add_to, itself, sums, taken }
 import ./scenarios { Animal, Lists, NearStep, Setup, merge_lists, moment, only }
 
 const first = Moment.epoch() - Duration.from_seconds(Int.max_value())
@@ -20,6 +20,14 @@ test "a session may end at the last Moment, and no later" {
   expect totals.add("b", last - 1us, 8) == :handed_back(8, :out_of_range)
   totals.finish()
   expect final_spans(edit totals) == [(first, first + 10s, 1), (last - 10s, last, 2)]
+}
+
+test "a drop retracts the results of the first and last sessions there can be" {
+  var totals = sums(Options { shape: :session(1us), trigger: Trigger { every_events: 1 } })
+  for time in [first, last - 1us] { expect totals.add("a", time, 1) == :accepted }
+  early = taken(edit totals)
+  expect totals.drop_key("a") == 2
+  expect early.size == 2 and taken(edit totals) == early.map(given => "retract {given}")
 }
 
 test "a window may be as long as all of time" {

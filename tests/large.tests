@@ -54,3 +54,16 @@ test "a long backlog of one key is finished in about linear time" {
     totals.take_outputs().count(output => output is :result(given) and given.timing == :final)
   expect finals == 100_000
 }
+
+test "a long backlog of one key is dropped in about linear time" {
+  var totals = sums(Options { shape: :hopping(2s, 1s), trigger: Trigger { every_events: 2 } })
+  for second in 0..100_000 { add(edit totals, "a", second, 1) }
+  retractions = totals.take_outputs().map(output => {
+    :result(given) = output else panic("no window has a second result")
+    Change.retraction(given)
+  })
+
+  expect totals.drop_key("a") == 100_000
+  totals.finish()
+  expect retractions.size == 99_999 and totals.take_outputs() == retractions
+}
