@@ -244,6 +244,10 @@ In bench/sensors.stet, 100,000 sources make a million reports, each followed by 
 and 40 MB. With three sources, a report and a clock time take 250 ns. `sources()` copies and sorts
 them all, so don't call it for every report.
 
+In bench/drops.stet, dropping a million keys one by one takes under a second in the order that they
+came in, and about 5 s in a random order. A drop visits only its own key's slices and results, apart
+from shrinking the table of keys now and then.
+
 ## What's proved
 The proofs are checked with Int keys, events and accumulators, and again for the calls that the
 demos and benchmarks make with their own types. They cover calls that return, and are about each
@@ -314,6 +318,8 @@ Generated streams, for every shape and mix of triggers, are checked after each s
 - Outputs keep their values and order while they wait to be taken.
 - The list of sources and the refusals match a model. The outputs are those of a stream with no
   sources whose watermark that model advances, in the same order, with or without restarts.
+- With drops in the stream, the outputs and each drop's answer still match the models. No result
+  after a drop has an event from before it, and the other keys' outputs keep their values and order.
 
 Examples and the scripts in test/ check the rest.
 
@@ -324,6 +330,7 @@ Examples and the scripts in test/ check the rest.
 - Long streams, bursts of keys, and backlogs of one key's windows stay within a bound on memory.
 - A million reports from 100,000 sources take seconds. More reports take no more memory, and closed
   sources give theirs back.
+- A million drops take seconds, and give their memory back though the watermark never moves.
 - A session that keeps a list takes linear time, whether it grows forwards or backwards. With a
   trigger, each result before the final one copies the list.
 
