@@ -293,6 +293,14 @@ your own relies on this package, which takes about a minute (slow/relying.sh).
   one is never retracted. A window's new result is the only one that's left standing for it, and by
   the end of a stream none is. The order of the outputs within a call is only tested.
 
+**Dropping a key**
+- A drop leaves no slice, standing result or unreported count for its key. Every other key keeps all
+  of those and its place in the order, and the watermark, cutoff and sources stay as they are. That
+  the other keys' later outputs are then the same, in the same order, is only tested.
+- The waiting outputs stay, and the only new ones retract the key's standing results, once each.
+- It returns 0 exactly when the key has no open window, and then changes nothing. Otherwise it
+  returns the sum of the key's slices' counts. That this counts each event once is only tested.
+
 **Checkpoints**
 - A checkpoint has the options, watermark, cutoff, clock period and waiting outputs, and each key's
   slices, standing results and unreported counts, values included, with the keys in order. If

@@ -134,6 +134,25 @@ spec fn State.has_closed(self, before: State<K, Event, Acc>) -> Bool {
   }
 }
 
+// Whether nothing is kept for this key, every other has all that it had, and the only new outputs
+// are retractions of this key's results.
+spec fn State.has_dropped(self, before: State<K, Event, Acc>, key: K) -> Bool {
+  not @lanes.has(key)
+    and @differs_only_at(before, key)
+    and has_same_finals(@outputs, before.outputs)
+    and has_only_retracted(@outputs, before.outputs, key)
+}
+
+spec fn has_only_retracted<K: Key + Owned + Copy, Acc: Owned + Copy>(
+  now: [Output<K, Acc>],
+  before: [Output<K, Acc>],
+  key: K,
+) -> Bool {
+  now.size >= before.size
+    and identical(now[..before.size], before)
+    and every output in now[before.size..] { output is :retraction(given) and given.key == key }
+}
+
 // Whether all that has happened is that results which aren't final were given and retracted.
 spec fn State.has_only_reported(self, before: State<K, Event, Acc>) -> Bool {
   @is_settled()

@@ -57,6 +57,20 @@ internal fn Schedule.move(edit self, edit alarm: Alarm, key: read K, time: Int?)
 }
 
 internal fn Schedule.cancel(edit self, edit alarm: Alarm) {
+  claim alarm.time is none and alarm.rank == old alarm.rank
+  claim every at: Int {
+    every rank: Int {
+      identical(
+        @key_at(at, rank),
+        if rank == alarm.rank and old alarm.time == at {
+          none
+        } else {
+          (old self).key_at(at, rank)
+        },
+      )
+    }
+  }
+
   if alarm.time.take() is some(time) { _ = @keys.remove((time, alarm.rank)) }
 }
 

@@ -173,8 +173,18 @@ internal fn Slices.map<Acc: Owned + Copy, R: Owned>(self, f: fn(Span, Total<Acc>
 }
 
 internal fn Slices.event_count(self) -> Int {
+  claim every window: Span {
+    if (every start: Int { not @has(start) or window.has(start) }) { result == @count_in(window) }
+  }
+
   var count = 0
-  for entry in @by_start.iter() { count += entry.value.total.count }
+  for entry in @by_start.iter() {
+    invariant count + events_of(_rest.entries()) == events_of(@entries())
+
+    count += entry.value.total.count
+  }
+
+  prove every entry in @entries() { @has(entry.key) }
   count
 }
 

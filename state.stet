@@ -270,15 +270,42 @@ fn State.advance(edit self, mark: Mark) {
 // Between calls every slice is part of an open window, and an event is in just one slice. So the
 // slices' events are those of the open windows, once each.
 fn State.drop_key(edit self, key: read K) -> Int {
+  proved require @is_settled()
+  claim result == (old self).slices_of(key).count_in(all_time)
+  claim @is_settled() and @has_dropped(old self, key) and @is_balanced(old self)
+  claim if not (old @lanes).has(key) { identical(self, old self) }
+
   position = @lanes.position(key) else return 0
   @most_lanes = max(@most_lanes, @lanes.size)
-  edit lane = @lanes.value_at(position)
-  events = lane.slices.event_count()
-  retract(edit lane.reports, edit @outputs, all_time)
-  @closing.cancel(edit lane.closing)
-  @move_alarm(key, position, none)
+  events = @lanes.value_at(position).slices.event_count()
+  prove events == @slices_of(key).count_in(all_time)
+  @retract_all(key, position)
+  spec retracted = self
+  @remove_lane(key, position)
+  proof removal_keeps_settled(retracted, self, key)
+  spec removed = self
   @trim_lanes()
+  prove every other: K { identical(@lanes.get(other), removed.lanes.get(other)) }
   events
+}
+
+fn State.retract_all(edit self, key: read K, position: Int) {
+  proved require @is_settled() and @lanes.position(key) == position
+  claim @has_only_reported(old self) and @differs_only_at(old self, key)
+  claim has_only_retracted(@outputs, old @outputs, key)
+  claim every start: Int { @reports_of(key).standing_at(start) is none }
+
+  retract(edit @lanes.value_at(position).reports, edit @outputs, all_time)
+  proof lane_keeps_balance(old self, self, key)
+}
+
+// Removes a key whose alarm hasn't rung.
+fn State.remove_lane(edit self, key: read K, position: Int) {
+  proved require @lanes.position(key) == position and @are_alarms_listed()
+  claim @are_alarms_listed() and @differs_only_at(old self, key) and not @lanes.has(key)
+
+  @closing.cancel(edit @lanes.value_at(position).closing)
+  @move_alarm(key, position, none)
 }
 
 // A Map keeps its capacity, so a burst of keys would otherwise hold its memory for good.

@@ -202,6 +202,10 @@ fn retract<K: Key + Owned + Copy, Acc: Owned + Copy>(
   claim identical(reports.unreported, old reports.unreported)
   claim has_same_finals(outputs, old outputs)
     and are_in_step(outputs, reports, old outputs, old reports)
+  claim every key: K {
+    if stand_under(old reports, key) { has_only_retracted(outputs, old outputs, key) }
+  }
+
   claim every start: Int {
     identical(
       reports.standing_at(start),
@@ -213,6 +217,10 @@ fn retract<K: Key + Owned + Copy, Acc: Owned + Copy>(
     invariant identical(reports.unreported, old reports.unreported)
     invariant has_same_finals(outputs, old outputs)
       and are_in_step(outputs, reports, old outputs, old reports)
+    invariant every key: K {
+      if stand_under(old reports, key) { has_only_retracted(outputs, old outputs, key) }
+    }
+
     invariant every start: Int {
       identical(reports.standing_at(start), (old reports).standing_at(start))
         or (starts.has(start) and reports.standing_at(start) is none)

@@ -87,7 +87,16 @@ pub fn Windows.add(edit self, key: read K, time: Moment, event: Event) -> Admiss
 // Discards a key's open windows, and returns how many events were in them, counting each once. They
 // give no final result, and any results that they have standing are retracted. The key's next event
 // starts afresh.
-pub fn Windows.drop_key(edit self, key: read K) -> Int { @state.drop_key(key) }
+pub fn Windows.drop_key(edit self, key: read K) -> Int {
+  claim result == (old @state).slices_of(key).count_in(all_time)
+  claim (result > 0) == any window: Span { (old @state).is_open(key, window) }
+  claim if result == 0 { identical(self, old self) }
+  claim @state.has_dropped(old @state, key) and @state.is_balanced(old @state)
+  claim @watermark() == (old self).watermark() and @state.cutoff == old @state.cutoff
+  claim identical(@roster, old @roster)
+
+  @state.drop_key(key)
+}
 
 // Says that events before this time should have arrived by now. Open windows that end at least the
 // allowed lateness before it give their final results, in order of their ends, and are released. A

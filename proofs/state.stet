@@ -143,6 +143,15 @@ spec fn stand_at_their_starts<K: Owned + Copy, Acc: Owned + Copy>(
   }
 }
 
+spec fn stand_under<K: Key + Owned + Copy, Acc: Owned + Copy>(
+  reports: Reports<Result<K, Acc>>,
+  key: K,
+) -> Bool {
+  every start: Int {
+    if reports.standing_at(start) is some(given) { given.key == key }
+  }
+}
+
 // `is_balanced`, for one key's results.
 spec fn are_in_step<K: Key + Owned + Copy, Acc: Owned + Copy>(
   outputs: [Output<K, Acc>],
@@ -307,6 +316,21 @@ proof fn alarm_moves_on<K: Key + Owned + Copy, Event: Owned + Copy, Acc: Owned +
   if next is some(first) {
     layouts.slices_last_until_next(passed.layout, slices, end + 1, first.end)
   }
+}
+
+// Removing a key that has no standing result breaks no rule.
+proof fn removal_keeps_settled<K: Key + Owned + Copy, Event: Owned + Copy, Acc: Owned + Copy>(
+  before: State<K, Event, Acc>,
+  after: State<K, Event, Acc>,
+  key: K,
+) {
+  require before.is_settled() and after.options == before.options and after.cutoff == before.cutoff
+  require after.differs_only_at(before, key) and identical(after.outputs, before.outputs)
+  require after.are_alarms_listed() and not after.lanes.has(key)
+  require every start: Int { before.reports_of(key).standing_at(start) is none }
+  claim after.is_settled() and after.is_balanced(before)
+
+  lane_keeps_balance(before, after, key)
 }
 
 proof fn finished_has_no_keys<K: Key + Owned + Copy, Event: Owned + Copy, Acc: Owned + Copy>(
