@@ -279,11 +279,12 @@ your own relies on this package, which takes about a minute (slow/relying.sh).
 **Final results**
 - Once every time in an open window is too late, the call that made it so gives it one final result,
   which counts all of its events. No other is ever given.
-- For any stream of events, watermarks, calls about sources, clock times and restarts that ends with
-  `finish`, the final results have the windows and counts of a batch of the accepted events, once
-  each. So those don't depend on arrival order. Each restart may change the lateness and the trigger.
-  This is proved for a stream whose outputs are taken at its end, and whose checkpoints `restore`
-  accepts.
+- For any stream of events, drops, watermarks, calls about sources, clock times and restarts that
+  ends with `finish`, the final results have the windows and counts of a batch of the accepted
+  events, once each. So those don't depend on arrival order. A drop ends its key's batch, of which
+  only the windows that were already final count, and the key's later events make a new one. Each
+  restart may change the lateness and the trigger. This is proved for a stream whose outputs are
+  taken at its end, and whose checkpoints `restore` accepts.
 
 **Early results and retractions**
 - The one function that makes results is only asked for an early, on-time or late one for an open

@@ -211,6 +211,7 @@ proof fn join_matches_batch<K: Key + Owned + Copy, Event: Owned + Copy, Acc: Own
   before: State<K, Event, Acc>,
   after: State<K, Event, Acc>,
   accepted: [Accepted<K>],
+  drops: [Drop<K>],
   added: Accepted<K>,
   gap: Int,
   own: Span,
@@ -233,10 +234,10 @@ proof fn join_matches_batch<K: Key + Owned + Copy, Event: Owned + Copy, Acc: Own
 
   require has_same_finals(after.outputs, before.outputs)
   require before.keeps_only_open_windows()
-    and before.matches_batch(accepted)
+    and before.matches_batch(accepted, drops)
     and every other: K { has_sessions(accepted, other, gap) }
 
-  claim after.matches_batch(all) and every other: K { has_sessions(all, other, gap) }
+  claim after.matches_batch(all, drops) and every other: K { has_sessions(all, other, gap) }
 
   layouts.windows_are_in_range(before.layout, before.slices_of(key))
   prove every window: Span {
@@ -248,12 +249,13 @@ proof fn join_matches_batch<K: Key + Owned + Copy, Event: Owned + Copy, Acc: Own
   join_makes_a_session(before.slices_of(key), accepted, added, gap, own, joined)
   one_more_event(accepted, added, gap)
   other_sessions_stay(accepted, added, gap)
-  prove after.open_count(key, joined) == before.batch_count(all, key, joined)
+  prove after.open_count(key, joined) == batch_count(before.layout, all, key, joined)
   prove every other: K {
     every window: Span {
       if other != key or not window.overlaps(joined) {
         after.open_count(other, window) == before.open_count(other, window)
-          and before.batch_count(all, other, window) == before.batch_count(accepted, other, window)
+          and batch_count(before.layout, all, other, window)
+            == batch_count(before.layout, accepted, other, window)
       }
     }
   }
@@ -261,8 +263,10 @@ proof fn join_matches_batch<K: Key + Owned + Copy, Event: Owned + Copy, Acc: Own
   prove every window: Span {
     if window.overlaps(joined) and window != joined {
       after.open_count(key, window) == 0
-        and before.batch_count(all, key, window) == 0
-        and if before.is_too_late(window.end - 1) { before.batch_count(accepted, key, window) == 0 }
+        and batch_count(before.layout, all, key, window) == 0
+        and if before.is_too_late(window.end - 1) {
+          batch_count(before.layout, accepted, key, window) == 0
+        }
     }
   }
 }

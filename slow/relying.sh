@@ -35,6 +35,7 @@ fn main() {
   usage.advance_clock(Moment.epoch())
   for source in usage.sources() { usage.close_source(source.name) }
   usage = Usage.restore(usage.checkpoint(), bytes_of, append)
+  _ = usage.drop_key("ann")
   usage.finish()
   Console.print("{usage.take_outputs().size}")
 }
