@@ -105,21 +105,6 @@ internal fn Roster.remove(edit self, name: Text) -> Bool {
   var entry = @entries.swap_remove(name) else return false
   @holds.cancel(edit entry.hold)
   @deadlines.cancel(edit entry.deadline)
-  prove every other, kept in @entries {
-    identical((old @entries).get(other), some(kept)) and kept.hold.rank != entry.hold.rank
-  }
-
-  prove every time: Int {
-    every rank: Int {
-      rank == entry.hold.rank
-        or identical(@deadlines.key_at(time, rank), (old @deadlines).key_at(time, rank))
-    }
-  }
-
-  prove every other, kept in @entries {
-    (old @deadlines).lists(kept.deadline, other) and kept.deadline.rank != entry.hold.rank
-  }
-
   @trim()
   true
 }

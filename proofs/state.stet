@@ -329,8 +329,6 @@ proof fn removal_keeps_settled<K: Key + Owned + Copy, Event: Owned + Copy, Acc: 
   require after.are_alarms_listed() and not after.lanes.has(key)
   require every start: Int { before.reports_of(key).standing_at(start) is none }
   claim after.is_settled() and after.is_balanced(before)
-
-  lane_keeps_balance(before, after, key)
 }
 
 proof fn finished_has_no_keys<K: Key + Owned + Copy, Event: Owned + Copy, Acc: Owned + Copy>(

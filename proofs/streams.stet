@@ -270,23 +270,11 @@ proof fn other_keys_stay<K: Key + Owned + Copy>(
     }
   }
 
-  prove every key: K {
-    every window: Span {
-      events_in(rest, key, window) == if key == gone { 0 } else { events_in(accepted, key, window) }
-    }
-  }
-
   if layout is :sessions(gap) {
     prove every key: K {
       every time: Int {
         key == gone
           or is_mid_session(rest, key, gap, time) == is_mid_session(accepted, key, gap, time)
-      }
-    }
-
-    prove every key: K {
-      every window: Span {
-        key == gone or is_session(rest, key, gap, window) == is_session(accepted, key, gap, window)
       }
     }
   }
