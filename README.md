@@ -249,72 +249,82 @@ came in, and about 5 s in a random order. A drop visits only its own key's slice
 from shrinking the table of keys now and then.
 
 ## What's proved
-The proofs are checked with Int keys, events and accumulators, and again for the calls that the
-demos and benchmarks make with their own types. They cover calls that return, and are about each
-result's key, window and `count`. That its `value` is merged from those same events is only tested.
-rules.stet defines the terms that the claims use. Your project only proves them again if a claim of
-your own relies on this package, which takes about a minute (slow/relying.sh).
+The proofs are checked with Int keys, events and accumulators, and with the types in the demos and
+benchmarks. rules.stet defines their terms. Your project only proves them again if a claim of your
+own relies on this package, which takes about a minute (slow/relying.sh).
+
+These limits apply to all of the rules below:
+
+- They cover calls that return.
+- They're about each result's key, window and `count`. That its `value` is merged from those same
+  events is only tested, and so is the order of the outputs.
+- A *restart* means restoring a checkpoint that this version made, with at most its lateness and
+  trigger changed. That `restore` accepts every such checkpoint is only tested, and so is reading
+  one back from JSON or bytes.
+- Restarting from an older checkpoint, whose `cutoff_lag` is none, is only tested. If you change its
+  lateness first, the rules on the cutoff and on final results don't hold.
 
 **Events and the watermark**
 - An event is handed back as too late exactly when it's before the cutoff, or the stream has
   finished. Any other is accepted exactly when it has a window, and none that's out of range.
-- Each call, and each restart with any lateness, leaves the cutoff at the later of where it was and
-  the watermark less the lateness. So a time that was once too late is always too late.
+- Each call and each restart leaves the cutoff at the later of where it was and the watermark less
+  the lateness. So a time that was once too late is always too late.
 - An event that's handed back, for any reason, comes back as it was and changes nothing.
 - An accepted event is counted once in each window that has its time, and in no other window or key.
   A key's sessions never overlap, and an event joins just those that it's less than a gap from.
 - Advancing the watermark sets it to the later of the two times, and doesn't undo `finish`.
 
 **Sources**
-- If a call other than `advance_watermark` or `finish` moves the watermark, every source that it
-  leaves active has progress, and the watermark isn't beyond it.
+- Only `advance_watermark` and `finish` can move the watermark past an active source's progress, or
+  move it while an active source has none.
 - Opening, reporting, closing and a clock time each leave the watermark at the later of where it was
   and the active sources' earliest progress. It stays if none is active, or one has no progress.
 - Opening and reporting make a source active and never take its progress back. Those and closing
-  change no other source. They're refused exactly as said above, and then change nothing.
-- A clock time starts the silence of each source with a timeout that was just heard from, idles
-  exactly those that have been silent for their timeout, and wakes none. `finish` leaves no source.
-  That `sources()` shows all this, oldest first, is only tested.
+  change no other source. `finish` leaves no source.
+- Opening is refused exactly when the stream has finished, and reporting and closing exactly when
+  the source isn't open. A refused call changes nothing.
+- A clock time starts the silence of each source with a timeout that was just heard from. It idles
+  exactly those that have been silent for their timeout, and wakes none.
+- What `sources()` shows, the sources' order, and which refusal a call gives are only tested.
 
 **Final results**
 - Once every time in an open window is too late, the call that made it so gives it one final result,
   which counts all of its events. No other is ever given.
-- For any stream of events, drops, watermarks, calls about sources, clock times and restarts that
-  ends with `finish`, the final results have the windows and counts of a batch of the accepted
-  events, once each. So those don't depend on arrival order. A drop ends its key's batch, of which
-  only the windows that were already final count, and the key's later events make a new one. Each
-  restart may change the lateness and the trigger. This is proved for a stream whose outputs are
-  taken at its end, and whose checkpoints `restore` accepts.
+- After `finish`, the final results have the windows and counts that grouping the accepted events in
+  one batch would give, once each, whatever order they arrived in. This is proved for any mix of
+  events, drops, watermarks, sources, clock times and restarts, with the outputs taken at the end.
+- If a key is dropped, its earlier events count only in the windows that were already final. Its
+  later events are grouped as a new batch.
 
 **Early results and retractions**
-- The one function that makes results is only asked for an early, on-time or late one for an open
-  window, and counts all of its events so far. When the triggers ask is only tested.
-- Such a result stands until it's retracted. Applying all of a call's outputs to the results that
-  were standing leaves those that stand now, so a retraction repeats a result exactly, and a final
-  one is never retracted. A window's new result is the only one that's left standing for it, and by
-  the end of a stream none is. The order of the outputs within a call is only tested.
+- An early, on-time or late result is for an open window, and counts all of its events so far. This
+  is proved of the one function that makes results. When a trigger gives one, and which of those
+  three timings it has, are only tested.
+- Such a result *stands* until it's retracted. If you apply all of a call's outputs, a window's new
+  result is the only one left standing for it. None stands after `finish`.
+- A retraction repeats a result exactly, and a final result is never retracted.
 
 **Dropping a key**
-- A drop leaves no slice, standing result or unreported count for its key. Every other key keeps all
-  of those and its place in the order, and the watermark, cutoff and sources stay as they are. That
-  the other keys' later outputs are then the same, in the same order, is only tested.
+- A drop discards all of its key's open windows. Every other key keeps its windows, its standing
+  results and its place in the order, and the watermark, cutoff and sources stay as they are. That
+  the other keys' later outputs are then the same is only tested.
 - The waiting outputs stay, and the only new ones retract the key's standing results, once each.
-- It returns 0 exactly when the key has no open window, and then changes nothing. Otherwise it
-  returns the sum of the key's slices' counts. That this counts each event once is only tested.
+- It returns 0 exactly when the key has no open window, and then changes nothing. That any other
+  answer counts each discarded event once is only tested.
 
 **Checkpoints**
-- A checkpoint has the options, watermark, cutoff, clock period and waiting outputs, and each key's
-  slices, standing results and unreported counts, values included, with the keys in order. If
-  `restore` accepts a checkpoint, the new state has exactly those, unless a shorter lateness moves
-  the cutoff, which closes windows as a watermark does. The rules for each call go on holding. That
-  it accepts every genuine one, and then gives the same outputs, is only tested, as is writing one
-  as JSON or bytes.
-- A checkpoint has each open source once, with its progress, timeout and silence, and the restored
-  state has just those. One that has a name twice is refused. The sources' order is only tested.
+- A checkpoint has the options, watermark, cutoff, clock period and waiting outputs. It has the keys
+  in order, each with its open windows' values and counts, its standing results, and how many events
+  are still to be reported.
+- A restart brings back exactly those, unless a shorter lateness moves the cutoff. That closes
+  windows as a watermark does. Either way, the rules above go on holding. That the later outputs are
+  just as if nothing had stopped is only tested.
+- A checkpoint has each open source once, with its progress, timeout and silence, and a restart
+  brings back just those. One that has a name twice is refused.
 
 **Release**
-- Between calls, every key that's kept has an open window, and every slice, standing result and
-  unreported count belongs to one. `finish` leaves no key. Clearing a key from the lists for
+- Between calls, every key that's kept has an open window, and all of its values, counts and
+  standing results belong to open windows. `finish` leaves no key. Clearing a key from the lists for
   `on_watermark` and `every_period`, and giving memory back, are only tested.
 
 ## What's only tested
