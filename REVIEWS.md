@@ -56,3 +56,59 @@ hurt a user.
    replays the drop. A drop that's made by hand isn't likely to be in the input that's replayed.
 6. **A damaged value is restored without complaint.** With `"value":100` changed to 900 in the JSON,
    the final result was 900.
+
+## 2027-01-07, a second review, at db08927
+I found no new bug. The code hasn't changed since the review above, and its bug is still there.
+
+### What I tried
+All of it was from programs that import the package, and looked where that review didn't.
+
+- Every history of six steps for one key, 137 million in all, over six shapes that are 1 to 3
+  microseconds long. A step was an event, a watermark, a clock time, a drop, or a restart that
+  changed the lateness or turned one trigger on or off. I applied the outputs to a table after each.
+  Every result's value, final result, retraction and drop's answer was right, and no checkpoint was
+  refused. This didn't judge when early results come.
+- 357 mixes of shape, trigger and pattern of calls, with a list as the accumulator, at 25,000 and
+  200,000 steps. They had backlogs, sessions joined at random, keys dropped as others came in, keys
+  that differ only in their high bits, and outputs left waiting. None took over 2.1 s, and the only
+  one that grew with the square of its input was copying a list, as in 12 below.
+- 300,000 checkpoints with random lengths, timeouts and origins, from a microsecond to the largest
+  allowed. Also nested optionals, empty records, fields with defaults, Decimals, i128s, Moments, Maps
+  and tiny floats as keys or values, read from bytes and by JSON's plain, strict and saved readers.
+  All came back equal.
+- Eight tasks that add to one shared stream, a `make` with a bound argument, and a drop in one of two
+  copies of a stream. All gave the right totals.
+- Three rounds of adding and dropping a million keys. The process stayed at 120 to 275 MB just after
+  each, didn't grow from round to round, and fell to under 5 MB once it had slept for 3 s.
+
+### More for the owner to decide
+README.md or NOTES.md names each of these gaps, or the rule behind it. Times are seconds from the
+start of 1970, values are summed, and windows are `:tumbling(10s)` unless it says otherwise.
+
+7. **Going back to an older version can bill a window twice, with no warning.** Add 1 at 5, and
+   watermark 10 gives final 0..10 = 1. Raise the lateness to 30s, restore, and save as JSON. This
+   version hands back 4 at 6. The one at d444c89 read that JSON, accepted the event, and gave a
+   second final 0..10 = 4. README.md says that it ignores the cutoff, but not what that costs.
+8. **A changed `shape` can be restored without complaint, and give wrong final results.** README.md
+   says to leave it alone, but it's beside the two options that may be changed. Add 1 at 5 and 2 at
+   15, take final 0..10 = 1 at watermark 10, and restore as `:hopping(20s, 10s)`. Final 0..20 was 2,
+   where its events make 3. With `:session(10s)`, add 1 at 0 and 2 at 8, restore as `:session(5s)`,
+   and add 4 at 17. The final result was 0..22 = 7, which neither gap gives. Should it be refused?
+9. **One key whose merge panics stops every key, and not in the call that brought the bad event.**
+   With `:hopping(10s, 5s)`, the largest Int at 2 and 1 at 7 were both accepted. Watermark 10 then
+   overflowed in the user's merge, and did so again after a restart, so another key's result never
+   came. Dropping the key mended it, but the panic doesn't say which key it is. README.md only says
+   that the proofs cover calls that return.
+10. **A clock time that's too early can idle a healthy source,** the reverse of 1 above. Open east
+    and west with timeouts of 60. West reports 8, clock 0 as from a machine that has just started,
+    east reports 25, and then the right clock time, in 2027. West went idle at once, the watermark
+    jumped to 25, and an event at 9 was too late.
+11. **Opening a source again without its timeout removes the timeout.** README.md says to pass it
+    again, but the advice for an outage makes this an easy slip. After `open_source("west")`, a dead
+    west still held the watermark at 8 after 100,000 s of clock times and reports from east.
+12. **A list with a frequent trigger takes quadratic time.** One session that keeps a list of Texts,
+    with `every_events: 1`, took 3 s for 10,000 events and 59 s for 40,000. README.md mentions the
+    copy under "What's only tested", but not under "Cost".
+13. **A trigger that's turned on can leave a quiet window unreported until it's final.** With
+    `:tumbling(24h)`, add 1 at 5, and restore with `every_period: 10s`. A hundred periods gave no
+    result. Only NOTES.md says so, and README.md's table promises one for a window that has changed.
