@@ -1,0 +1,65 @@
+// A checkpoint's shape and origin can't be changed.
+
+import bytes
+import json
+import windows { Checkpoint, Options, Trigger }
+import ./helpers { Sums, add, add_to, at, itself, sums, taken }
+
+type Saved = Checkpoint<Text, Int>
+
+const tens = Options { shape: :tumbling(10s) }
+const changed_shape = "the checkpoint's shape isn't the one that it was saved with"
+const changed_origin = "the checkpoint's origin isn't the one that it was saved with"
+
+// Returns the reason that's given, if the checkpoint is refused with these options.
+fn refusal(saved: Saved, options: Options) -> Text? {
+  _ = Sums.restore(Saved { ..saved, options }, itself, add_to) catch e { return "{e}" }
+  none
+}
+
+test "another shape is refused, though the saved slices would fit it" {
+  var totals = sums(tens)
+  add(edit totals, "a", 5, 1)
+  add(edit totals, "a", 15, 2)
+  totals.advance_watermark(at(10))
+  expect taken(edit totals) == ["a 0..10 = 1"]
+
+  saved = totals.checkpoint()
+  expect refusal(saved, Options { shape: :hopping(20s, 10s) }) == changed_shape
+  totals = Sums.restore(saved, itself, add_to)
+  totals.finish()
+  expect taken(edit totals) == ["a 10..20 = 2"]
+}
+
+test "another shape or origin is refused with no keys, even if it has the same windows" {
+  var totals = sums(tens)
+  add(edit totals, "a", 5, 1)
+  totals.advance_watermark(at(10))
+  expect taken(edit totals) == ["a 0..10 = 1"] and totals.key_count() == 0
+
+  saved = totals.checkpoint()
+  expect refusal(saved, Options { shape: :tumbling(60s) }) == changed_shape
+  expect refusal(saved, Options { shape: :hopping(10s, 10s) }) == changed_shape
+  expect refusal(saved, Options { ..tens, origin: at(5) }) == changed_origin
+  expect refusal(saved, Options { ..tens, origin: at(10) }) == changed_origin
+}
+
+test "a session's gap can't be changed, though its lateness and trigger can" {
+  options = Options { shape: :session(10s) }
+  var totals = sums(options)
+  add(edit totals, "a", 0, 1)
+  add(edit totals, "a", 8, 2)
+
+  var saved = if each(false, true) {
+    json.decode<Saved>(json.encode(totals.checkpoint()))
+  } else {
+    bytes.try_decode<Saved>(bytes.encode(totals.checkpoint())) else panic("it reads back")
+  }
+
+  expect refusal(saved, Options { shape: :session(5s) }) == changed_shape
+  expect refusal(saved, Options { ..options, origin: at(1) }) == changed_origin
+
+  saved.options = Options { ..options, allowed_lateness: 30s, trigger: Trigger { every_events: 3 } }
+  totals = Sums.restore(saved, itself, add_to)
+  expect taken(edit totals).is_empty()
+}
