@@ -117,6 +117,17 @@ fn Windows.restart(edit self, allowed_lateness: Lateness, trigger: Trigger) {
   self = Windows.restore(saved, @state.make, @state.merge) catch _ { panic("it's genuine") }
 }
 
+// Restores a checkpoint with any options at all.
+fn Windows.restored_with(self, options: Options) -> Windows<K, Event, Acc> fails BadCheckpoint {
+  // Saved events are never regrouped into other windows.
+  claim if succeeds {
+    result.state.options.shape == @state.options.shape
+      and result.state.options.origin == @state.options.origin
+  }
+
+  Windows.restore(Checkpoint { ..@checkpoint(), options }, @state.make, @state.merge)
+}
+
 // Whether each window has the events that a batch would give it: in its one final result if it's
 // over, and otherwise in its slices. No open window has an event from before a drop of its key.
 spec fn State.matches_batch(self, accepted: [Accepted<K>], drops: [Drop<K>]) -> Bool {

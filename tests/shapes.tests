@@ -4,6 +4,7 @@ import bytes
 import json
 import windows { Checkpoint, Options, Trigger }
 import ./helpers { Sums, add, add_to, at, itself, sums, taken }
+import ./scenarios { Animal, Lists, Setup, long_stream, merge_lists, only, read_back, take_step }
 
 type Saved = Checkpoint<Text, Int>
 
@@ -62,4 +63,32 @@ test "a session's gap can't be changed, though its lateness and trigger can" {
   saved.options = Options { ..options, allowed_lateness: 30s, trigger: Trigger { every_events: 3 } }
   totals = Sums.restore(saved, itself, add_to)
   expect taken(edit totals).is_empty()
+}
+
+// Every mix of the two setups' options is tried, from before the first event to after the finish.
+test "a checkpoint is refused exactly when its shape or origin was changed" (
+  setup: Setup,
+  other: Setup,
+  seed: u64,
+) {
+  own = setup.options()
+  var lists = setup.start()
+  for id, step in long_stream(seed) + [:finish] {
+    if id % 11 == 0 {
+      var saved = read_back(lists.checkpoint(), id)
+      for shape in [own.shape, other.options().shape] {
+        for origin in [own.origin, other.options().origin] {
+          saved.options = Options { ..other.options(), shape, origin }
+          expect is_restored(saved) == (shape == own.shape and origin == own.origin)
+        }
+      }
+    }
+
+    _ = take_step(edit lists, id, step)
+  }
+}
+
+fn is_restored(saved: Checkpoint<Animal, List<Int>>) -> Bool {
+  _ = Lists.restore(saved, only, merge_lists) catch _ { return false }
+  true
 }
