@@ -24,7 +24,8 @@
    often. A drop gives memory back without waiting for the watermark.
 7. **A time that was once too late is always too late.** The cutoff never goes back, across any
    number of restarts.
-8. **A genuine checkpoint is never refused** because its lateness or its trigger was changed.
+8. **A checkpoint is refused if I change its shape or origin,** unless it's an older one that doesn't
+   record them. A genuine one is never refused because its lateness or its trigger was changed.
 9. **The watermark waits for the slowest active source.** Unless I advance it myself or finish, it
    never moves while an active source has no progress, or to a time beyond an active source's.
 10. **Sources only decide the watermark.** They give the outputs that advancing it directly would,
@@ -49,6 +50,8 @@
   under an earlier, shorter one.
 - If a checkpoint's trigger is changed, its standing results and unreported counts are kept. A
   trigger that's turned on may not count the events from before.
+- A changed origin is refused even for sessions, which don't use it. If the shape was changed too,
+  that's the reason given. Either comes before any other problem.
 - `restore` checks that a checkpoint's slices, results and counts are for windows that are open,
   given its shape and the cutoff that it was saved with. It passes waiting outputs on as they are.
 - After `finish`, opening a source is refused as `:finished`, and reporting for or closing one as

@@ -67,7 +67,7 @@ retractions and a restart.
 | `finish()` | Ends the stream, and so closes every source and makes every window final. |
 | `take_outputs()` | Removes and returns the results and retractions that are waiting. |
 | `checkpoint()` | Returns all of the state as plain data. |
-| `Windows.restore(checkpoint, make, merge)` | Continues from one, or fails with `BadCheckpoint` if what it keeps isn't for open windows, or it has a source twice. |
+| `Windows.restore(checkpoint, make, merge)` | Continues from one, or fails with `BadCheckpoint` if its shape or origin was changed, what it keeps isn't for open windows, or it has a source twice. |
 | `watermark()`, `key_count()` | Return the watermark, and the number of keys with an open window. |
 
 ## Windows and lateness
@@ -209,6 +209,14 @@ You may change a checkpoint's `allowed_lateness`, its `trigger` or both before y
 - **A shorter lateness** takes effect at the restore. Windows that it makes final give their
   retractions and final results then, after any outputs that were waiting, and in the order that a
   watermark would give them. They're released, and the watermark doesn't move.
+
+**You can't change its `shape` or `origin`.** If either differs at all from what it was saved with,
+`restore` fails with the problem `:changed_shape` or `:changed_origin`, even if there are no keys or
+the windows would be the same. For other windows, finish the stream and start a new one.
+
+An older checkpoint, whose `saved_with` is none, doesn't record them. A change to it is only refused
+if what it keeps doesn't fit the new windows, and may otherwise give wrong final results. It's
+protected once you've restored it and saved it again.
 
 **An older checkpoint must be restored and saved once before you change its lateness.** That's one
 whose `cutoff_lag` is none. It doesn't record a cutoff, so that's taken from its watermark and

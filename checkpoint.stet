@@ -6,6 +6,10 @@ part of windows
 // All of a Windows but its two functions. It can be written as JSON or bytes if K and Acc can.
 pub data Checkpoint<K: Owned + Copy, Acc: Owned + Copy> {
   options: Options,
+
+  // The options as they were saved, which show `restore` what has been changed. Older checkpoints
+  // have none.
+  saved_with: Options? = none,
   watermark: Watermark,
 
   // How far the cutoff is behind the watermark. It isn't saved as a time, since a long lateness
@@ -46,7 +50,7 @@ pub data Unreported { start: Moment, count: Count }
 pub data SavedSource { name: Text, progress: Moment?, timeout: Length?, silence: Silence }
 
 // A checkpoint that `checkpoint` couldn't have made. The position is in its `keys`, or in its
-// `sources` if the problem's subject is one of those.
+// `sources` if the problem's subject is one of those. For a changed option it's 0.
 pub data BadCheckpoint { position: Int, problem: Problem }
 
 pub table Problem | subject: Str | message: Str {
@@ -58,10 +62,16 @@ pub table Problem | subject: Str | message: Str {
   bad_unreported  | "key"        | "has unreported events that aren't in one of its open windows"
   repeated_source | "source"     | "is there twice"
   unclosed_source | "source"     | "is open, though the stream has finished"
+  changed_shape   | "shape"      | "isn't the one that it was saved with"
+  changed_origin  | "origin"     | "isn't the one that it was saved with"
 }
 
 BadCheckpoint is Shown {
   fn text(self) -> Text {
+    if @problem is :changed_shape | :changed_origin {
+      return "the checkpoint's {@problem.subject} {@problem.message}"
+    }
+
     "{@problem.subject} {@position} of the checkpoint {@problem.message}"
   }
 }
@@ -74,16 +84,24 @@ fn Checkpoint.cutoff(self) -> Time {
   @watermark.mark() - (@cutoff_lag else @options.allowed_lateness).micros()
 }
 
+// Slices only hold totals, so their events can't be regrouped into other windows.
+fn Checkpoint.changed_option(self) -> Problem? {
+  own = try @saved_with
+  if @options.shape != own.shape { return :changed_shape }
+  if @options.origin != own.origin { :changed_origin } else { none }
+}
+
 // Returns a copy of the state, and changes nothing.
 pub fn Windows.checkpoint(self) -> Checkpoint<K, Acc> {
   claim @state.is_saved_in(result) and result.cutoff_lag is not none
+  claim result.saved_with == @state.options
   claim @roster.is_saved_in(result.sources) and rosters.have_different_names(result.sources)
 
   Checkpoint { ..@state.checkpoint(), sources: @roster.saved() }
 }
 
 fn State.checkpoint(self) -> Checkpoint<K, Acc> {
-  claim @is_saved_in(result) and result.cutoff_lag is not none
+  claim @is_saved_in(result) and result.cutoff_lag is not none and result.saved_with == @options
 
   var positions = List.filled_by(@lanes.size, position => position)
   positions.sort_by_int(position => @lanes.value_at(position).rank)
@@ -100,6 +118,7 @@ fn State.checkpoint(self) -> Checkpoint<K, Acc> {
 
   Checkpoint {
     options: @options,
+    saved_with: @options,
     watermark: @watermark(),
     cutoff_lag: (@mark - @cutoff) * 1us,
     period: @period,
@@ -110,9 +129,10 @@ fn State.checkpoint(self) -> Checkpoint<K, Acc> {
 
 // Continues from a checkpoint, with its options. Pass the functions that it was made with.
 //
-// Its trigger and its allowed lateness may have been changed. A longer lateness leaves the cutoff
-// where it was. A shorter one takes effect now, so windows may give their final results. If it has
-// no `cutoff_lag`, restore it and save it again before you change its lateness.
+// It's refused if its shape or origin isn't that of `saved_with`. Its trigger and its allowed
+// lateness may have been changed. A longer lateness leaves the cutoff where it was. A shorter one
+// takes effect now, so windows may give their final results. If it has no `cutoff_lag`, restore it
+// and save it again before you change its lateness.
 pub fn Windows.restore(
   take checkpoint: Checkpoint<K, Acc>,
   take make: fn(Event) -> Acc,
@@ -129,6 +149,10 @@ pub fn Windows.restore(
       and result.state.period == saved.period
   }
 
+  claim if succeeds and saved.saved_with is some(own) {
+    own.shape == saved.options.shape and own.origin == saved.options.origin
+  }
+
   claim if succeeds and cutoff == saved.cutoff() { result.state.is_saved_in(saved) }
   claim if succeeds {
     result.roster.is_saved_in(saved.sources) and rosters.have_different_names(saved.sources)
@@ -143,6 +167,7 @@ pub fn Windows.restore(
     }
   }
 
+  if checkpoint.changed_option() is some(problem) { fail BadCheckpoint { position: 0, problem } }
   if checkpoint.watermark == :finished and not checkpoint.sources.is_empty() {
     fail BadCheckpoint { position: 0, problem: :unclosed_source }
   }

@@ -64,7 +64,7 @@ fn resume(text: [u8]) -> List<Text> {
 
 test "a checkpoint that was saved as JSON is still read" {
   expect json.decode<Checkpoint<Text, Int>>(sample)
-    == Checkpoint { ..sample_sums().checkpoint(), cutoff_lag: none }
+    == Checkpoint { ..sample_sums().checkpoint(), saved_with: none, cutoff_lag: none }
   expect resume(sample) == [
     "a -5..5 = 1 on_time",
     "retract a -5..5 = 1 on_time",
@@ -88,7 +88,8 @@ test "a checkpoint that contradicts itself is refused" {
   expect problem_after((edit saved) => saved.keys[0].slices[0].count = Int.max_value())
     == :too_many_events
   expect problem_after((edit saved) => saved.keys[0].slices.reverse()) == :bad_slice
-  expect problem_after((edit saved) => saved.options.shape = :tumbling(7s)) == :bad_slice
+  expect problem_after((edit saved) => saved.options.shape = :tumbling(7s)) == :changed_shape
+  expect problem_after((edit saved) => saved.options.origin = at(1)) == :changed_origin
   expect problem_after((edit saved) => saved.watermark = :finished) == :bad_slice
   expect problem_after((edit saved) => saved.keys[0].standing[0].key = "b") == :bad_result
   expect problem_after((edit saved) => saved.keys[0].standing[0].timing = :final) == :bad_result
@@ -98,8 +99,18 @@ test "a checkpoint that contradicts itself is refused" {
   expect problem_after((edit saved) => saved.keys[0].unreported[0].start = at(5)) == :bad_unreported
 }
 
+test "an older checkpoint's shape is refused if its slices don't fit" {
+  problem = problem_after((edit saved) => {
+    saved.saved_with = none
+    saved.options.shape = :tumbling(7s)
+  })
+
+  expect problem == :bad_slice
+}
+
 // The checkpoint is given other options, and an earlier watermark. If it's accepted, every later
-// restart has to go unnoticed, as in any other stream.
+// restart has to go unnoticed, as in any other stream. Only an older one gets by with another
+// shape.
 test "a mismatched checkpoint is refused or runs on" (
   setup: Setup,
   other: Setup,
@@ -113,7 +124,10 @@ test "a mismatched checkpoint is refused or runs on" (
   var saved = lists.checkpoint()
   saved.options.trigger = other.options().trigger
   saved.options.allowed_lateness = other.lateness * 1us
-  if seed % 2 == 0 { saved.options.shape = other.options().shape }
+  if seed % 2 == 0 {
+    saved.saved_with = none
+    saved.options.shape = other.options().shape
+  }
 
   if saved.watermark is :at(time) { saved.watermark = :at(time - back * 1us) }
 

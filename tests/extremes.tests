@@ -67,6 +67,7 @@ test "a saved slice is refused if one of its windows is out of range" {
   var totals = sums(Options { shape: :tumbling(1us) })
   expect totals.add("a", each(first, last - 1us), 1) == :accepted
   var saved = totals.checkpoint()
+  saved.saved_with = none
   saved.options.shape = :hopping(2us, 1us)
   expect Sums.restore(saved, itself, add_to) fails BadCheckpoint { problem: :bad_slice, .. }
 }

@@ -68,10 +68,13 @@ fn file(name: Str) -> List<u8> {
   copy contents
 }
 
+// What's left of a checkpoint in the formats that didn't record the options that it was saved with.
+fn older(totals: Sums) -> Saved { Saved { ..totals.checkpoint(), saved_with: none } }
+
 // Both of the older files have to restore as `totals`. Returns the outputs from there on.
 fn resume(name: Str, totals: Sums) -> List<Text> {
   saved = json.decode<Saved>(file("{name}.json"))
-  expect saved == Saved { ..totals.checkpoint(), cutoff_lag: none }
+  expect saved == Saved { ..older(totals), cutoff_lag: none }
   expect bytes.try_decode<Saved>(file("{name}.bin")) == saved
 
   var restored = Sums.restore(saved, itself, add_to)
@@ -107,10 +110,10 @@ test "a checkpoint of hopping windows is still read" {
 }
 
 fn check_read(name: Str, totals: Sums) {
-  saved = totals.checkpoint()
+  saved = older(totals)
   expect json.decode<Saved>(file("{name}.json")) == saved
   expect bytes.try_decode<Saved>(file("{name}.bin")) == saved
-  expect Sums.restore(saved, itself, add_to).checkpoint() == saved
+  expect Sums.restore(saved, itself, add_to).checkpoint() == totals.checkpoint()
 }
 
 test "checkpoints with a cutoff are still read, with no sources" {
@@ -120,18 +123,12 @@ test "checkpoints with a cutoff are still read, with no sources" {
   check_read("ended-cutoff", ended())
 }
 
-// The order in which a record's fields are declared doesn't affect its bytes.
-fn check_current(name: Str, totals: Sums) {
-  check_read("{name}-sources", totals)
-  expect bytes.encode(totals.checkpoint()) == file("{name}-sources.bin")
-}
-
-test "checkpoints that list their sources are still read, and written as the same bytes" {
-  check_current("unused", unused())
-  check_current("hopping", raised())
-  check_current("sessions", sessions())
-  check_current("ended", ended())
-  check_current("collectors", collectors())
+test "checkpoints that list their sources are still read" {
+  check_read("unused-sources", unused())
+  check_read("hopping-sources", raised())
+  check_read("sessions-sources", sessions())
+  check_read("ended-sources", ended())
+  check_read("collectors-sources", collectors())
 }
 
 test "an older checkpoint's lateness can be changed once it has been restored and saved" {
