@@ -175,6 +175,39 @@ fn restart(edit totals: Sums) {
   totals = Sums.restore(saved, itself, add_to)
 }
 
+test "a clock time that's far ahead doesn't keep a dead source active" {
+  var totals = sums(tens)
+  for name in ["east", "west"] { totals.open_source(name, 60s) }
+  add(edit totals, "a", 25, 1)
+  for name in ["east", "west"] { expect report(edit totals, name, 25).is_empty() }
+  expect clock(edit totals, 1_000_000).is_empty()
+  expect report(edit totals, "west", 40).is_empty()
+  expect clock(edit totals, 1000).is_empty()
+
+  restart(edit totals)
+  expect clock(edit totals, 1001).is_empty()
+  expect report(edit totals, "west", 40).is_empty()
+  expect clock(edit totals, 1060).is_empty()
+  expect totals.watermark() == :at(at(25))
+  expect clock(edit totals, 1061) == ["a 20..30 = 1"]
+  expect totals.watermark() == :at(at(40))
+  expect idle_names(totals) == ["east"]
+}
+
+test "a step back cancels a silence only if it's at least that source's timeout" {
+  var totals = sums(tens)
+  totals.open_source("east", 60s)
+  totals.open_source("west", 59s)
+  for second in [1000, 941, 1060] { expect clock(edit totals, second).is_empty() }
+  expect idle_names(totals) == ["east"]
+  expect clock(edit totals, 1118).is_empty()
+  expect idle_names(totals) == ["east"]
+  for second in [1119, 0] {
+    expect clock(edit totals, second).is_empty()
+    expect idle_names(totals) == ["east", "west"]
+  }
+}
+
 test "a source's silence outlasts restarts" {
   var totals = sums(Options { shape: :session(10s) })
   totals.open_source("east")
