@@ -128,6 +128,36 @@ fn Windows.restored_with(self, options: Options) -> Windows<K, Event, Acc> fails
   Windows.restore(Checkpoint { ..@checkpoint(), options }, @state.make, @state.merge)
 }
 
+// Supplies clock times that never go back, to a stream that may have had any others before.
+fn Windows.run_clock(edit self, times: [Moment]) {
+  proved require times.size >= 2 and every i in 1..times.size { times[i - 1] <= times[i] }
+
+  // A silent source is idle by the time that they're two of its timeouts past the second one.
+  claim every name: Text {
+    if (old @roster).get(name)?.timeout is some(timeout)
+        and times[times.size - 1].micros() - times[1].micros() >= 2 * timeout.micros() {
+      @roster.get(name)?.silence == :idle
+    }
+  }
+
+  @advance_clock(times[0])
+  @advance_clock(times[1])
+  for next in 2..times.size {
+    invariant times[1] <= times[next - 1] and every name: Text {
+      if (old @roster).get(name)?.timeout is some(timeout) {
+        @roster.get(name) is some(status) and status.timeout == timeout and match status.silence {
+          :just_heard => false
+          :since(start) => start.micros() < times[1].micros() + timeout.micros()
+            and times[next - 1].micros() < start.micros() + timeout.micros()
+          :idle => true
+        }
+      }
+    }
+
+    @advance_clock(times[next])
+  }
+}
+
 // Whether each window has the events that a batch would give it: in its one final result if it's
 // over, and otherwise in its slices. No open window has an event from before a drop of its key.
 spec fn State.matches_batch(self, accepted: [Accepted<K>], drops: [Drop<K>]) -> Bool {

@@ -59,7 +59,9 @@ fn Model.find(self, id: Int) -> Int? { @sources.find_where(known => known.id == 
 fn Known.see_clock(edit self, now: Int) {
   since = @silent_since else now
   @silent_since = since
-  if @timeout is some(timeout) and now - since >= timeout { @is_idle = true }
+  timeout = @timeout else return
+  if now - since >= timeout { @is_idle = true }
+  if since - now >= timeout { @silent_since = none }
 }
 
 fn Model.earliest_progress(self) -> Int? {
