@@ -33,6 +33,8 @@
 11. **A dropped event never comes back.** No result that's made after a drop includes an event that
     was added for that key before it, with or without a restart.
 12. **A drop only affects its own key.** It changes no other key's outputs, or their order.
+13. **A wrong clock time can't keep a dead source active.** After any wrong clock times, a silent
+    source with a timeout goes idle once the clock has run steadily for a few timeouts.
 
 ## Other rules
 - One watermark gives its final results first, and then its on-time results, each in order of their
@@ -58,6 +60,5 @@
   `:not_open`. `finish` closes all the sources at once, so it gives no on-time result.
 - Sources' names are compared exactly, and may be empty. A source that's opened while it's open
   keeps its place in the list.
-- A clock time that's earlier than the start of a source's silence doesn't start it again.
 - `restore` also refuses a checkpoint that has a source though its stream has finished. It doesn't
   count as hearing from any source, and never moves the watermark.

@@ -143,9 +143,20 @@ watermark holds it still, and never pulls it back. `advance_watermark` overrides
 
 A source is heard from whenever it's opened or reports, even with no new progress, and that makes it
 active. Its silence is counted from the next time that you give `advance_clock`, and it goes idle
-when you give one that's at least its timeout later. With no timeout it never does, and setting the
-clock back wakes none. Sources that time out in one call go idle together. Then the watermark
-advances, and then come any periodic results.
+when you give one that's at least its timeout later. With no timeout it never does. Sources that time
+out in one call go idle together. Then the watermark advances, and then come any periodic results.
+
+A clock time that's at least a source's timeout *before* the start of its silence cancels that
+silence, which is counted afresh from the next clock time. So one time that's far in the future can't
+keep a dead source active. A smaller step back changes nothing, and an idle source stays idle.
+
+**A leap forward can't be told from real silence,** so it may idle a healthy source, as when you
+correct a clock that was too early. The watermark may then pass that source, and make its events too
+late. So just before you supply the corrected time, open the active sources again:
+
+    for source in usage.sources() {
+      if not source.is_idle { usage.open_source(source.name, source.timeout) }
+    }
 
 If all of your sources are idle, the first to be heard from takes the watermark to its own progress.
 So open a spare source under an unused name, which holds the watermark still, then open the others

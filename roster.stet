@@ -1,5 +1,5 @@
 // The open sources, kept so that no call has to visit them all to find the slowest, or those that
-// have timed out.
+// have timed out or whose silence is canceled.
 
 import ./schedule { Alarm, Schedule }
 import ./windows { BadCheckpoint, Length, SavedSource, Silence }
@@ -27,8 +27,15 @@ fn Status.deadline(self) -> Int? {
   }
 }
 
+// The latest clock time that would cancel its silence. It's negated, since a schedule finds the
+// times that are at or before the one it's given.
+fn Status.rewind(self) -> Int? {
+  :since(start) = @silence else return none
+  (try @timeout).micros() - start.micros()
+}
+
 // An alarm's rank says in which order the sources were opened.
-type Entry { status: Status, hold: Alarm, deadline: Alarm }
+type Entry { status: Status, hold: Alarm, deadline: Alarm, rewind: Alarm }
 
 internal type Roster {
   entries: Map<Text, Entry>,
@@ -38,19 +45,25 @@ internal type Roster {
   most_entries: Size,
   holds: Schedule<Text>,
   deadlines: Schedule<Text>,
+  rewinds: Schedule<Text>,
 }
   // No two sources share a rank.
   claim every _, entry in @entries { entry.deadline.rank == entry.hold.rank < @next_rank }
+  claim every _, entry in @entries { entry.rewind.rank == entry.hold.rank }
   claim every name, entry in @entries {
     every other_name, other in @entries { name == other_name or entry.hold.rank != other.hold.rank }
   }
 
-  // The schedules have each source's hold and deadline, and nothing else.
+  // The schedules have each source's hold, deadline and rewind, and nothing else.
   claim every _, entry in @entries {
-    entry.hold.time == entry.status.hold() and entry.deadline.time == entry.status.deadline()
+    entry.hold.time == entry.status.hold()
+      and entry.deadline.time == entry.status.deadline()
+      and entry.rewind.time == entry.status.rewind()
   }
   claim every name, entry in @entries {
-    @holds.lists(entry.hold, name) and @deadlines.lists(entry.deadline, name)
+    @holds.lists(entry.hold, name)
+      and @deadlines.lists(entry.deadline, name)
+      and @rewinds.lists(entry.rewind, name)
   }
   claim every time: Int {
     every rank: Int {
@@ -68,6 +81,15 @@ internal type Roster {
       }
     }
   }
+  claim every time: Int {
+    every rank: Int {
+      if @rewinds.key_at(time, rank) is some(name) {
+        @entries.get(name) is some(entry)
+          and entry.rewind.time == time
+          and entry.rewind.rank == rank
+      }
+    }
+  }
 
 internal fn Roster.new() -> Roster {
   claim result.is_empty()
@@ -78,6 +100,7 @@ internal fn Roster.new() -> Roster {
     most_entries: 0,
     holds: Schedule.new(),
     deadlines: Schedule.new(),
+    rewinds: Schedule.new(),
   }
 }
 
@@ -90,11 +113,13 @@ internal fn Roster.put(edit self, name: Text, status: Status) {
   claim @get(name) == status and @differs_only_at(old self, name)
 
   alarm = Alarm.new(@next_rank)
-  edit entry = @entries.get_or_insert(name, Entry { status, hold: alarm, deadline: alarm })
+  edit entry =
+    @entries.get_or_insert(name, Entry { status, hold: alarm, deadline: alarm, rewind: alarm })
   if entry.hold.rank == @next_rank { @next_rank += 1 }
   entry.status = status
   @holds.move(edit entry.hold, name, status.hold())
   @deadlines.move(edit entry.deadline, name, status.deadline())
+  @rewinds.move(edit entry.rewind, name, status.rewind())
 }
 
 // Returns false if the source wasn't open.
@@ -105,6 +130,7 @@ internal fn Roster.remove(edit self, name: Text) -> Bool {
   var entry = @entries.swap_remove(name) else return false
   @holds.cancel(edit entry.hold)
   @deadlines.cancel(edit entry.deadline)
+  @rewinds.cancel(edit entry.rewind)
   @trim()
   true
 }
@@ -121,6 +147,7 @@ fn Roster.trim(edit self) {
 }
 
 // Starts the silence of the sources that were just heard from, and idles those that have timed out.
+// A silence that started a whole timeout after this time is canceled, and waits for the next.
 internal fn Roster.advance_clock(edit self, now: Moment) {
   claim @has_seen_clock(old self, now)
 
@@ -132,6 +159,18 @@ internal fn Roster.advance_clock(edit self, now: Moment) {
     status = @get(name) else panic("a scheduled source is open")
     silence: Silence = if status.silence == :just_heard { :since(now) } else { :idle }
     @put(name, Status { ..status, silence })
+  }
+
+  while @rewinds.first_due(-now.micros()) is some(name) {
+    invariant every other: Text {
+      @get(other) == (old self).after_clock(other, now)
+        or (@get(other) == (old self).get(other)
+          and @get(other)?.silence is some(:since(start))
+          and start > now)
+    }
+
+    status = @get(name) else panic("a scheduled source is open")
+    @put(name, Status { ..status, silence: :just_heard })
   }
 }
 
@@ -206,6 +245,7 @@ spec fn Roster.after_clock(self, name: Text, now: Moment) -> Status? {
   match status.silence {
     :just_heard => Status { ..status, silence: :since(now) }
     :since(start) if now - start >= timeout => Status { ..status, silence: :idle }
+    :since(start) if start - now >= timeout => Status { ..status, silence: :just_heard }
     else => status
   }
 }

@@ -6,7 +6,8 @@ part of windows
 // doesn't wait for one that's idle.
 pub data Source { name: Text, progress: Moment?, timeout: Length?, is_idle: Bool }
 
-// A source's silence is counted from the first clock time after it was heard from. That of a source
+// A source's silence is counted from the first clock time after it was heard from. A clock time
+// that's at least its timeout before that makes it `:just_heard` again. The silence of a source
 // with no timeout isn't counted, so it stays `:just_heard`.
 pub type Silence = just_heard | since(Moment) | idle
 

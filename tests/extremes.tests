@@ -90,6 +90,15 @@ test "a timeout that would end after the last Moment never does" {
   expect totals.sources()[0].is_idle == (start == first)
 }
 
+test "the longest timeout's silence is only canceled by going from the last Moment to the first" {
+  start = each(last, last - 1us)
+  var totals = sums(Options { shape: :tumbling(10s) })
+  totals.open_source("east", last - first)
+  for time in [start, first] { totals.advance_clock(time) }
+  expect totals.checkpoint().sources[0].silence
+    == if start == last { :just_heard } else { :since(start) }
+}
+
 fn final_spans(edit totals: Sums) -> List<(Moment, Moment, Int)> {
   totals.take_outputs().map(output => {
     :result(given) = output else panic("nothing was given early")

@@ -159,10 +159,10 @@ test "a timeout advances the watermark before periodic results are given" {
   expect clock(edit totals, 60) == ["a 0..10 = 1", "a 10..20 = 2 on_time", "a 20..30 = 4 early"]
 }
 
-test "setting the clock back doesn't start a silence again" {
+test "setting the clock back by less than the timeout doesn't start a silence again" {
   var totals = sums(tens)
   totals.open_source("east", 60s)
-  for second in [1000, 0, 60, 1059] { totals.advance_clock(at(second)) }
+  for second in [1000, 941, 1001, 1059] { totals.advance_clock(at(second)) }
   expect idle_names(totals).is_empty()
   totals.advance_clock(at(1060))
   expect idle_names(totals) == ["east"]
@@ -241,6 +241,23 @@ test "an outage isn't counted as silence if the sources are opened again before 
   expect idle_names(totals) == ["west"]
   totals.advance_clock(at(5060))
   expect idle_names(totals) == ["east", "west"]
+}
+
+test "correcting a clock that was too early idles just the sources that weren't opened again" {
+  var totals = sums(tens)
+  totals.open_source("dead", 10s)
+  for name in ["east", "west"] { totals.open_source(name, 60s) }
+  for second in [0, 10] { totals.advance_clock(at(second)) }
+
+  is_reopened = each(false, true)
+  for source in totals.sources() {
+    if is_reopened and not source.is_idle { totals.open_source(source.name, source.timeout) }
+  }
+
+  for second in [1799280000, 1799280059] { totals.advance_clock(at(second)) }
+  expect idle_names(totals) == if is_reopened { ["dead"] } else { ["dead", "east", "west"] }
+  totals.advance_clock(at(1799280060))
+  expect idle_names(totals) == ["dead", "east", "west"]
 }
 
 test "a spare source holds the watermark still while idle ones are opened again" {
