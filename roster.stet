@@ -45,7 +45,11 @@ internal type Roster {
   most_entries: Size,
   holds: Schedule<Text>,
   deadlines: Schedule<Text>,
+
+  // Keeping the rewinds would slow every report, and most clocks never go back far enough for one.
+  // So until one may be due they're left out, and `rewind_floor` is at or before them all.
   rewinds: Schedule<Text>,
+  rewind_floor: Int?,
 }
   // No two sources share a rank.
   claim every _, entry in @entries { entry.deadline.rank == entry.hold.rank < @next_rank }
@@ -56,9 +60,14 @@ internal type Roster {
 
   // The schedules have each source's hold, deadline and rewind, and nothing else.
   claim every _, entry in @entries {
-    entry.hold.time == entry.status.hold()
-      and entry.deadline.time == entry.status.deadline()
-      and entry.rewind.time == entry.status.rewind()
+    entry.hold.time == entry.status.hold() and entry.deadline.time == entry.status.deadline()
+  }
+  claim every _, entry in @entries {
+    if @rewind_floor is some(floor) {
+      entry.rewind.time is none and floor <= (entry.status.rewind() else floor)
+    } else {
+      entry.rewind.time == entry.status.rewind()
+    }
   }
   claim every name, entry in @entries {
     @holds.lists(entry.hold, name)
@@ -101,6 +110,7 @@ internal fn Roster.new() -> Roster {
     holds: Schedule.new(),
     deadlines: Schedule.new(),
     rewinds: Schedule.new(),
+    rewind_floor: Int.max_value(),
   }
 }
 
@@ -111,6 +121,7 @@ internal fn Roster.get(self, name: Text) -> Status? { @entries.get(name)?.status
 // Sets a source's status. One that wasn't open becomes the newest.
 internal fn Roster.put(edit self, name: Text, status: Status) {
   claim @get(name) == status and @differs_only_at(old self, name)
+  claim if status.silence == :just_heard { @rewind_floor == old @rewind_floor }
 
   alarm = Alarm.new(@next_rank)
   edit entry =
@@ -119,7 +130,10 @@ internal fn Roster.put(edit self, name: Text, status: Status) {
   entry.status = status
   @holds.move(edit entry.hold, name, status.hold())
   @deadlines.move(edit entry.deadline, name, status.deadline())
-  @rewinds.move(edit entry.rewind, name, status.rewind())
+  match @rewind_floor {
+    some(floor) => @rewind_floor = min(floor, status.rewind() else floor)
+    none => @rewinds.move(edit entry.rewind, name, status.rewind())
+  }
 }
 
 // Returns false if the source wasn't open.
@@ -153,7 +167,9 @@ internal fn Roster.advance_clock(edit self, now: Moment) {
 
   while @deadlines.first_due(now.micros()) is some(name) {
     invariant every other: Text {
-      @get(other) == (old self).get(other) or @get(other) == (old self).after_clock(other, now)
+      @get(other) == (old self).get(other)
+        or (@get(other) == (old self).after_clock(other, now)
+          and @get(other)?.silence != :just_heard)
     }
 
     status = @get(name) else panic("a scheduled source is open")
@@ -161,16 +177,34 @@ internal fn Roster.advance_clock(edit self, now: Moment) {
     @put(name, Status { ..status, silence })
   }
 
+  @cancel_silences(now)
+}
+
+fn Roster.cancel_silences(edit self, now: Moment) {
+  claim every name: Text { @get(name) == (old self).after_rewind(name, now) }
+
+  if @rewind_floor is some(floor) and floor <= -now.micros() { @schedule_rewinds() }
   while @rewinds.first_due(-now.micros()) is some(name) {
+    invariant if @rewind_floor is some(floor) { floor > -now.micros() }
     invariant every other: Text {
-      @get(other) == (old self).after_clock(other, now)
-        or (@get(other) == (old self).get(other)
-          and @get(other)?.silence is some(:since(start))
-          and start > now)
+      @get(other) == (old self).get(other) or @get(other) == (old self).after_rewind(other, now)
     }
 
     status = @get(name) else panic("a scheduled source is open")
     @put(name, Status { ..status, silence: :just_heard })
+  }
+}
+
+fn Roster.schedule_rewinds(edit self) {
+  claim @rewind_floor is none and every name: Text { @get(name) == (old self).get(name) }
+
+  @rewind_floor = none
+  for name, edit entry in @entries {
+    invariant every other, listed in @entries {
+      _rest.has(other) or listed.rewind.time == listed.status.rewind()
+    }
+
+    @rewinds.move(edit entry.rewind, name, entry.status.rewind())
   }
 }
 
@@ -248,6 +282,12 @@ spec fn Roster.after_clock(self, name: Text, now: Moment) -> Status? {
     :since(start) if start - now >= timeout => Status { ..status, silence: :just_heard }
     else => status
   }
+}
+
+spec fn Roster.after_rewind(self, name: Text, now: Moment) -> Status? {
+  status = try @get(name)
+  is_due = status.rewind() is some(rewind) and rewind <= -now.micros()
+  if is_due { Status { ..status, silence: :just_heard } } else { status }
 }
 
 internal spec fn Roster.has_seen_clock(self, before: Roster, now: Moment) -> Bool {

@@ -67,3 +67,21 @@ test "a long backlog of one key is dropped in about linear time" {
   totals.finish()
   expect retractions.size == 99_999 and totals.take_outputs() == retractions
 }
+
+// This would run out of time if each step back visited every source.
+test "a clock that keeps going back visits just the sources whose silence it cancels" {
+  var totals = sums(Options { shape: :tumbling(10s) })
+  for n in 0..100_000 { totals.open_source("sensor {n}", 1h) }
+  totals.open_source("hasty", 1s)
+  for turn in 0..200_000 {
+    totals.advance_clock(at(if turn % 2 == 0 { 1000 } else { 990 }))
+  }
+
+  saved = totals.checkpoint().sources
+  expect saved[..100_000].all(source => source.silence == :since(at(1000)))
+  expect saved[100_000].silence == :just_heard
+
+  totals.advance_clock(at(-2600))
+  expect totals.checkpoint().sources
+    .all(source => source.name == "hasty" or source.silence == :just_heard)
+}
