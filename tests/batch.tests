@@ -51,7 +51,7 @@ pub data Model {
 
   // The latest time that the watermark less the allowed lateness has ever reached.
   cutoff: Int = -1_000_000,
-  period: Int? = none,
+  clock: Int? = none,
 
   // The accepted events since each key was last dropped, and the windows that were final by a drop.
   events: List<Event> = [],
@@ -71,8 +71,8 @@ pub fn Model.take_step(edit self, id: Int, step: Step) -> Bool {
       @events.retain(event => event.animal != animal)
     }
     :watermark(time) => @watermark = max(@watermark, Int(time))
-    :clock(time) => @period = @setup.every_period.map(length => Int(time).floor_div(length))
-    :restart(lateness, _) => @setup.lateness = lateness
+    :clock(time) => @clock = time
+    :restart(lateness, trigger) => @setup = Setup { ..@setup.with_trigger(trigger), lateness }
     :finish => @watermark = 1_000_000
   }
 
@@ -85,6 +85,14 @@ pub fn Model.groups(self) -> Groups {
   var groups = group(@setup, @events)
   for bounds, ids in @spared { groups[bounds] = ids }
   groups
+}
+
+// Whether this step, if it's taken next, starts a period of the length that's set now.
+pub fn Model.starts_period(self, step: Step) -> Bool {
+  :clock(now) = step else return false
+  length = @setup.every_period else return false
+  last = @clock else return true
+  Int(now).floor_div(length) != last.floor_div(length)
 }
 
 pub fn Model.is_finished(self, bounds: Bounds) -> Bool { bounds.end <= @cutoff }

@@ -1,7 +1,7 @@
 // Applies every output to a table, as a user would, and compares each step's outputs, in order,
 // with what the triggers call for. The model groups all of the events afresh at every step.
 
-import windows { Output, Result, Timing, Window }
+import windows { Output, Result, Timing, Trigger, Window }
 import ./batch { Bounds, Model, bounds_of, group }
 import ./scenarios {
   Animal, NearStep, Setup, Step, finished, long_stream, moment, take_step, with_drops,
@@ -25,6 +25,7 @@ fn due_timing(
   before: Model,
   after: Model,
   id: Int,
+  step: Step,
   bounds: Bounds,
   ids: [Int],
   shown: Table,
@@ -37,7 +38,7 @@ fn due_timing(
 
   timing = if has_ended { Timing.late } else { :early }
   unreported = ids.size - shown.values().sum(given => given.count)
-  if before.period != after.period and unreported > 0 { return timing }
+  if before.starts_period(step) and unreported > 0 { return timing }
   if not ids.has(id) { return none }
   if setup.every_events is some(limit) and unreported >= limit { return timing }
   if setup.on_watermark and has_ended { return timing }
@@ -55,12 +56,12 @@ fn place_in_step(step: Step, keys: [Animal], given: Given) -> (Int, Int, Int) {
 }
 
 // Returns the results that a step has to give, in no particular order.
-fn due_results(before: Model, after: Model, id: Int, table: Table) -> List<Given> {
+fn due_results(before: Model, after: Model, id: Int, step: Step, table: Table) -> List<Given> {
   var due = List<Given>()
   for bounds, ids in after.groups() {
     if before.is_finished(bounds) { continue }
     shown = shown_for(table, after.setup, bounds, ids)
-    timing = due_timing(before, after, id, bounds, ids, shown) else continue
+    timing = due_timing(before, after, id, step, bounds, ids, shown) else continue
     window = Window { start: moment(bounds.start), end: moment(bounds.end) }
     due.push(Given { key: bounds.animal, window, value: ids, count: ids.size, timing })
   }
@@ -105,7 +106,8 @@ fn check_outputs(setup: Setup, steps: [Step]) {
     expect take_step(edit lists, id, step) == model.take_step(id, step)
     if step is :add(animal, _) { keys.push_unique(animal) }
 
-    due = due_results(before, model, id, table).sorted_by(given => place_in_step(step, keys, given))
+    due = due_results(before, model, id, step, table)
+      .sorted_by(given => place_in_step(step, keys, given))
     outputs = lists.take_outputs()
     expect outputs == retractions(discarded(table, step)) + with_retractions(due, setup, table)
     for output in outputs { apply(edit table, setup, output) }
@@ -139,6 +141,18 @@ test "outputs are those that are called for when keys are dropped" (
 ) {
   check_outputs(setup, with_drops(finished(steps), seed))
   check_outputs(setup, with_drops(long_stream(seed), seed))
+}
+
+// The count is always on, so that every event is counted.
+test "outputs are those that are called for, however the period changes" (
+  setup: Setup,
+  other: Setup,
+  seed: u64,
+) {
+  counting = Setup { ..setup, every_events: 4 }
+  trigger = counting.options().trigger
+  triggers = [trigger, Trigger { ..trigger, every_period: other.options().trigger.every_period }]
+  check_outputs(counting, with_restarts(long_stream(seed), triggers, seed))
 }
 
 // The model can't say when a trigger that was just turned on fires.

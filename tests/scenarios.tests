@@ -73,6 +73,15 @@ pub fn Setup.options(self) -> Options {
   Options { shape, allowed_lateness: @lateness * 1us, origin: moment(@origin), trigger }
 }
 
+pub fn Setup.with_trigger(self, trigger: Trigger) -> Setup {
+  Setup {
+    ..self,
+    on_watermark: trigger.on_watermark,
+    every_events: trigger.every_events.map(count => Few(count)),
+    every_period: trigger.every_period.map(period => Short(period.micros())),
+  }
+}
+
 // Writes a checkpoint and reads it again, as JSON and bytes by turns.
 pub fn read_back(saved: Saved, turn: Int) -> Saved {
   if turn % 2 == 0 { return json.decode<Saved>(json.encode(saved)) }
