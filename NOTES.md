@@ -44,8 +44,8 @@
   of their starts.
 - Keys that are due together go in the order that they came in. A key whose windows have all
   finished, or that was dropped, counts as new when it comes back.
-- The first call of `advance_clock` starts a period, and so does one that sets the clock back into
-  another period. Periods are counted from the start of 1970, whatever the `origin`.
+- Periods are counted from the start of 1970, whatever the `origin`. Setting the clock back into
+  another period starts one.
 - A merged session's count for `every_events` is the sum of its parts' unreported events.
 - An event that's too late is reported as that, even if it's also between windows or out of range.
 - The message for `:too_late` speaks of the allowed lateness, even if the event is only too late

@@ -176,6 +176,9 @@ default that's all, and nothing is retracted. For more, set any of these, as in
 | `every_events: 100` | When it has had 100 events since its last result. |
 | `every_period: 10s` | When `advance_clock` enters another 10 seconds, if it has changed since its last result. |
 
+A clock time starts a period if it's the stream's first, or is in another period than the last one
+that you supplied. That goes by the length that's set now, even if the trigger was off then.
+
 Apart from `:on_time` and `:final`, a result is `:early` if the watermark hasn't reached its window's
 end, and otherwise `:late`.
 
@@ -232,6 +235,10 @@ protected once you've restored it and saved it again.
 **An older checkpoint must be restored and saved once before you change its lateness.** That's one
 whose `cutoff_lag` is none. It doesn't record a cutoff, so that's taken from its watermark and
 lateness as they stand, and changing the lateness first could repeat or lose a final result.
+
+An older checkpoint has no `clock` either, and at most the number of its last `period`. If you change
+its `every_period`, or turn that on or off, the first clock time under the new length may skip or add
+a periodic result. To avoid that, restore it, supply a clock time and save it again first.
 
 Checkpoints from before there were sources open with none. Older versions of this package can't read
 the newer bytes, even with no sources, and in JSON they ignore the sources or a cutoff that they

@@ -17,8 +17,10 @@ pub data Checkpoint<K: Owned + Copy, Acc: Owned + Copy> {
   // lateness.
   cutoff_lag: Lateness? = none,
 
-  // The number of the period that the clock was last in.
-  period: Int?,
+  // The last time that was given to `advance_clock`. Older checkpoints have none, and may have the
+  // number of its `period` instead. Newer ones never have that.
+  clock: Moment? = none,
+  period: Int? = none,
 
   // In the order that they give their outputs.
   keys: List<SavedKey<K, Acc>>,
@@ -84,6 +86,15 @@ fn Checkpoint.cutoff(self) -> Time {
   @watermark.mark() - (@cutoff_lag else @options.allowed_lateness).micros()
 }
 
+// Any time in an older checkpoint's period will do. The one that's nearest to 1970 is out of range
+// only if they all are, and then the next clock time starts a period, as it does if there's none.
+fn Checkpoint.last_clock(self) -> Moment? {
+  period = @period else return @clock
+  length = (try @options.trigger.every_period).micros()
+  start = try period.checked_mul(length)
+  Moment.checked_from_micros(if period < 0 { start + length - 1 } else { start })
+}
+
 // Slices only hold totals, so their events can't be regrouped into other windows.
 fn Checkpoint.changed_option(self) -> Problem? {
   own = try @saved_with
@@ -121,7 +132,7 @@ fn State.checkpoint(self) -> Checkpoint<K, Acc> {
     saved_with: @options,
     watermark: @watermark(),
     cutoff_lag: (@mark - @cutoff) * 1us,
-    period: @period,
+    clock: @clock,
     keys,
     outputs: @outputs,
   }
@@ -146,7 +157,7 @@ pub fn Windows.restore(
     result.state.cutoff == cutoff
       and result.watermark() == saved.watermark
       and result.state.options == saved.options
-      and result.state.period == saved.period
+      and result.state.clock == saved.last_clock()
   }
 
   claim if succeeds and saved.saved_with is some(own) {
@@ -189,7 +200,7 @@ fn State.load(
   var restored = State<K, Event, Acc>.new(checkpoint.options, make, merge)
   restored.mark = checkpoint.watermark.mark()
   restored.cutoff = checkpoint.cutoff()
-  restored.period = checkpoint.period
+  restored.clock = checkpoint.last_clock()
   restored.outputs = take checkpoint.outputs
   for position, saved in take checkpoint.keys {
     invariant restored.is_settled() and restored.has_keys((old checkpoint).keys[..position])

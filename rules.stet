@@ -196,7 +196,7 @@ spec fn State.is_saved_in(self, saved: Checkpoint<K, Acc>) -> Bool {
   @options == saved.options
     and @watermark() == saved.watermark
     and @cutoff == saved.cutoff()
-    and @period == saved.period
+    and @clock == saved.last_clock()
     and identical(@outputs, saved.outputs)
     and @has_keys(saved.keys)
 }

@@ -43,8 +43,10 @@ type State<K: Key + Owned + Copy, Event: Owned + Copy, Acc: Owned + Copy> {
   // The same for its first window that the watermark hasn't reached, if that's a trigger.
   ending: Schedule<K>,
 
-  // For `every_period`, the clock's last period, and each key with unreported events by its rank.
-  period: Int?,
+  // The last time that was supplied, whatever the trigger was then.
+  clock: Moment?,
+
+  // For `every_period`, each key with unreported events by its rank.
   changed: SortedMap<Int, K>,
   outputs: List<Output<K, Acc>>,
 }
@@ -105,7 +107,7 @@ fn State.new(
     most_lanes: 0,
     closing: Schedule.new(),
     ending: Schedule.new(),
-    period: none,
+    clock: none,
     changed: SortedMap.new(),
     outputs: [],
   }

@@ -6,11 +6,12 @@ part of windows
 // the watermark then follows the rest. That's the only way in which the clock closes a window.
 //
 // The trigger `every_period` comes last. Periods are counted from the start of 1970. If this is the
-// first call, or the last was in another period, each window that has had an event since its last
-// result gives one.
+// stream's first clock time, or the last was in another period of the length that's set now, each
+// window that has had an event since its last result gives one.
 pub inline fn Windows.advance_clock(edit self, now: Moment) {
   claim @roster.has_seen_clock(old @roster, now) and @has_followed_sources(old @state)
   claim if @watermark() == (old self).watermark() { @state.has_only_reported(old @state) }
+  claim @state.clock == now
 
   // This test and `inline` keep the call cheap for a stream that has no sources.
   if not @roster.is_empty() { @time_out_sources(now) }
@@ -19,12 +20,11 @@ pub inline fn Windows.advance_clock(edit self, now: Moment) {
 
 fn State.advance_clock(edit self, now: Moment) {
   proved require @is_settled()
-  claim @has_only_reported(old self)
+  claim @has_only_reported(old self) and @clock == now
 
+  last = replace(edit @clock, now)
   length = @options.trigger.every_period else return
-  period = now.micros().floor_div(length.micros())
-  if @period == period { return }
-  @period = period
+  if last is some(time) and period_of(time, length) == period_of(now, length) { return }
 
   while @changed.pop_first() is some(entry) {
     invariant @has_only_reported(old self)
@@ -40,6 +40,8 @@ fn State.advance_clock(edit self, now: Moment) {
     }
   }
 }
+
+fn period_of(time: Moment, length: Length) -> Int { time.micros().floor_div(length.micros()) }
 
 // Lists a key for the clock's next period. This has to come before its event is counted.
 fn State.note_change(edit self, key: read K, position: Int) {

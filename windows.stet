@@ -51,6 +51,9 @@ pub type Windows<K: Key + Owned + Copy, Event: Owned + Copy, Acc: Owned + Copy> 
     @watermark() == (old self).watermark() or @waits_for_active_sources()
   }
 
+  // The last clock time is never forgotten.
+  claim every pub method except [advance_clock] { @state.clock == old @state.clock }
+
   claim @watermark() != :finished or @roster.is_empty()
 
 // `make` returns the accumulator of a single event, and `merge` adds its second argument to its

@@ -94,6 +94,9 @@ fn Windows.restart(edit self, allowed_lateness: Lateness, trigger: Trigger) {
   claim @state.options == Options { ..old @state.options, allowed_lateness, trigger }
   claim @watermark() == (old self).watermark() and @state.has_raised_cutoff(old @state)
 
+  // The last clock time is kept, whatever the period was or becomes.
+  claim @state.clock == old @state.clock
+
   // No source is lost, woken or given more time.
   claim every name: Text { @roster.get(name) == (old @roster).get(name) }
 

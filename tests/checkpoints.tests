@@ -63,8 +63,14 @@ fn resume(text: [u8]) -> List<Text> {
 }
 
 test "a checkpoint that was saved as JSON is still read" {
-  expect json.decode<Checkpoint<Text, Int>>(sample)
-    == Checkpoint { ..sample_sums().checkpoint(), saved_with: none, cutoff_lag: none }
+  expect json.decode<Checkpoint<Text, Int>>(sample) == Checkpoint {
+    ..sample_sums().checkpoint(),
+    saved_with: none,
+    cutoff_lag: none,
+    clock: none,
+    period: 2,
+  }
+
   expect resume(sample) == [
     "a -5..5 = 1 on_time",
     "retract a -5..5 = 1 on_time",

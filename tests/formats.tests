@@ -68,8 +68,13 @@ fn file(name: Str) -> List<u8> {
   copy contents
 }
 
-// What's left of a checkpoint in the formats that didn't record the options that it was saved with.
-fn older(totals: Sums) -> Saved { Saved { ..totals.checkpoint(), saved_with: none } }
+// What's left of a checkpoint in the formats that didn't record the options that it was saved with,
+// or the clock's time.
+fn older(totals: Sums) -> Saved {
+  saved = totals.checkpoint()
+  period = if saved.options.trigger.every_period is none { none } else { some(8) }
+  Saved { ..saved, saved_with: none, clock: none, period }
+}
 
 // Both of the older files have to restore as `totals`. Returns the outputs from there on.
 fn resume(name: Str, totals: Sums) -> List<Text> {
@@ -109,23 +114,24 @@ test "a checkpoint of hopping windows is still read" {
   ]
 }
 
-fn check_read(name: Str, totals: Sums) {
+// `clock` is the time that the older file is taken to have last been given.
+fn check_read(name: Str, totals: Sums, clock: Moment? = none) {
   saved = older(totals)
   expect json.decode<Saved>(file("{name}.json")) == saved
   expect bytes.try_decode<Saved>(file("{name}.bin")) == saved
-  expect Sums.restore(saved, itself, add_to).checkpoint() == totals.checkpoint()
+  expect Sums.restore(saved, itself, add_to).checkpoint() == Saved { ..totals.checkpoint(), clock }
 }
 
 test "checkpoints with a cutoff are still read, with no sources" {
   check_read("unused-cutoff", unused())
-  check_read("hopping-cutoff", raised())
+  check_read("hopping-cutoff", raised(), at(12))
   check_read("sessions-cutoff", sessions())
   check_read("ended-cutoff", ended())
 }
 
 test "checkpoints that list their sources are still read" {
   check_read("unused-sources", unused())
-  check_read("hopping-sources", raised())
+  check_read("hopping-sources", raised(), at(12))
   check_read("sessions-sources", sessions())
   check_read("ended-sources", ended())
   check_read("collectors-sources", collectors())

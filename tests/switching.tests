@@ -1,6 +1,6 @@
 // Changing the trigger in a checkpoint.
 
-import windows { Options, Trigger }
+import windows { Checkpoint, Options, Trigger }
 import ./helpers { Sums, add, add_to, at, itself, sums, taken }
 
 const every_ten = Trigger { every_period: 10s }
@@ -40,4 +40,37 @@ test "the last clock time counts though the period was off" {
   restore_with(edit totals, every_ten)
   expect clock(edit totals, 16).is_empty()
   expect clock(edit totals, 20) == ["a 0..3600 = 1 early"]
+}
+
+// Restores a checkpoint with an unreported event, as if it had only recorded its period's number.
+fn from_period(period: Int, trigger: Trigger) -> Sums {
+  var totals = sums(Options { shape: :tumbling(1h), trigger })
+  add(edit totals, "a", 5, 1)
+  Sums.restore(Checkpoint { ..totals.checkpoint(), saved_with: none, period }, itself, add_to)
+}
+
+// A period's number may be for an earlier length, and so for no time that a Moment can hold.
+test "an older checkpoint goes on from its period's number" {
+  first = Moment.epoch() - Duration.from_seconds(Int.max_value())
+  last = Moment.epoch() + Duration.from_seconds(Int.max_value())
+  times = [
+    first,
+    first + 10s,
+    at(-10) - 1us,
+    at(-10),
+    at(0) - 1us,
+    at(0),
+    at(10) - 1us,
+    at(10),
+    last,
+  ]
+  periods = times.map(time => time.micros().floor_div(10_000_000))
+  for period in periods + [periods[0] - 1, periods[8] + 1, Int.min_value(), Int.max_value()] {
+    for i, now in times {
+      var totals = from_period(period, every_ten)
+      restore_with(edit totals, every_ten)
+      totals.advance_clock(now)
+      expect taken(edit totals).is_empty() == (periods[i] == period)
+    }
+  }
 }
