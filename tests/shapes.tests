@@ -63,6 +63,10 @@ test "a session's gap can't be changed, though its lateness and trigger can" {
   saved.options = Options { ..options, allowed_lateness: 30s, trigger: Trigger { every_events: 3 } }
   totals = Sums.restore(saved, itself, add_to)
   expect taken(edit totals).is_empty()
+  add(edit totals, "a", 17, 4)
+  expect taken(edit totals) == ["a 0..27 = 7 early"]
+  totals.finish()
+  expect taken(edit totals) == ["retract a 0..27 = 7 early", "a 0..27 = 7"]
 }
 
 // Every mix of the two setups' options is tried, from before the first event to after the finish.

@@ -42,6 +42,30 @@ test "the last clock time counts though the period was off" {
   expect clock(edit totals, 20) == ["a 0..3600 = 1 early"]
 }
 
+test "a period that's turned on reports the events from before" {
+  var totals = sums(Options { shape: :tumbling(24h) })
+  add(edit totals, "a", 5, 1)
+  restore_with(edit totals, every_ten)
+  expect clock(edit totals, 0) == ["a 0..86400 = 1 early"]
+
+  restore_with(edit totals, Trigger {})
+  add(edit totals, "a", 6, 2)
+  expect clock(edit totals, 15).is_empty()
+  restore_with(edit totals, every_ten)
+  expect clock(edit totals, 16).is_empty()
+  expect clock(edit totals, 20) == ["retract a 0..86400 = 1 early", "a 0..86400 = 3 early"]
+}
+
+test "a count that's turned on includes the events from before, and waits for the next" {
+  var totals = sums(Options { shape: :hopping(10s, 5s) })
+  for (second, amount) in [(2, 1), (7, 2), (8, 4)] { add(edit totals, "a", second, amount) }
+  restore_with(edit totals, Trigger { every_events: 3 })
+  add(edit totals, "a", 12, 8)
+  expect taken(edit totals) == ["a 5..15 = 14 early"]
+  add(edit totals, "a", 3, 16)
+  expect taken(edit totals) == ["a 0..10 = 23 early"]
+}
+
 // Restores a checkpoint with an unreported event, as if it had only recorded its period's number.
 fn from_period(period: Int, trigger: Trigger) -> Sums {
   var totals = sums(Options { shape: :tumbling(1h), trigger })
