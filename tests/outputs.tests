@@ -155,7 +155,35 @@ test "outputs are those that are called for, however the period changes" (
   check_outputs(counting, with_restarts(long_stream(seed), triggers, seed))
 }
 
-// The model can't say when a trigger that was just turned on fires.
+test "outputs are those that are called for, however the trigger changes" (
+  setup: Setup,
+  other: Setup,
+  steps: List<NearStep>,
+  seed: u64,
+) {
+  triggers = [setup.options().trigger, other.options().trigger, Trigger {}]
+  check_outputs(setup, with_restarts(finished(steps), triggers, seed))
+  check_outputs(setup, with_restarts(with_drops(long_stream(seed), seed), triggers, seed))
+}
+
+// This asks only what a user would see, and not which trigger should have fired before.
+test "a new period leaves every window showing all of its events, whatever the trigger was" (
+  setup: Setup,
+  other: Setup,
+  seed: u64,
+) {
+  triggers = [setup.options().trigger, other.options().trigger, Trigger {}]
+  steps = with_restarts(long_stream(seed), triggers, seed)[..60 + Int(seed % 60)]
+    + [:restart(setup.lateness, Trigger { every_period: 7us }), :clock(30_000)]
+  var lists = setup.start(), model = Model { setup }, table = Table()
+  for id, step in steps {
+    expect take_step(edit lists, id, step) == model.take_step(id, step)
+  }
+
+  for output in lists.take_outputs() { apply(edit table, setup, output) }
+  expect Map.of_pairs(table.map((bounds, given) => (bounds, given.value))) == model.groups()
+}
+
 test "applying the outputs leaves the final results, however the lateness and trigger change" (
   setup: Setup,
   other: Setup,
