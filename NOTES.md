@@ -1,9 +1,10 @@
 # Notes
 
 ## Open questions
-- **Should dropping a key retract the early, on-time and late results that it has standing?** The
-  ticket doesn't say, and none of its cases has one. It does retract them, with nothing in their
-  place. Otherwise they'd stand for good, beside any new results of the key, against rule 4.
+- **Should an unchanged older checkpoint go on missing the events from before its trigger was turned
+  on?** The ticket says that unchanged checkpoints go on as before. But such a one can't be told from
+  an older one whose trigger has just been turned on, so rule 14 wins, and all of its events count. It
+  may then give an early or late result sooner than it would have. No other unchanged one differs.
 
 ## Rules that must always hold
 1. **Arrival order doesn't change my totals.** If merging is associative and commutative, the final
@@ -35,6 +36,8 @@
 12. **A drop only affects its own key.** It changes no other key's outputs, or their order.
 13. **A wrong clock time can't keep a dead source active.** After any wrong clock times, a silent
     source with a timeout goes idle once the clock has run steadily for a few timeouts.
+14. **A new period reports every change.** However I've changed the trigger, it reports every open
+    window that has had an event since its last result.
 
 ## Other rules
 - One watermark gives its final results first, and then its on-time results, each in order of their
@@ -50,12 +53,12 @@
 - An event that's too late is reported as that, even if it's also between windows or out of range.
 - The message for `:too_late` speaks of the allowed lateness, even if the event is only too late
   under an earlier, shorter one.
-- If a checkpoint's trigger is changed, its standing results and unreported counts are kept. A
-  trigger that's turned on may not count the events from before.
+- If a checkpoint's trigger is changed, its standing results are kept.
 - A changed origin is refused even for sessions, which don't use it. If the shape was changed too,
   that's the reason given. Either comes before any other problem.
 - `restore` checks that a checkpoint's slices, results and counts are for windows that are open,
-  given its shape and the cutoff that it was saved with. It passes waiting outputs on as they are.
+  given its shape and the cutoff that it was saved with. It refuses a standing result whose count
+  is below 1, and passes waiting outputs on as they are.
 - After `finish`, opening a source is refused as `:finished`, and reporting for or closing one as
   `:not_open`. `finish` closes all the sources at once, so it gives no on-time result.
 - Sources' names are compared exactly, and may be empty. A source that's opened while it's open

@@ -223,6 +223,9 @@ You may change a checkpoint's `allowed_lateness`, its `trigger` or both before y
 - **A shorter lateness** takes effect at the restore. Windows that it makes final give their
   retractions and final results then, after any outputs that were waiting, and in the order that a
   watermark would give them. They're released, and the watermark doesn't move.
+- **A new count or period** goes by all of a window's events since its last result, whichever
+  triggers were on when they came. That holds for older checkpoints too. Turning one on gives no
+  result by itself, and a window that already has enough events gives its result at its next event.
 
 **You can't change its `shape` or `origin`.** If either differs at all from what it was saved with,
 `restore` fails with the problem `:changed_shape` or `:changed_origin`, even if there are no keys or

@@ -95,6 +95,12 @@ fn Checkpoint.last_clock(self) -> Moment? {
   Moment.checked_from_micros(if period < 0 { start + length - 1 } else { start })
 }
 
+// Whether its counts of unreported events may not be those that its trigger needs.
+fn Checkpoint.needs_recount(self) -> Bool {
+  own = @saved_with else return true
+  own.trigger.counts_events() != @options.trigger.counts_events()
+}
+
 // Slices only hold totals, so their events can't be regrouped into other windows.
 fn Checkpoint.changed_option(self) -> Problem? {
   own = try @saved_with
@@ -164,7 +170,16 @@ pub fn Windows.restore(
     own.shape == saved.options.shape and own.origin == saved.options.origin
   }
 
-  claim if succeeds and cutoff == saved.cutoff() { result.state.is_saved_in(saved) }
+  claim if succeeds and cutoff == saved.cutoff() {
+    if saved.needs_recount() {
+      any loaded: State<K, Event, Acc> {
+        loaded.is_saved_in(saved) and result.state.has_only_recounted(loaded)
+      }
+    } else {
+      result.state.is_saved_in(saved)
+    }
+  }
+
   claim if succeeds {
     result.roster.is_saved_in(saved.sources) and rosters.have_different_names(saved.sources)
   }
@@ -184,8 +199,10 @@ pub fn Windows.restore(
   }
 
   roster = Roster.restore(checkpoint.sources)
+  needs_recount = checkpoint.needs_recount()
   var state = State<K, Event, Acc>.load(checkpoint, make, merge)
   state.advance(state.mark)
+  if needs_recount { state.recount() }
   Windows { state, roster }
 }
 
@@ -355,7 +372,7 @@ fn State.restore_result(edit self, key: read K, position: Int, take given: Resul
   span = given.window.span()
   window = @open_window_at(position, span.start) else fail :bad_result
   fits = if @layout is :sessions(_) { span.start < span.end <= window.end } else { span == window }
-  if not fits or given.key != key or given.timing == :final { fail :bad_result }
+  if not fits or given.key != key or given.timing == :final or given.count < 1 { fail :bad_result }
 
   edit reports = @lanes.value_at(position).reports
   if reports.has_standing(@layout.starts(window)) { fail :bad_result }

@@ -12,8 +12,8 @@ internal type Reports<Result: Owned + Copy> {
   pub readonly standing: SortedMap<Int, Result>,
   standing_peak: Peak,
 
-  // How many events a window has had since its last result, if any. They're only counted for the
-  // triggers that need it.
+  // How many events a window has had since its last result, if any. They're only counted while a
+  // trigger needs it, and are worked out again when one is turned on.
   pub readonly unreported: SortedMap<Int, Int>,
   unreported_peak: Peak,
 }
@@ -110,6 +110,11 @@ internal fn Reports.has_standing(self, starts: Span) -> Bool {
   }
 
   first_in(@standing, starts) is not none
+}
+
+// Returns the earliest of a window's standing results.
+internal fn Reports.first_standing(self, starts: Span) -> read Result? {
+  @standing.get(try first_in(@standing, starts))
 }
 
 internal fn Reports.stand(edit self, start: Int, take given: Result) {

@@ -161,6 +161,14 @@ spec fn State.has_only_reported(self, before: State<K, Event, Acc>) -> Bool {
     and @is_balanced(before)
 }
 
+// Whether nothing has changed but the counts of unreported events.
+spec fn State.has_only_recounted(self, before: State<K, Event, Acc>) -> Bool {
+  @has_only_reported(before) and identical(@outputs, before.outputs) and every key: K {
+    @rank_of(key) == before.rank_of(key)
+      and identical(@reports_of(key).standing, before.reports_of(key).standing)
+  }
+}
+
 // How many more times the outputs give this result than retract it, if it isn't final. A retraction
 // of a final result would make this negative.
 spec fn times_shown<K: Key + Owned + Copy, Acc: Owned + Copy>(

@@ -188,6 +188,16 @@ internal fn Slices.event_count(self) -> Int {
   count
 }
 
+// Returns the number of events in the slices that start in this span.
+internal fn Slices.events_in(self, span: Span) -> Int {
+  var count = 0
+  for entry in @by_start.iter().at_least(span.start).less_than(span.end) {
+    count += entry.value.total.count
+  }
+
+  count
+}
+
 // Returns the last slice that starts at or before this time.
 internal fn Slices.last_until(self, time: Int) -> Span? {
   claim if result is some(found) { @end_of(found.start) == found.end and found.start <= time }

@@ -50,6 +50,48 @@ fn State.note_change(edit self, key: read K, position: Int) {
   if lane.reports.unreported.is_empty() { _ = @changed.put(lane.rank, key) }
 }
 
+// Replaces the counts of unreported events with those that the trigger needs.
+fn State.recount(edit self) {
+  proved require @is_settled()
+  claim @has_only_recounted(old self)
+
+  for position in 0..@lanes.size {
+    invariant @has_only_recounted(old self)
+
+    @recount_key(copy @lanes.key_at(position), position)
+  }
+}
+
+// A window's last result stands until its next, so its unreported events are those that the
+// standing one lacks.
+fn State.recount_key(edit self, key: read K, position: Int) {
+  proved require @is_settled() and @lanes.position(key) == position
+  claim @has_only_recounted(old self)
+
+  @lanes.value_at(position).reports.clear_count(all_time)
+  proof counts_keep_settled(old self, self, key)
+  if not @options.trigger.counts_events() { return }
+
+  // Each window's events are found from the last one's, so overlapping doesn't make this slow.
+  var last = Span { start: stream_start, end: stream_start }, events = 0
+  while @next_window(position, max(last.end, @cutoff)) is some(window) {
+    invariant @has_only_recounted(old self)
+
+    spec before = self
+    lane = @lanes.value_at(position)
+    events += lane.slices.events_in(Span { start: last.end, end: window.end })
+    events -= lane.slices.events_in(Span { start: last.start, end: window.start })
+    reported = lane.reports.first_standing(@layout.starts(window))?.count else 0
+    if events > reported {
+      @note_change(key, position)
+      _ = @lanes.value_at(position).reports.restore_count(window.start, events - reported)
+      proof counts_keep_settled(before, self, key)
+    }
+
+    last = window
+  }
+}
+
 // Whether each event in this window revises its result at once.
 fn State.is_revising(self, window: Span) -> Bool {
   @options.trigger.on_watermark and window.end <= @mark
@@ -97,10 +139,8 @@ fn State.trigger_session(edit self, position: Int, joined: Joined) {
   proved require @is_settled() and @is_open_at(position, joined.session)
   claim @has_only_reported(old self)
 
-  // A checkpoint may have left counts from a trigger that's now off, and they have to follow their
-  // sessions too.
   edit reports = @lanes.value_at(position).reports
-  has_enough = (@options.trigger.counts_events() or not reports.unreported.is_empty())
+  has_enough = @options.trigger.counts_events()
     and reports.count_in_session(joined.session, @options.trigger.every_events)
   is_outdated = joined.is_bridge and reports.has_standing(joined.session)
   proof counts_keep_settled(old self, self, @lanes.key_at(position))

@@ -161,6 +161,8 @@ test "restarts go unnoticed after any change of trigger" (setup: Setup, other: S
 test "a checkpoint can't repeat a standing result, or overflow a count" {
   expect problem_after((edit saved) => saved.keys[0].standing.push(saved.keys[0].standing[0]))
     == :bad_result
+  expect problem_after((edit saved) => saved.keys[0].standing[0].count = each(0, Int.min_value()))
+    == :bad_result
   expect problem_after((edit saved) => saved.keys[0].unreported[0].count = Int.max_value())
     == :too_many_events
 }

@@ -137,6 +137,16 @@ test "checkpoints that list their sources are still read" {
   check_read("collectors-sources", collectors())
 }
 
+test "a period can be turned on in an older checkpoint" {
+  name = each("sessions", "sessions-cutoff", "sessions-sources")
+  var saved = bytes.try_decode<Saved>(file("{name}.bin")) else panic("it's still read")
+  saved.options.trigger = Trigger { every_period: 10s }
+  var restored = Sums.restore(saved, itself, add_to)
+  restored.advance_clock(at(0))
+  expect taken(edit restored)[saved.outputs.size..]
+    == ["retract a 5..18 = 120 early", "a 1..18 = 420 early"]
+}
+
 test "an older checkpoint's lateness can be changed once it has been restored and saved" {
   var saved = Sums.restore(json.decode<Saved>(file("hopping.json")), itself, add_to).checkpoint()
   saved.options.allowed_lateness = 0s

@@ -85,3 +85,17 @@ test "a clock that keeps going back visits just the sources whose silence it can
   expect totals.checkpoint().sources
     .all(source => source.name == "hasty" or source.silence == :just_heard)
 }
+
+// This would run out of time if each window's slices were added up afresh.
+test "a trigger is turned on for finely overlapping windows in about linear time" {
+  var totals = sums(Options { shape: :hopping(24h, 1s) })
+  for second in 0..100_000 { add(edit totals, "a", second, 1) }
+  var saved = totals.checkpoint()
+  saved.options.trigger.every_events = 100
+  counts = Sums.restore(saved, itself, add_to).checkpoint().keys[0].unreported
+  expect counts.size == 86_399 + 100_000
+  for events in counts {
+    start = events.start.seconds()
+    expect events.count == min(start + 86_400, 100_000) - max(start, 0)
+  }
+}

@@ -143,7 +143,7 @@ test "outputs are those that are called for when keys are dropped" (
   check_outputs(setup, with_drops(long_stream(seed), seed))
 }
 
-// The count is always on, so that every event is counted.
+// The count stays on, so these restarts keep the saved counts, and don't work them out again.
 test "outputs are those that are called for, however the period changes" (
   setup: Setup,
   other: Setup,

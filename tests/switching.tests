@@ -1,6 +1,6 @@
 // Changing the trigger in a checkpoint.
 
-import windows { Checkpoint, Options, Trigger }
+import windows { Checkpoint, Options, Shape, Trigger }
 import ./helpers { Sums, add, add_to, at, itself, sums, taken }
 
 const every_ten = Trigger { every_period: 10s }
@@ -97,4 +97,27 @@ test "an older checkpoint goes on from its period's number" {
       expect taken(edit totals).is_empty() == (periods[i] == period)
     }
   }
+}
+
+// It may have been saved with no trigger, or by a version that missed the events from before one.
+test "an older checkpoint's events are all counted, whatever counts it has" {
+  var totals = sums(Options {
+    shape: each(Shape.tumbling(1h), :session(1h)),
+    trigger: Trigger { every_events: 9 },
+  })
+
+  for amount in [1, 2] { add(edit totals, "a", 0, amount) }
+  var saved = totals.checkpoint()
+  saved.saved_with = none
+  saved.options.trigger.every_events = 3
+  if each(false, true) {
+    saved.keys[0].unreported.clear()
+  } else {
+    saved.keys[0].unreported[0].count = 1
+  }
+
+  totals = Sums.restore(saved, itself, add_to)
+  expect taken(edit totals).is_empty()
+  add(edit totals, "a", 0, 4)
+  expect taken(edit totals) == ["a 0..3600 = 7 early"]
 }
