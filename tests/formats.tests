@@ -1,6 +1,7 @@
 // Pins both formats of a checkpoint, which users have on their disks. Add to the files in formats/,
-// and never write them again. Those with "-cutoff" were written once checkpoints recorded one, and
-// those with "-sources" once they listed sources too.
+// and never write them again. Those with "-cutoff" were written once checkpoints recorded one,
+// those with "-sources" once they listed sources too, and those with "-options" once they recorded
+// the options that they were saved with and the clock's time.
 //
 // Between them they have every field and case. Fields of one type hold different values, so that
 // two can't change places unnoticed.
@@ -135,6 +136,23 @@ test "checkpoints that list their sources are still read" {
   check_read("sessions-sources", sessions())
   check_read("ended-sources", ended())
   check_read("collectors-sources", collectors())
+}
+
+// The order in which a record's fields are declared doesn't affect its bytes.
+fn check_current(name: Str, totals: Sums) {
+  saved = totals.checkpoint()
+  expect json.decode<Saved>(file("{name}-options.json")) == saved
+  expect bytes.try_decode<Saved>(file("{name}-options.bin")) == saved
+  expect bytes.encode(saved) == file("{name}-options.bin")
+  expect Sums.restore(saved, itself, add_to).checkpoint() == saved
+}
+
+test "checkpoints that record their options are still read, and written as the same bytes" {
+  check_current("unused", unused())
+  check_current("hopping", raised())
+  check_current("sessions", sessions())
+  check_current("ended", ended())
+  check_current("collectors", collectors())
 }
 
 test "a period can be turned on in an older checkpoint" {
