@@ -242,7 +242,9 @@ internal fn Roster.saved(self) -> List<SavedSource> {
 
 internal fn Roster.restore(sources: [SavedSource]) -> Roster fails BadCheckpoint {
   claim succeeds == have_different_names(sources)
-  claim if succeeds { result.is_saved_in(sources) }
+  claim if succeeds {
+    result.is_saved_in(sources) and result.is_empty() == sources.is_empty()
+  }
 
   var restored = Roster.new()
   for position, saved in sources {
