@@ -2,9 +2,10 @@
 
 ## Open questions
 - **Should an unchanged older checkpoint go on missing the events from before its trigger was turned
-  on?** The ticket says that unchanged checkpoints go on as before. But such a one can't be told from
-  an older one whose trigger has just been turned on, so rule 14 wins, and all of its events count. It
-  may then give an early or late result sooner than it would have. No other unchanged one differs.
+  on?** The ticket says that unchanged checkpoints go on as before. But such a one can't be told
+  from an older one whose trigger has just been turned on, so rule 14 wins, and all of its events
+  count. It may then give an early or late result sooner than it would have. No other unchanged one
+  differs.
 
 ## Rules that must always hold
 1. **Arrival order doesn't change my totals.** If merging is associative and commutative, the final
@@ -25,8 +26,9 @@
    often. A drop gives memory back without waiting for the watermark.
 7. **A time that was once too late is always too late.** The cutoff never goes back, across any
    number of restarts.
-8. **A checkpoint is refused if I change its shape or origin,** unless it's an older one that doesn't
-   record them. A genuine one is never refused because its lateness or its trigger was changed.
+8. **A checkpoint is refused if I change its shape or origin,** unless it's an older one that
+   doesn't record them. A genuine one is never refused because its lateness or its trigger was
+   changed.
 9. **The watermark waits for the slowest active source.** Unless I advance it myself or finish, it
    never moves while an active source has no progress, or to a time beyond an active source's.
 10. **Sources only decide the watermark.** They give the outputs that advancing it directly would,

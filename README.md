@@ -143,12 +143,13 @@ watermark holds it still, and never pulls it back. `advance_watermark` overrides
 
 A source is heard from whenever it's opened or reports, even with no new progress, and that makes it
 active. Its silence is counted from the next time that you give `advance_clock`, and it goes idle
-when you give one that's at least its timeout later. With no timeout it never does. Sources that time
-out in one call go idle together. Then the watermark advances, and then come any periodic results.
+when you give one that's at least its timeout later. With no timeout it never does. Sources that
+time out in one call go idle together. Then the watermark advances, and then come any periodic
+results.
 
 A clock time that's at least a source's timeout *before* the start of its silence cancels that
-silence, which is counted afresh from the next clock time. So one time that's far in the future can't
-keep a dead source active. A smaller step back changes nothing, and an idle source stays idle.
+silence, which is counted afresh from the next clock time. So one time that's far in the future
+can't keep a dead source active. A smaller step back changes nothing, and an idle source stays idle.
 
 **A leap forward can't be told from real silence,** so it may idle a healthy source, as when you
 correct a clock that was too early. The watermark may then pass that source, and make its events too
@@ -179,8 +180,8 @@ default that's all, and nothing is retracted. For more, set any of these, as in
 A clock time starts a period if it's the stream's first, or is in another period than the last one
 that you supplied. That goes by the length that's set now, even if the trigger was off then.
 
-Apart from `:on_time` and `:final`, a result is `:early` if the watermark hasn't reached its window's
-end, and otherwise `:late`.
+Apart from `:on_time` and `:final`, a result is `:early` if the watermark hasn't reached its
+window's end, and otherwise `:late`.
 
 Just before each result come the retractions of those that it replaces, even if a final value is
 the same as the last. A retraction repeats its result exactly, so you can delete its key and window
@@ -239,17 +240,19 @@ protected once you've restored it and saved it again.
 whose `cutoff_lag` is none. It doesn't record a cutoff, so that's taken from its watermark and
 lateness as they stand, and changing the lateness first could repeat or lose a final result.
 
-An older checkpoint has no `clock` either, and at most the number of its last `period`. If you change
-its `every_period`, or turn that on or off, the first clock time under the new length may skip or add
-a periodic result. To avoid that, restore it, supply a clock time and save it again first.
+An older checkpoint has no `clock` either, and at most the number of its last `period`. If you
+change its `every_period`, or turn that on or off, the first clock time under the new length may
+skip or add a periodic result. To avoid that, restore it, supply a clock time and save it again
+first.
 
 Checkpoints from before there were sources open with none. Older versions of this package can't read
-the newer bytes, even with no sources, and in JSON they ignore the sources or a cutoff that they
-don't know of.
+the newer bytes, even with no sources, and in JSON they ignore the sources, cutoff or clock time
+that they don't know of.
 
-Leave the rest of a checkpoint as it is. `cutoff_lag` is how far the cutoff is behind the watermark,
-so altering either of those can repeat or lose a final result too. `restore` doesn't check that
-values, counts and timings are possible, so keep a checksum if your storage may damage one.
+Leave the rest of a checkpoint as it is, including `saved_with`. `cutoff_lag` is how far the cutoff
+is behind the watermark, so altering either of those can repeat or lose a final result too.
+`restore` doesn't check that all values, counts and timings are possible, so keep a checksum if your
+storage may damage one.
 
 ## Cost
 Memory follows the open windows and sources, and the outputs that you haven't taken. Events and
@@ -257,8 +260,10 @@ reports aren't kept.
 
 Overlapping windows share slices of time, so an event is merged once, and a result merges the
 window's slices that have events: about size / hop at most, or twice that if the hop doesn't divide
-the size. The triggers `every_events` and `every_period` also count each event in all of its windows.
-bench/main.stet measured these for each of 30 million events over 1,000 keys, outputs included:
+the size. The triggers `every_events` and `every_period` also count each event in all of its
+windows, and turning one on, or restoring an older checkpoint that has one, visits each open window
+once. bench/main.stet measured these for each of 30 million events over 1,000 keys, outputs
+included:
 
 | Shape | No trigger | `every_events: 100` |
 |-|-|-|
@@ -271,7 +276,8 @@ and that grows with the square of size / hop.
 
 In bench/sensors.stet, 100,000 sources make a million reports, each followed by a clock time, in 3 s
 and 40 MB. With three sources, a report and a clock time take 250 ns. `sources()` copies and sorts
-them all, so don't call it for every report.
+them all, so don't call it for every report. Once the clock has gone back by a source's timeout,
+reports take up to half as long again, until the next restart.
 
 In bench/drops.stet, dropping a million keys one by one takes under a second in the order that they
 came in, and about 5 s in a random order. A drop visits only its own key's slices and results, apart
@@ -290,8 +296,8 @@ These limits apply to all of the rules below:
 - A *restart* means restoring a checkpoint that this version made, with at most its lateness and
   trigger changed. That `restore` accepts every such checkpoint is only tested, and so is reading
   one back from JSON or bytes.
-- Restarting from an older checkpoint, whose `cutoff_lag` is none, is only tested. If you change its
-  lateness first, the rules on the cutoff and on final results don't hold.
+- Restarting from an older checkpoint is only tested. If you change its shape or origin, or its
+  lateness when its `cutoff_lag` is none, the rules on the cutoff and on final results don't hold.
 
 **Events and the watermark**
 - An event is handed back as too late exactly when it's before the cutoff, or the stream has
@@ -313,7 +319,11 @@ These limits apply to all of the rules below:
 - Opening is refused exactly when the stream has finished, and reporting and closing exactly when
   the source isn't open. A refused call changes nothing.
 - A clock time starts the silence of each source with a timeout that was just heard from. It idles
-  exactly those that have been silent for their timeout, and wakes none.
+  exactly those that have been silent for their timeout, cancels exactly the silences that began at
+  least a timeout after it, and wakes no source.
+- Whatever clock times came before, a silent source with a timeout goes idle in any run of clock
+  times that don't go back, by two timeouts after the run's second. This is proved for a run with no
+  other call in it.
 - What `sources()` shows, the sources' order, and which refusal a call gives are only tested.
 
 **Final results**
@@ -342,12 +352,16 @@ These limits apply to all of the rules below:
   answer counts each discarded event once is only tested.
 
 **Checkpoints**
-- A checkpoint has the options, watermark, cutoff, clock period and waiting outputs. It has the keys
-  in order, each with its open windows' values and counts, its standing results, and how many events
-  are still to be reported.
-- A restart brings back exactly those, unless a shorter lateness moves the cutoff. That closes
-  windows as a watermark does. Either way, the rules above go on holding. That the later outputs are
-  just as if nothing had stopped is only tested.
+- A checkpoint has the options, watermark, cutoff, last clock time and waiting outputs. It has the
+  keys in order, each with its open windows' values and counts, its standing results, and how many
+  events are still to be reported, if a count or a period is set.
+- A restart brings back exactly those, with two exceptions. A shorter lateness may move the cutoff,
+  which closes windows as a watermark does. And going from neither a count nor a period to one, or
+  back, replaces the numbers still to be reported. That the new ones are right is only tested.
+- Either way, the rules above go on holding. That the later outputs are just as if nothing had
+  stopped is only tested.
+- One that this version made is refused if its shape or origin was changed. The reason that's given
+  is only tested.
 - A checkpoint has each open source once, with its progress, timeout and silence, and a restart
   brings back just those. One that has a name twice is refused.
 
@@ -360,9 +374,12 @@ These limits apply to all of the rules below:
 Generated streams, for every shape and mix of triggers, are checked after each step.
 
 - Final values match a batch model, in any arrival order, and at both ends of a Moment's range.
-- Results and retractions are exactly those that a model of the triggers calls for, in its order.
+- Results and retractions are exactly those that a model of the triggers calls for, in its order,
+  however the trigger and its period are changed.
+- After any changes of trigger, a new period leaves every window showing all of its events.
 - Restarting from JSON or bytes changes no output, even after a change of trigger or lateness.
-- No change of lateness or trigger gets a checkpoint refused, and final values still match the batch.
+- No change of lateness or trigger gets a checkpoint refused, and final values still match the
+  batch.
 - Outputs keep their values and order while they wait to be taken.
 - The list of sources and the refusals match a model. The outputs are those of a stream with no
   sources whose watermark that model advances, in the same order, with or without restarts.
@@ -372,12 +389,14 @@ Generated streams, for every shape and mix of triggers, are checked after each s
 Examples and the scripts in test/ check the rest.
 
 - Checkpoints that the first version wrote, as JSON and as bytes, are still read and resumed.
-  So are those with a cutoff. Those with sources are pinned too, the binary ones byte for byte.
+  So are those with a cutoff or sources. Today's are pinned too, the binary ones byte for byte.
 - `restore` refuses a checkpoint for each `Problem`, such as a repeated key, or a slice, result or
   count that isn't for an open window.
 - Long streams, bursts of keys, and backlogs of one key's windows stay within a bound on memory.
 - A million reports from 100,000 sources take seconds. More reports take no more memory, and closed
   sources give theirs back.
+- A clock that keeps going back among 100,000 sources, and turning a trigger on for 186,000
+  overlapping windows, each take about linear time.
 - A million drops take seconds, and give their memory back though the watermark never moves.
 - A session that keeps a list takes linear time, whether it grows forwards or backwards. With a
   trigger, each result before the final one copies the list.
