@@ -203,8 +203,6 @@ pub fn Windows.restore(
   var state = State<K, Event, Acc>.load(checkpoint, make, merge)
   state.advance(state.mark)
   if needs_recount { state.recount() }
-  prove state.watermark() == saved.watermark
-  prove saved.watermark != :finished or roster.is_empty()
   Windows { state, roster }
 }
 

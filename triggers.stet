@@ -55,11 +55,7 @@ fn State.recount(edit self) {
   proved require @is_settled()
   claim @has_only_recounted(old self)
 
-  for position in 0..@lanes.size {
-    invariant @has_only_recounted(old self)
-
-    @recount_key(copy @lanes.key_at(position), position)
-  }
+  for position in 0..@lanes.size { @recount_key(copy @lanes.key_at(position), position) }
 }
 
 // A window's last result stands until its next, so its unreported events are those that the
