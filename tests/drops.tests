@@ -53,6 +53,17 @@ test "a drop counts each event of its open windows once, and leaves final result
   expect taken(edit totals) == ["a 5..15 = 16", "a 10..20 = 16"]
 }
 
+test "a key whose merge would overflow can be dropped" {
+  var totals = sums(Options { shape: :hopping(10s, 5s) })
+  add(edit totals, "a", 2, Int.max_value())
+  add(edit totals, "a", 7, 1)
+  add(edit totals, "b", 2, 4)
+  expect totals.drop_key("a") == 2
+
+  totals.advance_watermark(at(10))
+  expect taken(edit totals) == ["b -5..5 = 4", "b 0..10 = 4"]
+}
+
 test "a dropped session doesn't come back after a restart" {
   var totals = sums(Options { shape: :session(10s) })
   add(edit totals, "a", 0, 1)

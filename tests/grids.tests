@@ -1,5 +1,5 @@
-import windows { Options }
-import ./helpers { add, at, sums, taken }
+import windows { Options, Reason }
+import ./helpers { add, add_too_late, at, sums, taken }
 
 test "tumbling windows close in order of their ends, each key apart" {
   var totals = sums(Options { shape: :tumbling(10s) })
@@ -16,6 +16,17 @@ test "tumbling windows close in order of their ends, each key apart" {
   totals.finish()
   expect taken(edit totals) == ["a 10..20 = 1"]
   expect totals.key_count() == 0
+}
+
+test "a key whose windows have all finished comes back as a new one" {
+  var totals = sums(Options { shape: :tumbling(10s) })
+  add(edit totals, "a", 5, 1)
+  add(edit totals, "b", 15, 2)
+  totals.advance_watermark(at(10))
+  expect taken(edit totals) == ["a 0..10 = 1"]
+  add(edit totals, "a", 16, 4)
+  totals.advance_watermark(at(20))
+  expect taken(edit totals) == ["b 10..20 = 2", "a 10..20 = 4"]
 }
 
 test "an event counts in each hopping window that covers it, and empty ones are skipped" {
@@ -59,6 +70,17 @@ test "an event between two windows is handed back" {
   expect totals.add("a", at(2), 1) == :handed_back(1, :between_windows)
   expect totals.key_count() == 0
 }
+
+test "an event that's both too late and between windows is handed back as too late" {
+  var totals = sums(Options { shape: :hopping(2s, 10s) })
+  totals.advance_watermark(at(10))
+  add_too_late(edit totals, 5, 1)
+  expect totals.add("a", at(15), 2) == :handed_back(2, :between_windows)
+  expect totals.key_count() == 0 and taken(edit totals).is_empty()
+}
+
+expect Reason.too_late.message == "it's behind the watermark by more than the allowed lateness"
+expect Reason.between_windows.message == "it's in a gap between two hopping windows"
 
 test "windows stop at the ends of time" {
   first = Moment.epoch() - Duration.from_seconds(Int.max_value())

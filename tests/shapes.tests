@@ -2,7 +2,7 @@
 
 import bytes
 import json
-import windows { Checkpoint, Options, Trigger }
+import windows { BadCheckpoint, Checkpoint, Options, Trigger }
 import ./helpers { Sums, add, add_to, at, itself, sums, taken }
 import ./scenarios { Animal, Lists, Setup, long_stream, merge_lists, only, read_back, take_step }
 
@@ -67,6 +67,31 @@ test "a session's gap can't be changed, though its lateness and trigger can" {
   expect taken(edit totals) == ["a 0..27 = 7 early"]
   totals.finish()
   expect taken(edit totals) == ["retract a 0..27 = 7 early", "a 0..27 = 7"]
+}
+
+test "a changed shape is reported first, then a changed origin, and then any other problem" {
+  var totals = sums(tens)
+  add(edit totals, "a", 5, 1)
+  var saved = totals.checkpoint()
+  saved.keys.push(saved.keys[0])
+
+  saved.options = Options { shape: :tumbling(20s), origin: at(5) }
+  expect Sums.restore(saved, itself, add_to) fails BadCheckpoint {
+    position: 0,
+    problem: :changed_shape,
+  }
+
+  saved.options.shape = tens.shape
+  expect Sums.restore(saved, itself, add_to) fails BadCheckpoint {
+    position: 0,
+    problem: :changed_origin,
+  }
+
+  saved.options.origin = tens.origin
+  expect Sums.restore(saved, itself, add_to) fails BadCheckpoint {
+    position: 1,
+    problem: :repeated_key,
+  }
 }
 
 // Every mix of the two setups' options is tried, from before the first event to after the finish.

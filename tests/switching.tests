@@ -66,6 +66,21 @@ test "a count that's turned on includes the events from before, and waits for th
   expect taken(edit totals) == ["a 0..10 = 23 early"]
 }
 
+test "results on the watermark are turned on without one for a window that it has passed" {
+  var totals = sums(Options { shape: :tumbling(10s), allowed_lateness: 1m })
+  add(edit totals, "a", 5, 1)
+  add(edit totals, "a", 15, 2)
+  totals.advance_watermark(at(12))
+  restore_with(edit totals, Trigger { on_watermark: true })
+  totals.advance_watermark(at(13))
+  expect taken(edit totals).is_empty()
+
+  add(edit totals, "a", 6, 4)
+  expect taken(edit totals) == ["a 0..10 = 5 late"]
+  totals.advance_watermark(at(20))
+  expect taken(edit totals) == ["a 10..20 = 2 on_time"]
+}
+
 // Restores a checkpoint with an unreported event, as if it had only recorded its period's number.
 fn from_period(period: Int, trigger: Trigger) -> Sums {
   var totals = sums(Options { shape: :tumbling(1h), trigger })

@@ -64,6 +64,14 @@ test "a merge replaces a standing result at once, before the count is reached" {
   expect taken(edit totals) == ["retract a 0..12 = 3 early", "a 0..28 = 113 early"]
 }
 
+test "a merged session counts the unreported events of both its parts" {
+  var totals = sums(Options { shape: :session(10s), trigger: Trigger { every_events: 4 } })
+  for (second, amount) in [(0, 1), (1, 2), (18, 4)] { add(edit totals, "a", second, amount) }
+  expect taken(edit totals).is_empty()
+  add(edit totals, "a", 9, 8)
+  expect taken(edit totals) == ["a 0..28 = 15 early"]
+}
+
 test "each period of the clock reports just the windows that have changed" {
   var totals = sums(Options { shape: :tumbling(10s), trigger: Trigger { every_period: 1m } })
   totals.advance_clock(at(6000))
@@ -78,4 +86,28 @@ test "each period of the clock reports just the windows that have changed" {
   add(edit totals, "b", 2, 4)
   totals.advance_clock(at(0))
   expect taken(edit totals) == ["retract b 0..10 = 2 early", "b 0..10 = 6 early"]
+}
+
+test "periods are counted from the start of 1970, whatever the origin" {
+  trigger = Trigger { every_period: 10s }
+  var totals = sums(Options { shape: :tumbling(1h), origin: at(7), trigger })
+  totals.advance_clock(at(5))
+  add(edit totals, "a", 8, 1)
+  for second in [7, 9] { totals.advance_clock(at(second)) }
+  expect taken(edit totals).is_empty()
+  totals.advance_clock(at(10))
+  expect taken(edit totals) == ["a 7..3607 = 1 early"]
+}
+
+test "a period's results come key by key, and each key's in order of their ends" {
+  trigger = Trigger { every_period: 10s }
+  var totals = sums(Options { shape: :tumbling(10s), allowed_lateness: 1m, trigger })
+  totals.advance_clock(at(0))
+  add(edit totals, "b", 25, 1)
+  add(edit totals, "a", 5, 2)
+  add(edit totals, "b", 6, 4)
+  totals.advance_watermark(at(12))
+  expect taken(edit totals).is_empty()
+  totals.advance_clock(at(10))
+  expect taken(edit totals) == ["b 0..10 = 4 late", "b 20..30 = 1 early", "a 0..10 = 2 late"]
 }
