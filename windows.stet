@@ -2,7 +2,12 @@
 
 pub module
 
-part checkpoint
+part checkpoint/formats
+part checkpoint/load
+part checkpoint/refusals
+part checkpoint/restore
+part checkpoint/save
+part checkpoint/types
 part options
 part outputs
 part proofs/sessions
