@@ -203,8 +203,8 @@ spec fn State.is_balanced(self, before: State<K, Event, Acc>) -> Bool {
 spec fn State.is_saved_in(self, saved: Checkpoint<K, Acc>) -> Bool {
   @options == saved.options
     and @watermark() == saved.watermark
-    and @cutoff == saved.cutoff()
-    and @clock == saved.last_clock()
+    and @cutoff == saved.header().cutoff
+    and @clock == saved.header().clock
     and identical(@outputs, saved.outputs)
     and @has_keys(saved.keys)
 }

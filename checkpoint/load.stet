@@ -13,10 +13,11 @@ fn State.load(
 ) -> State<K, Event, Acc> fails BadCheckpoint {
   claim if succeeds { result.is_settled() and result.is_saved_in(old checkpoint) }
 
+  header = checkpoint.header()
   var restored = State<K, Event, Acc>.new(checkpoint.options, make, merge)
   restored.mark = checkpoint.watermark.mark()
-  restored.cutoff = checkpoint.cutoff()
-  restored.clock = checkpoint.last_clock()
+  restored.cutoff = header.cutoff
+  restored.clock = header.clock
   restored.outputs = take checkpoint.outputs
   for position, saved in take checkpoint.keys {
     invariant restored.is_settled() and restored.has_keys((old checkpoint).keys[..position])

@@ -28,3 +28,12 @@ BadCheckpoint is Shown {
     "{@problem.subject} {@position} of the checkpoint {@problem.message}"
   }
 }
+
+// Returns a problem that's with no one key or source. Those are checked as they're put back.
+fn Checkpoint.overall_problem(self) -> Problem? {
+  // Slices only hold totals, so their events can't be regrouped into other windows.
+  own = @header().saved_with
+  if @options.shape != own.shape { return :changed_shape }
+  if @options.origin != own.origin { return :changed_origin }
+  if @watermark == :finished and not @sources.is_empty() { :unclosed_source } else { none }
+}

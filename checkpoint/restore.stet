@@ -15,20 +15,20 @@ pub fn Windows.restore(
 ) -> Windows<K, Event, Acc> fails BadCheckpoint {
   spec saved = old checkpoint
   spec cutoff =
-    max(saved.cutoff(), saved.watermark.mark() - saved.options.allowed_lateness.micros())
+    max(saved.header().cutoff, saved.watermark.mark() - saved.options.allowed_lateness.micros())
 
   claim if succeeds {
     result.state.cutoff == cutoff
       and result.watermark() == saved.watermark
       and result.state.options == saved.options
-      and result.state.clock == saved.last_clock()
+      and result.state.clock == saved.header().clock
   }
 
   claim if succeeds and saved.saved_with is some(own) {
     own.shape == saved.options.shape and own.origin == saved.options.origin
   }
 
-  claim if succeeds and cutoff == saved.cutoff() {
+  claim if succeeds and cutoff == saved.header().cutoff {
     if saved.needs_recount() {
       any loaded: State<K, Event, Acc> {
         loaded.is_saved_in(saved) and result.state.has_only_recounted(loaded)
@@ -51,15 +51,21 @@ pub fn Windows.restore(
     }
   }
 
-  if checkpoint.changed_option() is some(problem) { fail BadCheckpoint { position: 0, problem } }
-  if checkpoint.watermark == :finished and not checkpoint.sources.is_empty() {
-    fail BadCheckpoint { position: 0, problem: :unclosed_source }
-  }
-
+  if checkpoint.overall_problem() is some(problem) { fail BadCheckpoint { position: 0, problem } }
   roster = Roster.restore(checkpoint.sources)
   needs_recount = checkpoint.needs_recount()
   var state = State<K, Event, Acc>.load(checkpoint, make, merge)
+
+  // The watermark stays where it is. But if the lateness is now shorter, this moves the cutoff up
+  // to it, and closes the windows that are then final.
   state.advance(state.mark)
   if needs_recount { state.recount() }
   Windows { state, roster }
+}
+
+// Whether its counts of unreported events may not be those that its trigger needs.
+fn Checkpoint.needs_recount(self) -> Bool {
+  header = @header()
+  header.may_lack_counts
+    or header.saved_with.trigger.counts_events() != @options.trigger.counts_events()
 }

@@ -1,5 +1,5 @@
 // What a checkpoint holds. That's only what can't be worked out again, so the schedules are rebuilt
-// from it.
+// from it. formats.stet says which fields an older one lacks, and what stands in for them.
 
 part of windows
 
@@ -7,19 +7,18 @@ part of windows
 pub data Checkpoint<K: Owned + Copy, Acc: Owned + Copy> {
   options: Options,
 
-  // The options as they were saved, which show `restore` what has been changed. Older checkpoints
-  // have none.
+  // The options as they were saved, which show `restore` what has been changed.
   saved_with: Options? = none,
   watermark: Watermark,
 
   // How far the cutoff is behind the watermark. It isn't saved as a time, since a long lateness
-  // puts it before the first Moment. Older checkpoints have none, which stands for their allowed
-  // lateness.
+  // puts it before the first Moment.
   cutoff_lag: Lateness? = none,
 
-  // The last time that was given to `advance_clock`. Older checkpoints have none, and may have the
-  // number of its `period` instead. Newer ones never have that.
+  // The last time that was given to `advance_clock`.
   clock: Moment? = none,
+
+  // The number of that time's period, which only an older checkpoint has.
   period: Int? = none,
 
   // In the order that they give their outputs.
@@ -28,7 +27,7 @@ pub data Checkpoint<K: Owned + Copy, Acc: Owned + Copy> {
   // The outputs that hadn't been taken.
   outputs: List<Output<K, Acc>>,
 
-  // The open sources, oldest first. Older checkpoints have none.
+  // The open sources, oldest first.
   sources: List<SavedSource> = [],
 }
 
