@@ -39,7 +39,7 @@ pub table Reason  | message: Str {
 pub type Admission<Event: Owned + Copy> = accepted | handed_back(event: Event, reason: Reason)
 
 // Returns none if a Moment can't hold the span's bounds.
-fn window_of(span: Span) -> Window? {
+fn Window.checked_from_span(span: Span) -> Window? {
   claim if result is some(window) { window.span() == span }
   claim (result is not none) == span.is_in_range()
 
@@ -49,8 +49,13 @@ fn window_of(span: Span) -> Window? {
   }
 }
 
-fn open_window(span: Span) -> Window {
-  window_of(span) else panic("an accepted event's windows are in range")
+// These two are for the bounds of windows that have an event, which `add` has checked.
+fn Window.from_span(span: Span) -> Window {
+  Window { start: bound_at(span.start), end: bound_at(span.end) }
+}
+
+fn bound_at(micros: Int) -> Moment {
+  Moment.checked_from_micros(micros) else panic("an accepted event's windows are in range")
 }
 
 fn Window.span(self) -> Span { Span { start: @start.micros(), end: @end.micros() } }

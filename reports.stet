@@ -94,8 +94,8 @@ internal fn Reports.count_in_session(edit self, session: Span, limit: Int?) -> B
   limit is some(most) and count >= most
 }
 
-// Returns false if the window already had a count.
-internal fn Reports.restore_count(edit self, start: Int, count: Int) -> Bool {
+// Sets a window's number of unreported events. Returns false if it already had one.
+internal fn Reports.set_count(edit self, start: Int, count: Int) -> Bool {
   claim result == not (old self).has_count(start)
   claim every other: Int {
     @count_at(other) == if other == start { some(count) } else { (old self).count_at(other) }

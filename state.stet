@@ -123,7 +123,7 @@ fn State.refusal(self, time: Moment) -> Reason? {
 
   if time.micros() < @cutoff { return :too_late }
   reach = @layout.reach(time.micros()) else return :between_windows
-  if window_of(reach) is none { :out_of_range } else { none }
+  if Window.checked_from_span(reach) is none { :out_of_range } else { none }
 }
 
 // Returns the position of a key's lane, which lasts until any lane is dropped.

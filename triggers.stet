@@ -80,7 +80,7 @@ fn State.recount_key(edit self, key: read K, position: Int) {
     reported = lane.reports.first_standing(@layout.starts(window))?.count else 0
     if events > reported {
       @note_change(key, position)
-      _ = @lanes.value_at(position).reports.restore_count(window.start, events - reported)
+      _ = @lanes.value_at(position).reports.set_count(window.start, events - reported)
       proof counts_keep_settled(before, self, key)
     }
 
@@ -216,7 +216,7 @@ fn State.publish(edit self, position: Int, span: Span, take total: Total<Acc>, t
 
   given = Result {
     key: copy @lanes.key_at(position),
-    window: open_window(span),
+    window: Window.from_span(span),
     count: total.count,
     value: take total.value,
     timing,

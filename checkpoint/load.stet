@@ -22,13 +22,13 @@ fn State.load(
   for position, saved in take checkpoint.keys {
     invariant restored.is_settled() and restored.has_keys((old checkpoint).keys[..position])
 
-    restored.restore_key(saved) catch problem { fail BadCheckpoint { position, problem } }
+    restored.load_key(saved) catch problem { fail BadCheckpoint { position, problem } }
   }
 
   restored
 }
 
-fn State.restore_key(edit self, take saved: SavedKey<K, Acc>) fails Problem {
+fn State.load_key(edit self, take saved: SavedKey<K, Acc>) fails Problem {
   proved require @is_settled()
   claim if succeeds {
     @is_settled()
@@ -52,7 +52,7 @@ fn State.restore_key(edit self, take saved: SavedKey<K, Acc>) fails Problem {
     invariant @alarm_of(key) is none and @layout.all_last_until(@slices_of(key), @cutoff + 1)
     invariant identical(@reports_of(key), (old self).reports_of(key))
 
-    @restore_slice(key, position, slice)
+    @load_slice(key, position, slice)
   }
 
   first = @next_window(position, @cutoff) else fail :no_slices
@@ -66,7 +66,7 @@ fn State.restore_key(edit self, take saved: SavedKey<K, Acc>) fails Problem {
     invariant has_standing(@reports_of(key), (old saved).standing[..done])
     invariant has_counts(@reports_of(key), [])
 
-    @restore_result(key, position, given)
+    @load_result(key, position, given)
   }
 
   spec stood = @reports_of(key).standing
@@ -75,11 +75,11 @@ fn State.restore_key(edit self, take saved: SavedKey<K, Acc>) fails Problem {
     invariant identical(@reports_of(key).standing, stood)
     invariant has_counts(@reports_of(key), unreported[..done])
 
-    @restore_count(key, position, events)
+    @load_count(key, position, events)
   }
 }
 
-fn State.restore_slice(edit self, key: read K, position: Int, take slice: SavedSlice<Acc>)
+fn State.load_slice(edit self, key: read K, position: Int, take slice: SavedSlice<Acc>)
     fails Problem {
   proved require @lanes.position(key) == position
   proved require @layout.all_last_until(@slices_of(key), @cutoff + 1)
@@ -98,13 +98,13 @@ fn State.restore_slice(edit self, key: read K, position: Int, take slice: SavedS
 
   span = slice.span.span()
   reach = @layout.slice_reach(span) else fail :bad_slice
-  if reach.end <= @cutoff or window_of(reach) is none { fail :bad_slice }
+  if reach.end <= @cutoff or Window.checked_from_span(reach) is none { fail :bad_slice }
   total = Total { count: Int(slice.count), value: take slice.value }
   if not @lanes.value_at(position).slices.append(span, total) { fail :bad_slice }
 }
 
 // A session may have grown since it gave the result.
-fn State.restore_result(edit self, key: read K, position: Int, take given: Result<K, Acc>)
+fn State.load_result(edit self, key: read K, position: Int, take given: Result<K, Acc>)
     fails Problem {
   spec start = old given.window.start.micros()
   spec before = (old self).reports_of(key)
@@ -125,7 +125,7 @@ fn State.restore_result(edit self, key: read K, position: Int, take given: Resul
   }
 
   span = given.window.span()
-  window = @open_window_at(position, span.start) else fail :bad_result
+  window = @find_open_window(position, span.start) else fail :bad_result
   fits = if @layout is :sessions(_) { span.start < span.end <= window.end } else { span == window }
   if not fits or given.key != key or given.timing == :final or given.count < 1 { fail :bad_result }
 
@@ -134,7 +134,7 @@ fn State.restore_result(edit self, key: read K, position: Int, take given: Resul
   reports.stand(span.start, given)
 }
 
-fn State.restore_count(edit self, key: read K, position: Int, events: Unreported) fails Problem {
+fn State.load_count(edit self, key: read K, position: Int, events: Unreported) fails Problem {
   spec before = (old self).reports_of(key)
 
   proved require @is_settled() and @lanes.position(key) == position
@@ -155,15 +155,13 @@ fn State.restore_count(edit self, key: read K, position: Int, events: Unreported
   }
 
   start = events.start.micros()
-  if @open_window_at(position, start)?.start != start { fail :bad_unreported }
+  if @find_open_window(position, start)?.start != start { fail :bad_unreported }
   @note_change(key, position)
-  if not @lanes.value_at(position).reports.restore_count(start, events.count) {
-    fail :bad_unreported
-  }
+  if not @lanes.value_at(position).reports.set_count(start, events.count) { fail :bad_unreported }
 }
 
 // Returns the key's open window that has this time among its starts.
-fn State.open_window_at(self, position: Int, time: Time) -> Span? {
+fn State.find_open_window(self, position: Int, time: Time) -> Span? {
   claim if result is some(open) {
     @is_open_at(position, open) and (@layout is :grid(_) or open.has(time))
   }

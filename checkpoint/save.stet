@@ -54,7 +54,7 @@ fn saved_slices<Acc: Owned + Copy>(slices: Slices<Acc>) -> List<SavedSlice<Acc>>
   claim has_slices(slices, result)
 
   list = slices.map((span, total) => {
-    SavedSlice { span: open_window(span), count: total.count, value: total.value }
+    SavedSlice { span: Window.from_span(span), count: total.count, value: total.value }
   })
 
   prove every i, entry in slices.entries() {
@@ -72,9 +72,8 @@ fn saved_counts<K: Owned + Copy, Acc: Owned + Copy>(
 ) -> List<Unreported> {
   claim has_counts(reports, result)
 
-  list = reports.unreported.iter().map((start, count) => {
-    Unreported { start: open_window(Span { start, end: start }).start, count }
-  })
+  list =
+    reports.unreported.iter().map((start, count) => Unreported { start: bound_at(start), count })
 
   prove every i, entry in reports.unreported.entries() {
     list[i].start.micros() == entry.key and list[i].count == entry.value
