@@ -3,7 +3,8 @@
 import random
 import windows { Result }
 import ./scenarios {
-  Animal, Lists, NearStep, Setup, Step, finished, long_stream, take_step, with_drops, with_restarts,
+  Animal, Lists, NearStep, Setup, Step, finished, long_stream, take_step, triggers_of, with_drops,
+  with_restarts,
 }
 
 pub data Event { id: Int, animal: Animal, time: Int }
@@ -148,7 +149,7 @@ test "final results match a batch, however the lateness and trigger change" (
   other: Setup,
   seed: u64,
 ) {
-  triggers = [setup.options().trigger, other.options().trigger]
+  triggers = triggers_of(setup, other)
   check_finals(setup, with_restarts(long_stream(seed), triggers, seed))
 }
 
@@ -158,7 +159,7 @@ test "a drop counts its open windows' events, and the rest match a batch" (
   steps: List<NearStep>,
   seed: u64,
 ) {
-  triggers = [setup.options().trigger, other.options().trigger]
+  triggers = triggers_of(setup, other)
   check_finals(setup, with_drops(finished(steps), seed))
   check_finals(setup, with_restarts(with_drops(long_stream(seed), seed), triggers, seed))
 }

@@ -1,9 +1,9 @@
 import json
-import windows { BadCheckpoint, Checkpoint, Options, Problem, SavedKey, Trigger, Window }
-import ./helpers { Sums, add, add_to, at, itself, sums, taken }
+import windows { BadCheckpoint, Options, Problem, SavedKey, Trigger, Window }
+import ./helpers { Saved, Sums, add, at, restore, sums, taken }
 import ./scenarios {
-  Lists, NearStep, Setup, Slack, Step, finished, long_stream, merge_lists, only, read_back,
-  take_step, with_drops, with_restarts,
+  Lists, NearStep, Setup, Slack, Step, finished, long_stream, read_back, restore_lists, take_step,
+  with_drops, with_restarts,
 }
 
 // One copy runs straight through, and the other is restarted before every `interval` steps, from
@@ -14,7 +14,7 @@ fn check_restarts(start: Lists, steps: [Step], interval: Int) {
     if id % interval == 0 {
       saved = restarted.checkpoint()
       expect saved == steady.checkpoint()
-      restarted = Lists.restore(read_back(saved, id), only, merge_lists)
+      restarted = restore_lists(read_back(saved, id))
     }
 
     expect take_step(edit restarted, id, step) == take_step(edit steady, id, step)
@@ -22,8 +22,7 @@ fn check_restarts(start: Lists, steps: [Step], interval: Int) {
     if id % 3 == 0 { expect restarted.take_outputs() == steady.take_outputs() }
   }
 
-  expect Lists.restore(restarted.checkpoint(), only, merge_lists).checkpoint()
-    == steady.checkpoint()
+  expect restore_lists(restarted.checkpoint()).checkpoint() == steady.checkpoint()
 }
 
 test "a restart goes unnoticed" (setup: Setup, steps: List<NearStep>) {
@@ -35,7 +34,7 @@ test "a restart goes unnoticed in a long stream" (setup: Setup, seed: u64) {
 }
 
 test "a restart goes unnoticed after any change of lateness" (setup: Setup, seed: u64) {
-  steps = with_restarts(long_stream(seed), [setup.options().trigger], seed)
+  steps = with_restarts(long_stream(seed), [setup.trigger()], seed)
   check_restarts(setup.start(), steps, 3)
 }
 
@@ -57,13 +56,13 @@ fn sample_sums() -> Sums {
 }
 
 fn resume(text: [u8]) -> List<Text> {
-  var totals = Sums.restore(json.decode<Checkpoint<Text, Int>>(text), itself, add_to)
+  var totals = restore(json.decode<Saved>(text))
   totals.finish()
   taken(edit totals)
 }
 
 test "a checkpoint that was saved as JSON is still read" {
-  expect json.decode<Checkpoint<Text, Int>>(sample) == Checkpoint {
+  expect json.decode<Saved>(sample) == Saved {
     ..sample_sums().checkpoint(),
     saved_with: none,
     cutoff_lag: none,
@@ -80,10 +79,10 @@ test "a checkpoint that was saved as JSON is still read" {
   ]
 }
 
-fn problem_after(damage: fn(edit Checkpoint<Text, Int>)) -> Problem? {
+fn problem_after(damage: fn(edit Saved)) -> Problem? {
   var saved = sample_sums().checkpoint()
   damage(edit saved)
-  _ = Sums.restore(saved, itself, add_to) catch e { return e.problem }
+  _ = restore(saved) catch e { return e.problem }
   none
 }
 
@@ -128,7 +127,7 @@ test "a mismatched checkpoint is refused or runs on" (
   for id, step in steps[..40] { _ = take_step(edit lists, id, step) }
 
   var saved = lists.checkpoint()
-  saved.options.trigger = other.options().trigger
+  saved.options.trigger = other.trigger()
   saved.options.allowed_lateness = other.lateness * 1us
   if seed % 2 == 0 {
     saved.saved_with = none
@@ -137,7 +136,7 @@ test "a mismatched checkpoint is refused or runs on" (
 
   if saved.watermark is :at(time) { saved.watermark = :at(time - back * 1us) }
 
-  var restored = Lists.restore(saved, only, merge_lists) catch _ { return }
+  var restored = restore_lists(saved) catch _ { return }
   check_restarts(restored, steps[40..], 1)
   for id, step in steps[40..] { _ = take_step(edit restored, 40 + id, step) }
   expect restored.key_count() == 0
@@ -149,8 +148,8 @@ test "restarts go unnoticed after any change of trigger" (setup: Setup, other: S
   for id, step in steps {
     if id % 10 == 0 {
       var saved = lists.checkpoint()
-      saved.options.trigger = (if id % 20 == 0 { setup } else { other }).options().trigger
-      lists = Lists.restore(saved, only, merge_lists)
+      saved.options.trigger = (if id % 20 == 0 { setup } else { other }).trigger()
+      lists = restore_lists(saved)
       check_restarts(lists, steps[id..].first_items(10), 1)
     }
 
@@ -191,7 +190,7 @@ fn session_problem(damage: fn(edit SavedKey<Text, Int>), watermark: Int = 11) ->
   var saved = totals.checkpoint()
   saved.watermark = :at(at(watermark))
   damage(edit saved.keys[1])
-  _ = Sums.restore(saved, itself, add_to) catch e {
+  _ = restore(saved) catch e {
     expect e.position == 1
     return e.problem
   }
@@ -226,7 +225,7 @@ test "a window that has no saved count gives its result in its turn" {
   add(edit totals, "a", 10, 1)
   var saved = totals.checkpoint()
   saved.options.trigger.every_events = 1
-  totals = Sums.restore(saved, itself, add_to)
+  totals = restore(saved)
   add(edit totals, "a", 5, 2)
   expect taken(edit totals) == ["a 0..10 = 2 early", "a 5..15 = 3 early"]
 }
@@ -236,10 +235,10 @@ test "a session can still be restored after its trigger was turned off" {
   add(edit totals, "a", 5, 1)
   var saved = totals.checkpoint()
   saved.options.trigger = Trigger {}
-  totals = Sums.restore(saved, itself, add_to)
+  totals = restore(saved)
   add(edit totals, "a", 1, 2)
 
-  totals = Sums.restore(totals.checkpoint(), itself, add_to)
+  totals = restore(totals.checkpoint())
   totals.finish()
   expect taken(edit totals) == ["a 1..15 = 3"]
 }

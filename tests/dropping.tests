@@ -1,7 +1,9 @@
 // What a drop must never do, in generated streams. These tests use no model of the windows.
 
 import windows { Output, Result }
-import ./scenarios { Animal, Saved, Setup, Step, long_stream, take_step, with_drops, with_restarts }
+import ./scenarios {
+  Animal, SavedLists, Setup, Step, long_stream, take_step, triggers_of, with_drops, with_restarts,
+}
 
 type Change = Output<Animal, List<Int>>
 
@@ -13,7 +15,7 @@ fn result_in(output: Change) -> Result<Animal, List<Int>> {
 
 // A stream with drops, and restarts that change the lateness and the trigger.
 fn stream(setup: Setup, other: Setup, seed: u64) -> List<Step> {
-  triggers = [setup.options().trigger, other.options().trigger]
+  triggers = triggers_of(setup, other)
   with_restarts(with_drops(long_stream(seed), seed), triggers, seed)
 }
 
@@ -60,6 +62,7 @@ test "a drop changes nothing in a checkpoint but its key, and adds only retracti
 
     retractions = own.flat_map(saved => saved.standing.map(given => Change.retraction(given)))
     keys = before.keys.filter(saved => saved.key != animal)
-    expect lists.checkpoint() == Saved { ..before, keys, outputs: before.outputs + retractions }
+    expect lists.checkpoint()
+      == SavedLists { ..before, keys, outputs: before.outputs + retractions }
   }
 }

@@ -1,13 +1,7 @@
 // Examples of dropping a key.
 
-import bytes
-import json
-import windows { Checkpoint, Options, Source, Trigger }
-import ./helpers { Sums, add, add_to, add_too_late, at, itself, sums, taken }
-
-type Saved = Checkpoint<Text, Int>
-
-const tens = Options { shape: :tumbling(10s) }
+import windows { Options, Source, Trigger }
+import ./helpers { add, add_too_late, at, restore, sums, taken, tens, via_bytes, via_json }
 
 test "a dropped key's windows give no result" {
   var totals = sums(tens)
@@ -70,10 +64,9 @@ test "a dropped session doesn't come back after a restart" {
   add(edit totals, "a", 8, 2)
   expect totals.drop_key("a") == 2
 
-  totals = Sums.restore(json.decode<Saved>(json.encode(totals.checkpoint())), itself, add_to)
+  totals = restore(via_json(totals.checkpoint()))
   expect totals.key_count() == 0
-  saved = bytes.try_decode<Saved>(bytes.encode(totals.checkpoint())) else panic("it reads back")
-  totals = Sums.restore(saved, itself, add_to)
+  totals = restore(via_bytes(totals.checkpoint()))
   expect totals.key_count() == 0
 
   add(edit totals, "a", 12, 4)

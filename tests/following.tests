@@ -2,10 +2,10 @@
 // by a plain model of the sources.
 
 import random
-import windows { Length, Source, SourceRefusal, Trigger }
+import windows { Length, Source, SourceRefusal }
 import ./scenarios {
-  Few, Lists, Near, Saved, Setup, Short, Step, long_stream, merge_lists, moment, only, read_back,
-  take_step, with_restarts,
+  Few, Lists, Near, SavedLists, Setup, Short, Step, long_stream, moment, read_back, restore_lists,
+  take_step, triggers_of, with_restarts,
 }
 
 // A source is named by a number.
@@ -94,7 +94,7 @@ fn check_calls(setup: Setup, calls: [Call], interval: Int) {
   for turn, call in calls {
     before = steady.checkpoint()
     if turn % interval == 0 {
-      restarted = Lists.restore(read_back(restarted.checkpoint(), turn), only, merge_lists)
+      restarted = restore_lists(read_back(restarted.checkpoint(), turn))
     }
 
     refusal = model.call(call)
@@ -106,7 +106,7 @@ fn check_calls(setup: Setup, calls: [Call], interval: Int) {
     after = steady.checkpoint()
     if refusal is not none { expect after == before }
     expect restarted.checkpoint() == after
-    expect Saved { ..after, sources: [] } == direct.checkpoint()
+    expect SavedLists { ..after, sources: [] } == direct.checkpoint()
     expect steady.sources() == model.sources.map(known => known.listed())
 
     outputs = direct.take_outputs()
@@ -158,7 +158,7 @@ test "sources only decide the watermark, however the lateness and trigger change
   other: Setup,
   seed: u64,
 ) {
-  triggers = [setup.options().trigger, other.options().trigger]
+  triggers = triggers_of(setup, other)
   check_calls(setup, with_sources(long_stream(seed), seed), 7)
   check_calls(setup, with_sources(with_restarts(long_stream(seed), triggers, seed), seed), 7)
 }

@@ -8,10 +8,8 @@
 
 import bytes
 import json
-import windows { Checkpoint, Options, Trigger }
-import ./helpers { Sums, add, add_to, at, itself, sums, taken }
-
-type Saved = Checkpoint<Text, Int>
+import windows { Options, Trigger }
+import ./helpers { Saved, Sums, add, at, restore, sums, taken }
 
 const files = embed "formats/"
 
@@ -34,7 +32,7 @@ fn hopping() -> Sums {
 fn raised() -> Sums {
   var saved = hopping().checkpoint()
   saved.options.allowed_lateness = 2m
-  Sums.restore(saved, itself, add_to)
+  restore(saved)
 }
 
 fn sessions() -> Sums {
@@ -83,7 +81,7 @@ fn resume(name: Str, totals: Sums) -> List<Text> {
   expect saved == Saved { ..older(totals), cutoff_lag: none }
   expect bytes.try_decode<Saved>(file("{name}.bin")) == saved
 
-  var restored = Sums.restore(saved, itself, add_to)
+  var restored = restore(saved)
   expect restored.checkpoint() == totals.checkpoint()
   restored.finish()
   taken(edit restored)
@@ -120,7 +118,7 @@ fn check_read(name: Str, totals: Sums, clock: Moment? = none) {
   saved = older(totals)
   expect json.decode<Saved>(file("{name}.json")) == saved
   expect bytes.try_decode<Saved>(file("{name}.bin")) == saved
-  expect Sums.restore(saved, itself, add_to).checkpoint() == Saved { ..totals.checkpoint(), clock }
+  expect restore(saved).checkpoint() == Saved { ..totals.checkpoint(), clock }
 }
 
 test "checkpoints with a cutoff are still read, with no sources" {
@@ -144,7 +142,7 @@ fn check_current(name: Str, totals: Sums) {
   expect json.decode<Saved>(file("{name}-options.json")) == saved
   expect bytes.try_decode<Saved>(file("{name}-options.bin")) == saved
   expect bytes.encode(saved) == file("{name}-options.bin")
-  expect Sums.restore(saved, itself, add_to).checkpoint() == saved
+  expect restore(saved).checkpoint() == saved
 }
 
 test "checkpoints that record their options are still read, and written as the same bytes" {
@@ -159,16 +157,16 @@ test "a period can be turned on in an older checkpoint" {
   name = each("sessions", "sessions-cutoff", "sessions-sources")
   var saved = bytes.try_decode<Saved>(file("{name}.bin")) else panic("it's still read")
   saved.options.trigger = Trigger { every_period: 10s }
-  var restored = Sums.restore(saved, itself, add_to)
+  var restored = restore(saved)
   restored.advance_clock(at(0))
   expect taken(edit restored)[saved.outputs.size..]
     == ["retract a 5..18 = 120 early", "a 1..18 = 420 early"]
 }
 
 test "an older checkpoint's lateness can be changed once it has been restored and saved" {
-  var saved = Sums.restore(json.decode<Saved>(file("hopping.json")), itself, add_to).checkpoint()
+  var saved = restore(json.decode<Saved>(file("hopping.json"))).checkpoint()
   saved.options.allowed_lateness = 0s
-  var restored = Sums.restore(saved, itself, add_to)
+  var restored = restore(saved)
   expect taken(edit restored)[saved.outputs.size..]
     == ["retract b -4..6 = 150 late", "b -4..6 = 150"]
 }

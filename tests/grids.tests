@@ -1,8 +1,8 @@
 import windows { Options, Reason }
-import ./helpers { add, add_too_late, at, sums, taken }
+import ./helpers { add, add_too_late, at, first_moment, last_moment, sums, taken, tens }
 
 test "tumbling windows close in order of their ends, each key apart" {
-  var totals = sums(Options { shape: :tumbling(10s) })
+  var totals = sums(tens)
   add(edit totals, "a", 10, 1)
   add(edit totals, "b", 3, 2)
   add(edit totals, "a", 9, 4)
@@ -19,7 +19,7 @@ test "tumbling windows close in order of their ends, each key apart" {
 }
 
 test "a key whose windows have all finished comes back as a new one" {
-  var totals = sums(Options { shape: :tumbling(10s) })
+  var totals = sums(tens)
   add(edit totals, "a", 5, 1)
   add(edit totals, "b", 15, 2)
   totals.advance_watermark(at(10))
@@ -46,7 +46,7 @@ test "an event counts in each hopping window that covers it, and empty ones are 
 }
 
 test "the origin moves the grid" {
-  var totals = sums(Options { shape: :tumbling(10s), origin: at(103) })
+  var totals = sums(Options { ..tens, origin: at(103) })
   add(edit totals, "a", 2, 1)
   add(edit totals, "a", 3, 2)
   totals.finish()
@@ -54,7 +54,7 @@ test "the origin moves the grid" {
 }
 
 test "an event may be late by the allowed lateness, and no more" {
-  var totals = sums(Options { shape: :tumbling(10s), allowed_lateness: 5s })
+  var totals = sums(Options { ..tens, allowed_lateness: 5s })
   totals.advance_watermark(at(12))
   totals.advance_watermark(at(0))
   add(edit totals, "a", 7, 1)
@@ -83,16 +83,14 @@ expect Reason.too_late.message == "it's behind the watermark by more than the al
 expect Reason.between_windows.message == "it's in a gap between two hopping windows"
 
 test "windows stop at the ends of time" {
-  first = Moment.epoch() - Duration.from_seconds(Int.max_value())
-  last = Moment.epoch() + Duration.from_seconds(Int.max_value())
-  var totals = sums(Options { shape: :tumbling(1us), allowed_lateness: last - first })
-  expect totals.add("a", first, 1) == :accepted
-  expect totals.add("a", last - 1us, 2) == :accepted
-  expect totals.add("a", last, 4) == :handed_back(4, :out_of_range)
+  var totals = sums(Options { shape: :tumbling(1us), allowed_lateness: last_moment - first_moment })
+  expect totals.add("a", first_moment, 1) == :accepted
+  expect totals.add("a", last_moment - 1us, 2) == :accepted
+  expect totals.add("a", last_moment, 4) == :handed_back(4, :out_of_range)
   totals.finish()
   expect totals.take_outputs().size == 2
-  expect totals.add("a", last - 1us, 8) == :handed_back(8, :too_late)
+  expect totals.add("a", last_moment - 1us, 8) == :handed_back(8, :too_late)
 
   var overlapping = sums(Options { shape: :hopping(2us, 1us) })
-  expect overlapping.add("a", first, 1) == :handed_back(1, :out_of_range)
+  expect overlapping.add("a", first_moment, 1) == :handed_back(1, :out_of_range)
 }

@@ -2,7 +2,7 @@
 
 import random
 import windows { Options, Output, Result, Timing, Trigger, Window }
-import ./helpers { Sums, add, add_to, at, itself, sums }
+import ./helpers { add, at, restore, sums, tens }
 
 type Change = Output<Text, Int>
 
@@ -34,7 +34,7 @@ test "a key with thousands of open windows matches a tally of each" {
 
     add(edit totals, "a", second, amount)
     expect totals.take_outputs() == due
-    if amount % 300 == 0 { totals = Sums.restore(totals.checkpoint(), itself, add_to) }
+    if amount % 300 == 0 { totals = restore(totals.checkpoint()) }
   }
 
   for start in 0..tallies.size {
@@ -70,7 +70,7 @@ test "a long backlog of one key is dropped in about linear time" {
 
 // This would run out of time if each step back visited every source.
 test "a clock that keeps going back visits just the sources whose silence it cancels" {
-  var totals = sums(Options { shape: :tumbling(10s) })
+  var totals = sums(tens)
   for n in 0..100_000 { totals.open_source("sensor {n}", 1h) }
   totals.open_source("hasty", 1s)
   for turn in 0..200_000 {
@@ -92,7 +92,7 @@ test "a trigger is turned on for finely overlapping windows in about linear time
   for second in 0..100_000 { add(edit totals, "a", second, 1) }
   var saved = totals.checkpoint()
   saved.options.trigger.every_events = 100
-  counts = Sums.restore(saved, itself, add_to).checkpoint().keys[0].unreported
+  counts = restore(saved).checkpoint().keys[0].unreported
   expect counts.size == 86_399 + 100_000
   for events in counts {
     start = events.start.seconds()

@@ -1,17 +1,7 @@
 // Changing the allowed lateness in a checkpoint.
 
-import bytes
-import json
-import windows { Checkpoint, Lateness, Options, Trigger }
-import ./helpers { Sums, add, add_to, add_too_late, at, itself, sums, taken }
-
-type Saved = Checkpoint<Text, Int>
-
-fn restore_with(edit totals: Sums, lateness: Lateness) {
-  var saved = totals.checkpoint()
-  saved.options.allowed_lateness = lateness
-  totals = Sums.restore(saved, itself, add_to)
-}
+import windows { Options, Trigger }
+import ./helpers { Sums, add, add_too_late, at, change_lateness, restart, sums, taken, tens }
 
 fn taken_at(edit totals: Sums, watermark: Int) -> List<Text> {
   totals.advance_watermark(at(watermark))
@@ -24,12 +14,12 @@ fn taken_at_finish(edit totals: Sums) -> List<Text> {
 }
 
 test "a longer lateness takes effect gradually" {
-  var totals = sums(Options { shape: :tumbling(10s) })
+  var totals = sums(tens)
   add(edit totals, "a", 1, 1)
   add(edit totals, "a", 2, 2)
   expect taken_at(edit totals, 12) == ["a 0..10 = 3"]
 
-  restore_with(edit totals, 10s)
+  change_lateness(edit totals, 10s)
   add_too_late(edit totals, 5, 4)
   add_too_late(edit totals, 11, 8)
   add(edit totals, "a", 12, 16)
@@ -45,7 +35,7 @@ test "a shorter lateness takes effect at the restore" {
   add(edit totals, "a", 7, 1)
   expect taken_at(edit totals, 12).is_empty()
 
-  restore_with(edit totals, 0s)
+  change_lateness(edit totals, 0s)
   expect taken(edit totals) == ["a 0..10 = 1"]
   expect taken_at_finish(edit totals) == ["a 5..15 = 1"]
 }
@@ -55,18 +45,18 @@ test "a longer lateness doesn't reopen a window whose slice is still kept" {
   add(edit totals, "a", 7, 1)
   expect taken_at(edit totals, 12) == ["a 0..10 = 1"]
 
-  restore_with(edit totals, 10s)
+  change_lateness(edit totals, 10s)
   expect taken_at_finish(edit totals) == ["a 5..15 = 1"]
 }
 
 test "a shorter lateness gives its outputs after those that were waiting" {
   trigger = Trigger { on_watermark: true }
-  var totals = sums(Options { shape: :tumbling(10s), allowed_lateness: 5s, trigger })
+  var totals = sums(Options { ..tens, allowed_lateness: 5s, trigger })
   add(edit totals, "b", 7, 1)
   add(edit totals, "a", 8, 2)
   totals.advance_watermark(at(12))
 
-  restore_with(edit totals, 0s)
+  change_lateness(edit totals, 0s)
   expect taken(edit totals) == [
     "b 0..10 = 1 on_time",
     "a 0..10 = 2 on_time",
@@ -84,10 +74,8 @@ test "the cutoff outlasts further restarts" {
   add(edit totals, "a", 0, 1)
   expect taken_at(edit totals, 12) == ["a 0..10 = 1"]
 
-  restore_with(edit totals, 10s)
-  totals = Sums.restore(json.decode<Saved>(json.encode(totals.checkpoint())), itself, add_to)
-  saved = bytes.try_decode<Saved>(bytes.encode(totals.checkpoint())) else panic("it reads back")
-  totals = Sums.restore(saved, itself, add_to)
+  change_lateness(edit totals, 10s)
+  restart(edit totals)
 
   add_too_late(edit totals, 5, 2)
   add(edit totals, "a", 12, 4)
@@ -95,15 +83,15 @@ test "the cutoff outlasts further restarts" {
 }
 
 test "a longer lateness keeps the cutoff that a shorter one reached" {
-  var totals = sums(Options { shape: :tumbling(10s), allowed_lateness: 10s })
+  var totals = sums(Options { ..tens, allowed_lateness: 10s })
   add(edit totals, "a", 7, 1)
   add(edit totals, "a", 13, 2)
   expect taken_at(edit totals, 14).is_empty()
 
-  restore_with(edit totals, 2s)
+  change_lateness(edit totals, 2s)
   expect taken(edit totals) == ["a 0..10 = 1"]
 
-  restore_with(edit totals, 20s)
+  change_lateness(edit totals, 20s)
   add_too_late(edit totals, 11, 4)
   add(edit totals, "a", 12, 8)
   expect taken_at_finish(edit totals) == ["a 10..20 = 10"]

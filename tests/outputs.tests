@@ -4,7 +4,7 @@
 import windows { Output, Result, Timing, Trigger, Window }
 import ./batch { Bounds, Model, bounds_of, group }
 import ./scenarios {
-  Animal, NearStep, Setup, Step, finished, long_stream, moment, take_step, with_drops,
+  Animal, NearStep, Setup, Step, finished, long_stream, moment, take_step, triggers_of, with_drops,
   with_restarts,
 }
 
@@ -131,7 +131,7 @@ test "outputs are those that are called for, however the lateness changes" (
   setup: Setup,
   seed: u64,
 ) {
-  check_outputs(setup, with_restarts(long_stream(seed), [setup.options().trigger], seed))
+  check_outputs(setup, with_restarts(long_stream(seed), [setup.trigger()], seed))
 }
 
 test "outputs are those that are called for when keys are dropped" (
@@ -150,8 +150,8 @@ test "outputs are those that are called for, however the period changes" (
   seed: u64,
 ) {
   counting = Setup { ..setup, every_events: 4 }
-  trigger = counting.options().trigger
-  triggers = [trigger, Trigger { ..trigger, every_period: other.options().trigger.every_period }]
+  trigger = counting.trigger()
+  triggers = [trigger, Trigger { ..trigger, every_period: other.trigger().every_period }]
   check_outputs(counting, with_restarts(long_stream(seed), triggers, seed))
 }
 
@@ -161,7 +161,7 @@ test "outputs are those that are called for, however the trigger changes" (
   steps: List<NearStep>,
   seed: u64,
 ) {
-  triggers = [setup.options().trigger, other.options().trigger, Trigger {}]
+  triggers = triggers_of(setup, other) + [Trigger {}]
   check_outputs(setup, with_restarts(finished(steps), triggers, seed))
   check_outputs(setup, with_restarts(with_drops(long_stream(seed), seed), triggers, seed))
 }
@@ -172,7 +172,7 @@ test "a new period leaves every window showing all of its events, whatever the t
   other: Setup,
   seed: u64,
 ) {
-  triggers = [setup.options().trigger, other.options().trigger, Trigger {}]
+  triggers = triggers_of(setup, other) + [Trigger {}]
   steps = with_restarts(long_stream(seed), triggers, seed)[..60 + Int(seed % 60)]
     + [:restart(setup.lateness, Trigger { every_period: 7us }), :clock(30_000)]
   var lists = setup.start(), model = Model { setup }, table = Table()
@@ -189,7 +189,7 @@ test "applying the outputs leaves the final results, however the lateness and tr
   other: Setup,
   seed: u64,
 ) {
-  triggers = [setup.options().trigger, other.options().trigger]
+  triggers = triggers_of(setup, other)
   var lists = setup.start(), model = Model { setup }, table = Table()
   for id, step in with_restarts(long_stream(seed), triggers, seed) {
     expect take_step(edit lists, id, step) == model.take_step(id, step)

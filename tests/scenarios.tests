@@ -4,6 +4,7 @@ import bytes { Bytes }
 import json { Json }
 import random
 import windows { Checkpoint, Length, Options, Shape, Trigger, Windows }
+import ./helpers { via_bytes, via_json }
 
 // A variant has no order, which shows that keys don't need one.
 pub type Animal = fox | hare | owl
@@ -42,11 +43,11 @@ pub type NearStep = add(Animal, Near) | watermark(Near) | clock(Near)
 // An event is its step's position, and an accumulator lists its events in order. So a result shows
 // exactly which events were counted, and how often.
 pub type Lists = Windows<Animal, Int, List<Int>>
-pub type Saved = Checkpoint<Animal, List<Int>>
+pub type SavedLists = Checkpoint<Animal, List<Int>>
 
-pub fn only(id: Int) -> List<Int> { [id] }
+fn only(id: Int) -> List<Int> { [id] }
 
-pub fn merge_lists(edit ids: List<Int>, others: List<Int>) {
+fn merge_lists(edit ids: List<Int>, others: List<Int>) {
   ids.extend(others)
   ids.sort()
 }
@@ -56,6 +57,8 @@ pub fn moment(micros: Int) -> Moment { Moment.epoch() + micros * 1us }
 fn length(micros: Short) -> Length { micros * 1us }
 
 pub fn Setup.start(self) -> Lists { Windows.new(@options(), only, merge_lists) }
+
+pub fn restore_lists(take saved: SavedLists) -> Lists { Lists.restore(saved, only, merge_lists) }
 
 pub fn Setup.options(self) -> Options {
   shape: Shape = match @kind {
@@ -73,6 +76,13 @@ pub fn Setup.options(self) -> Options {
   Options { shape, allowed_lateness: @lateness * 1us, origin: moment(@origin), trigger }
 }
 
+pub fn Setup.trigger(self) -> Trigger { @options().trigger }
+
+// Two triggers for `with_restarts` to switch between.
+pub fn triggers_of(setup: Setup, other: Setup) -> List<Trigger> {
+  [setup.trigger(), other.trigger()]
+}
+
 pub fn Setup.with_trigger(self, trigger: Trigger) -> Setup {
   Setup {
     ..self,
@@ -83,9 +93,8 @@ pub fn Setup.with_trigger(self, trigger: Trigger) -> Setup {
 }
 
 // Writes a checkpoint and reads it again, as JSON and bytes by turns.
-pub fn read_back(saved: Saved, turn: Int) -> Saved {
-  if turn % 2 == 0 { return json.decode<Saved>(json.encode(saved)) }
-  bytes.try_decode<Saved>(bytes.encode(saved)) else panic("it reads back")
+pub fn read_back(saved: SavedLists, turn: Int) -> SavedLists {
+  if turn % 2 == 0 { via_json(saved) } else { via_bytes(saved) }
 }
 
 // Returns false if the step is an event that's handed back.
@@ -102,7 +111,7 @@ pub fn take_step(edit lists: Lists, id: Int, step: Step) -> Bool {
       var saved = read_back(lists.checkpoint(), id)
       saved.options.allowed_lateness = lateness * 1us
       saved.options.trigger = trigger
-      lists = Lists.restore(saved, only, merge_lists)
+      lists = restore_lists(saved)
     }
     :finish => lists.finish()
   }

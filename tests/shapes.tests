@@ -1,20 +1,15 @@
 // A checkpoint's shape and origin can't be changed.
 
-import bytes
-import json
-import windows { BadCheckpoint, Checkpoint, Options, Trigger }
-import ./helpers { Sums, add, add_to, at, itself, sums, taken }
-import ./scenarios { Animal, Lists, Setup, long_stream, merge_lists, only, read_back, take_step }
+import windows { BadCheckpoint, Options, Trigger }
+import ./helpers { Saved, add, at, restore, sums, taken, tens, via_bytes, via_json }
+import ./scenarios { SavedLists, Setup, long_stream, read_back, restore_lists, take_step }
 
-type Saved = Checkpoint<Text, Int>
-
-const tens = Options { shape: :tumbling(10s) }
 const changed_shape = "the checkpoint's shape isn't the one that it was saved with"
 const changed_origin = "the checkpoint's origin isn't the one that it was saved with"
 
 // Returns the reason that's given, if the checkpoint is refused with these options.
 fn refusal(saved: Saved, options: Options) -> Text? {
-  _ = Sums.restore(Saved { ..saved, options }, itself, add_to) catch e { return "{e}" }
+  _ = restore(Saved { ..saved, options }) catch e { return "{e}" }
   none
 }
 
@@ -27,7 +22,7 @@ test "another shape is refused, though the saved slices would fit it" {
 
   saved = totals.checkpoint()
   expect refusal(saved, Options { shape: :hopping(20s, 10s) }) == changed_shape
-  totals = Sums.restore(saved, itself, add_to)
+  totals = restore(saved)
   totals.finish()
   expect taken(edit totals) == ["a 10..20 = 2"]
 }
@@ -51,17 +46,12 @@ test "a session's gap can't be changed, though its lateness and trigger can" {
   add(edit totals, "a", 0, 1)
   add(edit totals, "a", 8, 2)
 
-  var saved = if each(false, true) {
-    json.decode<Saved>(json.encode(totals.checkpoint()))
-  } else {
-    bytes.try_decode<Saved>(bytes.encode(totals.checkpoint())) else panic("it reads back")
-  }
-
+  var saved = each(via_json(totals.checkpoint()), via_bytes(totals.checkpoint()))
   expect refusal(saved, Options { shape: :session(5s) }) == changed_shape
   expect refusal(saved, Options { ..options, origin: at(1) }) == changed_origin
 
   saved.options = Options { ..options, allowed_lateness: 30s, trigger: Trigger { every_events: 3 } }
-  totals = Sums.restore(saved, itself, add_to)
+  totals = restore(saved)
   expect taken(edit totals).is_empty()
   add(edit totals, "a", 17, 4)
   expect taken(edit totals) == ["a 0..27 = 7 early"]
@@ -76,22 +66,13 @@ test "a changed shape is reported first, then a changed origin, and then any oth
   saved.keys.push(saved.keys[0])
 
   saved.options = Options { shape: :tumbling(20s), origin: at(5) }
-  expect Sums.restore(saved, itself, add_to) fails BadCheckpoint {
-    position: 0,
-    problem: :changed_shape,
-  }
+  expect restore(saved) fails BadCheckpoint { position: 0, problem: :changed_shape }
 
   saved.options.shape = tens.shape
-  expect Sums.restore(saved, itself, add_to) fails BadCheckpoint {
-    position: 0,
-    problem: :changed_origin,
-  }
+  expect restore(saved) fails BadCheckpoint { position: 0, problem: :changed_origin }
 
   saved.options.origin = tens.origin
-  expect Sums.restore(saved, itself, add_to) fails BadCheckpoint {
-    position: 1,
-    problem: :repeated_key,
-  }
+  expect restore(saved) fails BadCheckpoint { position: 1, problem: :repeated_key }
 }
 
 // Every mix of the two setups' options is tried, from before the first event to after the finish.
@@ -117,7 +98,7 @@ test "a checkpoint is refused exactly when its shape or origin was changed" (
   }
 }
 
-fn is_restored(saved: Checkpoint<Animal, List<Int>>) -> Bool {
-  _ = Lists.restore(saved, only, merge_lists) catch _ { return false }
+fn is_restored(saved: SavedLists) -> Bool {
+  _ = restore_lists(saved) catch _ { return false }
   true
 }

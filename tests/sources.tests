@@ -1,23 +1,11 @@
 // Examples of a watermark that follows sources.
 
-import bytes
-import json
-import windows { BadCheckpoint, Checkpoint, Options, Source, SourceRefusal, Trigger }
-import ./helpers { Sums, add, add_to, add_too_late, at, itself, sums, taken }
-
-type Saved = Checkpoint<Text, Int>
-
-const tens = Options { shape: :tumbling(10s) }
+import windows { BadCheckpoint, Options, Source, SourceRefusal, Trigger }
+import ./helpers { Saved, Sums, add, add_too_late, at, clock, restart, restore, sums, taken, tens }
 
 // Reports a source's progress, and takes all the outputs that are waiting.
 fn report(edit totals: Sums, name: Str, seconds: Int) -> List<Text> {
   totals.report_progress(name, at(seconds))
-  taken(edit totals)
-}
-
-// The same for a clock time.
-fn clock(edit totals: Sums, seconds: Int) -> List<Text> {
-  totals.advance_clock(at(seconds))
   taken(edit totals)
 }
 
@@ -168,13 +156,6 @@ test "setting the clock back by less than the timeout doesn't start a silence ag
   expect idle_names(totals) == ["east"]
 }
 
-// Restarts from JSON, and again from bytes.
-fn restart(edit totals: Sums) {
-  totals = Sums.restore(json.decode<Saved>(json.encode(totals.checkpoint())), itself, add_to)
-  saved = bytes.try_decode<Saved>(bytes.encode(totals.checkpoint())) else panic("it reads back")
-  totals = Sums.restore(saved, itself, add_to)
-}
-
 test "a clock time that's far ahead doesn't keep a dead source active" {
   var totals = sums(tens)
   for name in ["east", "west"] { totals.open_source(name, 60s) }
@@ -290,7 +271,7 @@ test "sources don't stop a change of lateness, a direct watermark or the finish"
 
   var saved = totals.checkpoint()
   saved.options.allowed_lateness = 0s
-  totals = Sums.restore(saved, itself, add_to)
+  totals = restore(saved)
   expect taken(edit totals) == ["a 0..10 = 1"]
 
   totals.advance_watermark(at(20))
@@ -308,16 +289,13 @@ test "a checkpoint is refused if it has a source twice, or one after the finish"
   var totals = sums(tens)
   for name in ["east", "west", "north"] { totals.open_source(name) }
   var saved = totals.checkpoint()
-  expect Sums.restore(Saved { ..saved, watermark: :finished }, itself, add_to) fails BadCheckpoint {
+  expect restore(Saved { ..saved, watermark: :finished }) fails BadCheckpoint {
     position: 0,
     problem: :unclosed_source,
   }
 
   saved.sources[2].name = "east"
-  expect Sums.restore(saved, itself, add_to) fails BadCheckpoint {
-    position: 2,
-    problem: :repeated_source,
-  }
+  expect restore(saved) fails BadCheckpoint { position: 2, problem: :repeated_source }
 }
 
 expect "{BadCheckpoint { position: 2, problem: :repeated_source }}"

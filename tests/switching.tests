@@ -1,34 +1,23 @@
 // Changing the trigger in a checkpoint.
 
-import windows { Checkpoint, Options, Shape, Trigger }
-import ./helpers { Sums, add, add_to, at, itself, sums, taken }
+import windows { Options, Shape, Trigger }
+import ./helpers {
+  Saved, Sums, add, at, change_trigger, clock, first_moment, last_moment, restore, sums, taken,
+  tens,
+}
 
 const every_ten = Trigger { every_period: 10s }
-
-// A restore that only changes the trigger never gives an output.
-fn restore_with(edit totals: Sums, trigger: Trigger) {
-  var saved = totals.checkpoint()
-  saved.options.trigger = trigger
-  totals = Sums.restore(saved, itself, add_to)
-  expect taken(edit totals).is_empty()
-}
-
-// Supplies a clock time, and takes all the outputs that are waiting.
-fn clock(edit totals: Sums, seconds: Int) -> List<Text> {
-  totals.advance_clock(at(seconds))
-  taken(edit totals)
-}
 
 test "a changed period neither skips a result nor adds one" {
   var totals = sums(Options { shape: :tumbling(1h), trigger: every_ten })
   expect clock(edit totals, 15).is_empty()
   add(edit totals, "a", 5, 1)
-  restore_with(edit totals, Trigger { every_period: 20s })
+  change_trigger(edit totals, Trigger { every_period: 20s })
   expect clock(edit totals, 25) == ["a 0..3600 = 1 early"]
 
   expect clock(edit totals, 1799280015).is_empty()
   add(edit totals, "a", 6, 2)
-  restore_with(edit totals, every_ten)
+  change_trigger(edit totals, every_ten)
   expect clock(edit totals, 1799280016).is_empty()
   expect clock(edit totals, 1799280020) == ["retract a 0..3600 = 1 early", "a 0..3600 = 3 early"]
 }
@@ -37,7 +26,7 @@ test "the last clock time counts though the period was off" {
   var totals = sums(Options { shape: :tumbling(1h), trigger: Trigger { every_events: 9 } })
   expect clock(edit totals, 15).is_empty()
   add(edit totals, "a", 5, 1)
-  restore_with(edit totals, every_ten)
+  change_trigger(edit totals, every_ten)
   expect clock(edit totals, 16).is_empty()
   expect clock(edit totals, 20) == ["a 0..3600 = 1 early"]
 }
@@ -45,13 +34,13 @@ test "the last clock time counts though the period was off" {
 test "a period that's turned on reports the events from before" {
   var totals = sums(Options { shape: :tumbling(24h) })
   add(edit totals, "a", 5, 1)
-  restore_with(edit totals, every_ten)
+  change_trigger(edit totals, every_ten)
   expect clock(edit totals, 0) == ["a 0..86400 = 1 early"]
 
-  restore_with(edit totals, Trigger {})
+  change_trigger(edit totals, Trigger {})
   add(edit totals, "a", 6, 2)
   expect clock(edit totals, 15).is_empty()
-  restore_with(edit totals, every_ten)
+  change_trigger(edit totals, every_ten)
   expect clock(edit totals, 16).is_empty()
   expect clock(edit totals, 20) == ["retract a 0..86400 = 1 early", "a 0..86400 = 3 early"]
 }
@@ -59,7 +48,7 @@ test "a period that's turned on reports the events from before" {
 test "a count that's turned on includes the events from before, and waits for the next" {
   var totals = sums(Options { shape: :hopping(10s, 5s) })
   for (second, amount) in [(2, 1), (7, 2), (8, 4)] { add(edit totals, "a", second, amount) }
-  restore_with(edit totals, Trigger { every_events: 3 })
+  change_trigger(edit totals, Trigger { every_events: 3 })
   add(edit totals, "a", 12, 8)
   expect taken(edit totals) == ["a 5..15 = 14 early"]
   add(edit totals, "a", 3, 16)
@@ -67,11 +56,11 @@ test "a count that's turned on includes the events from before, and waits for th
 }
 
 test "results on the watermark are turned on without one for a window that it has passed" {
-  var totals = sums(Options { shape: :tumbling(10s), allowed_lateness: 1m })
+  var totals = sums(Options { ..tens, allowed_lateness: 1m })
   add(edit totals, "a", 5, 1)
   add(edit totals, "a", 15, 2)
   totals.advance_watermark(at(12))
-  restore_with(edit totals, Trigger { on_watermark: true })
+  change_trigger(edit totals, Trigger { on_watermark: true })
   totals.advance_watermark(at(13))
   expect taken(edit totals).is_empty()
 
@@ -85,29 +74,27 @@ test "results on the watermark are turned on without one for a window that it ha
 fn from_period(period: Int, trigger: Trigger) -> Sums {
   var totals = sums(Options { shape: :tumbling(1h), trigger })
   add(edit totals, "a", 5, 1)
-  Sums.restore(Checkpoint { ..totals.checkpoint(), saved_with: none, period }, itself, add_to)
+  restore(Saved { ..totals.checkpoint(), saved_with: none, period })
 }
 
 // A period's number may be for an earlier length, and so for no time that a Moment can hold.
 test "an older checkpoint goes on from its period's number" {
-  first = Moment.epoch() - Duration.from_seconds(Int.max_value())
-  last = Moment.epoch() + Duration.from_seconds(Int.max_value())
   times = [
-    first,
-    first + 10s,
+    first_moment,
+    first_moment + 10s,
     at(-10) - 1us,
     at(-10),
     at(0) - 1us,
     at(0),
     at(10) - 1us,
     at(10),
-    last,
+    last_moment,
   ]
   periods = times.map(time => time.micros().floor_div(10_000_000))
   for period in periods + [periods[0] - 1, periods[8] + 1, Int.min_value(), Int.max_value()] {
     for i, now in times {
       var totals = from_period(period, every_ten)
-      restore_with(edit totals, every_ten)
+      change_trigger(edit totals, every_ten)
       totals.advance_clock(now)
       expect taken(edit totals).is_empty() == (periods[i] == period)
     }
@@ -131,7 +118,7 @@ test "an older checkpoint's events are all counted, whatever counts it has" {
     saved.keys[0].unreported[0].count = 1
   }
 
-  totals = Sums.restore(saved, itself, add_to)
+  totals = restore(saved)
   expect taken(edit totals).is_empty()
   add(edit totals, "a", 0, 4)
   expect taken(edit totals) == ["a 0..3600 = 7 early"]

@@ -1,10 +1,10 @@
 import windows { Options, Trigger }
-import ./helpers { add, at, sums, taken }
+import ./helpers { add, at, sums, taken, tens }
 
 const on_watermark = Trigger { on_watermark: true }
 
 test "a late event revises the result that was given on time" {
-  var totals = sums(Options { shape: :tumbling(10s), allowed_lateness: 5s, trigger: on_watermark })
+  var totals = sums(Options { ..tens, allowed_lateness: 5s, trigger: on_watermark })
   add(edit totals, "a", 1, 1)
   totals.advance_watermark(at(10))
   expect taken(edit totals) == ["a 0..10 = 1 on_time"]
@@ -15,7 +15,7 @@ test "a late event revises the result that was given on time" {
 }
 
 test "a watermark that passes the lateness too gives only the final result" {
-  var totals = sums(Options { shape: :tumbling(10s), allowed_lateness: 5s, trigger: on_watermark })
+  var totals = sums(Options { ..tens, allowed_lateness: 5s, trigger: on_watermark })
   add(edit totals, "a", 1, 1)
   totals.advance_watermark(at(15))
   expect taken(edit totals) == ["a 0..10 = 1"]
@@ -73,7 +73,7 @@ test "a merged session counts the unreported events of both its parts" {
 }
 
 test "each period of the clock reports just the windows that have changed" {
-  var totals = sums(Options { shape: :tumbling(10s), trigger: Trigger { every_period: 1m } })
+  var totals = sums(Options { ..tens, trigger: Trigger { every_period: 1m } })
   totals.advance_clock(at(6000))
   add(edit totals, "a", 1, 1)
   add(edit totals, "b", 1, 2)
@@ -101,7 +101,7 @@ test "periods are counted from the start of 1970, whatever the origin" {
 
 test "a period's results come key by key, and each key's in order of their ends" {
   trigger = Trigger { every_period: 10s }
-  var totals = sums(Options { shape: :tumbling(10s), allowed_lateness: 1m, trigger })
+  var totals = sums(Options { ..tens, allowed_lateness: 1m, trigger })
   totals.advance_clock(at(0))
   add(edit totals, "b", 25, 1)
   add(edit totals, "a", 5, 2)
