@@ -1,6 +1,5 @@
-import json
 import windows { BadCheckpoint, Options, Problem, SavedKey, Trigger, Window }
-import ./helpers { Saved, Sums, add, at, restore, sums, taken }
+import ./helpers { Saved, add, at, half_reported, restore, sums, taken }
 import ./scenarios {
   Lists, NearStep, Setup, Slack, Step, finished, long_stream, read_back, restore_lists, take_step,
   with_drops, with_restarts,
@@ -42,45 +41,8 @@ test "a restart goes unnoticed when keys are dropped" (setup: Setup, seed: u64) 
   check_restarts(setup.start(), with_drops(long_stream(seed), seed), 3)
 }
 
-// This pins the format, which users have on their disks.
-const sample: [u8] = embed "checkpoint.json"
-
-fn sample_sums() -> Sums {
-  trigger = Trigger { on_watermark: true, every_period: 1500ms }
-  var totals = sums(Options { shape: :hopping(10s, 5s), allowed_lateness: 1m, trigger })
-  totals.advance_clock(at(3))
-  add(edit totals, "a", 1, 1)
-  add(edit totals, "a", 6, 2)
-  totals.advance_watermark(at(5))
-  totals
-}
-
-fn resume(text: [u8]) -> List<Text> {
-  var totals = restore(json.decode<Saved>(text))
-  totals.finish()
-  taken(edit totals)
-}
-
-test "a checkpoint that was saved as JSON is still read" {
-  expect json.decode<Saved>(sample) == Saved {
-    ..sample_sums().checkpoint(),
-    saved_with: none,
-    cutoff_lag: none,
-    clock: none,
-    period: 2,
-  }
-
-  expect resume(sample) == [
-    "a -5..5 = 1 on_time",
-    "retract a -5..5 = 1 on_time",
-    "a -5..5 = 1",
-    "a 0..10 = 3",
-    "a 5..15 = 2",
-  ]
-}
-
 fn problem_after(damage: fn(edit Saved)) -> Problem? {
-  var saved = sample_sums().checkpoint()
+  var saved = half_reported().checkpoint()
   damage(edit saved)
   _ = restore(saved) catch e { return e.problem }
   none

@@ -1,7 +1,5 @@
-// Pins both formats of a checkpoint, which users have on their disks. Add to the files in formats/,
-// and never write them again. Those with "-cutoff" were written once checkpoints recorded one,
-// those with "-sources" once they listed sources too, and those with "-options" once they recorded
-// the options that they were saved with and the clock's time.
+// Pins each format of a checkpoint as JSON and as bytes, since users have them on their disks. Add
+// to the files in formats/, and never write them again.
 //
 // Between them they have every field and case. Fields of one type hold different values, so that
 // two can't change places unnoticed.
@@ -9,8 +7,17 @@
 import bytes
 import json
 import windows { Options, Trigger }
-import ./helpers { Saved, Sums, add, at, restore, sums, taken }
+import ./helpers { Saved, Sums, add, at, half_reported, restore, sums, taken, taken_at_finish }
 
+// The formats that checkpoint/formats.stet lists, and how their files' names end.
+table Format   | suffix: Str {
+  first        | ""
+  with_cutoff  | "-cutoff"
+  with_sources | "-sources"
+  with_options | "-options"
+}
+
+const current: Format = :with_options
 const files = embed "formats/"
 
 fn unused() -> Sums { sums(Options { shape: :tumbling(7s) }) }
@@ -67,38 +74,49 @@ fn file(name: Str) -> List<u8> {
   copy contents
 }
 
-// What's left of a checkpoint in the formats that didn't record the options that it was saved with,
-// or the clock's time.
-fn older(totals: Sums) -> Saved {
-  saved = totals.checkpoint()
-  period = if saved.options.trigger.every_period is none { none } else { some(8) }
-  Saved { ..saved, saved_with: none, clock: none, period }
+// Returns what this format has of today's checkpoint.
+fn Format.part_of(self, saved: Saved) -> Saved {
+  if self == current { return saved }
+  cutoff_lag = if self == :first { none } else { saved.cutoff_lag }
+  Saved { ..saved, saved_with: none, cutoff_lag, clock: none, period: period_number(saved) }
 }
 
-// Both of the older files have to restore as `totals`. Returns the outputs from there on.
-fn resume(name: Str, totals: Sums) -> List<Text> {
-  saved = json.decode<Saved>(file("{name}.json"))
-  expect saved == Saved { ..older(totals), cutoff_lag: none }
-  expect bytes.try_decode<Saved>(file("{name}.bin")) == saved
+fn period_number(saved: Saved) -> Int? {
+  (try saved.clock).micros() / (try saved.options.trigger.every_period).micros()
+}
 
+// Both files have to hold what their format has of `totals`, and to restore as it. Returns the
+// outputs from there on.
+fn check_pinned(name: Str, format: Format, totals: Sums) -> ignorable List<Text> {
+  whole = totals.checkpoint()
+  saved = format.part_of(whole)
+  binary = file("{name}{format.suffix}.bin")
+  expect json.decode<Saved>(file("{name}{format.suffix}.json")) == saved
+  expect bytes.try_decode<Saved>(binary) == saved
+
+  // The order in which a record's fields are declared doesn't affect its bytes.
+  if format == current { expect bytes.encode(saved) == binary }
+
+  // An older format loses the clock's time, unless it has a period. The streams here that have one
+  // were last given its start, which is the time that comes back.
+  is_clock_kept = format == current or saved.period is not none
   var restored = restore(saved)
-  expect restored.checkpoint() == totals.checkpoint()
-  restored.finish()
-  taken(edit restored)
+  expect restored.checkpoint() == if is_clock_kept { whole } else { Saved { ..whole, clock: none } }
+  taken_at_finish(edit restored)
 }
 
 test "checkpoints from before and after a stream are still read" {
-  expect resume("unused", unused()).is_empty()
-  expect resume("ended", ended()) == ["a 7..14 = 100"]
+  expect check_pinned("unused", :first, unused()).is_empty()
+  expect check_pinned("ended", :first, ended()) == ["a 7..14 = 100"]
 }
 
 test "a checkpoint of sessions is still read" {
-  expect resume("sessions", sessions())
+  expect check_pinned("sessions", :first, sessions())
     == ["a 5..18 = 120 early", "retract a 5..18 = 120 early", "a 1..18 = 420"]
 }
 
 test "a checkpoint of hopping windows is still read" {
-  expect resume("hopping", hopping()) == [
+  expect check_pinned("hopping", :first, hopping()) == [
     "b -4..6 = 100 on_time",
     "retract b -4..6 = 100 on_time",
     "b -4..6 = 150 late",
@@ -113,44 +131,42 @@ test "a checkpoint of hopping windows is still read" {
   ]
 }
 
-// `clock` is the time that the older file is taken to have last been given.
-fn check_read(name: Str, totals: Sums, clock: Moment? = none) {
-  saved = older(totals)
-  expect json.decode<Saved>(file("{name}.json")) == saved
-  expect bytes.try_decode<Saved>(file("{name}.bin")) == saved
-  expect restore(saved).checkpoint() == Saved { ..totals.checkpoint(), clock }
+// This file is in the first format, and has no binary twin.
+test "a checkpoint that was saved as JSON is still read" {
+  saved = json.decode<Saved>(file("indented.json"))
+  expect saved == Format.first.part_of(half_reported().checkpoint())
+
+  var restored = restore(saved)
+  expect taken_at_finish(edit restored) == [
+    "a -5..5 = 1 on_time",
+    "retract a -5..5 = 1 on_time",
+    "a -5..5 = 1",
+    "a 0..10 = 3",
+    "a 5..15 = 2",
+  ]
 }
 
 test "checkpoints with a cutoff are still read, with no sources" {
-  check_read("unused-cutoff", unused())
-  check_read("hopping-cutoff", raised(), at(12))
-  check_read("sessions-cutoff", sessions())
-  check_read("ended-cutoff", ended())
+  check_pinned("unused", :with_cutoff, unused())
+  check_pinned("hopping", :with_cutoff, raised())
+  check_pinned("sessions", :with_cutoff, sessions())
+  check_pinned("ended", :with_cutoff, ended())
 }
 
 test "checkpoints that list their sources are still read" {
-  check_read("unused-sources", unused())
-  check_read("hopping-sources", raised(), at(12))
-  check_read("sessions-sources", sessions())
-  check_read("ended-sources", ended())
-  check_read("collectors-sources", collectors())
-}
-
-// The order in which a record's fields are declared doesn't affect its bytes.
-fn check_current(name: Str, totals: Sums) {
-  saved = totals.checkpoint()
-  expect json.decode<Saved>(file("{name}-options.json")) == saved
-  expect bytes.try_decode<Saved>(file("{name}-options.bin")) == saved
-  expect bytes.encode(saved) == file("{name}-options.bin")
-  expect restore(saved).checkpoint() == saved
+  check_pinned("unused", :with_sources, unused())
+  check_pinned("hopping", :with_sources, raised())
+  check_pinned("sessions", :with_sources, sessions())
+  check_pinned("ended", :with_sources, ended())
+  check_pinned("collectors", :with_sources, collectors())
 }
 
 test "checkpoints that record their options are still read, and written as the same bytes" {
-  check_current("unused", unused())
-  check_current("hopping", raised())
-  check_current("sessions", sessions())
-  check_current("ended", ended())
-  check_current("collectors", collectors())
+  check_pinned("unused", :with_options, unused())
+  check_pinned("hopping", :with_options, raised())
+  check_pinned("sessions", :with_options, sessions())
+  check_pinned("ended", :with_options, ended())
+  check_pinned("collectors", :with_options, collectors())
 }
 
 test "a period can be turned on in an older checkpoint" {

@@ -27,6 +27,18 @@ pub fn add_too_late(edit totals: Sums, seconds: Int, amount: Int) {
   expect totals.add("a", at(seconds), amount) == :handed_back(amount, :too_late)
 }
 
+// A key with two slices, a standing result and two windows' unreported events.
+// formats/indented.json was saved from this, so it can't change.
+pub fn half_reported() -> Sums {
+  trigger = Trigger { on_watermark: true, every_period: 1500ms }
+  var totals = sums(Options { shape: :hopping(10s, 5s), allowed_lateness: 1m, trigger })
+  totals.advance_clock(at(3))
+  add(edit totals, "a", 1, 1)
+  add(edit totals, "a", 6, 2)
+  totals.advance_watermark(at(5))
+  totals
+}
+
 // These write a checkpoint and read it again.
 pub fn via_json<T: Json + Owned>(saved: T) -> T { json.decode<T>(json.encode(saved)) }
 
@@ -59,6 +71,11 @@ pub fn change_trigger(edit totals: Sums, trigger: Trigger) {
 // Supplies a clock time, and takes all the outputs that are waiting.
 pub fn clock(edit totals: Sums, seconds: Int) -> List<Text> {
   totals.advance_clock(at(seconds))
+  taken(edit totals)
+}
+
+pub fn taken_at_finish(edit totals: Sums) -> List<Text> {
+  totals.finish()
   taken(edit totals)
 }
 

@@ -1,15 +1,12 @@
 // Changing the allowed lateness in a checkpoint.
 
 import windows { Options, Trigger }
-import ./helpers { Sums, add, add_too_late, at, change_lateness, restart, sums, taken, tens }
+import ./helpers {
+  Sums, add, add_too_late, at, change_lateness, restart, sums, taken, taken_at_finish, tens,
+}
 
 fn taken_at(edit totals: Sums, watermark: Int) -> List<Text> {
   totals.advance_watermark(at(watermark))
-  taken(edit totals)
-}
-
-fn taken_at_finish(edit totals: Sums) -> List<Text> {
-  totals.finish()
   taken(edit totals)
 }
 
