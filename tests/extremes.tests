@@ -1,11 +1,24 @@
 // Windows at the first and last times that a Moment can hold.
 
 import windows { Admission, BadCheckpoint, Options, Shape, Trigger }
-import ./batch { Event, Groups, collect_finals, group }
+import ./batch_model { Event, Groups, collect_finals, group }
 import ./helpers {
   Sums, first_moment, last_moment, restore, sums, taken, tens, via_bytes, via_json,
 }
 import ./scenarios { NearStep, Setup, moment, restore_lists }
+
+test "windows stop at the ends of time" {
+  var totals = sums(Options { shape: :tumbling(1us), allowed_lateness: last_moment - first_moment })
+  expect totals.add("a", first_moment, 1) == :accepted
+  expect totals.add("a", last_moment - 1us, 2) == :accepted
+  expect totals.add("a", last_moment, 4) == :handed_back(4, :out_of_range)
+  totals.finish()
+  expect totals.take_outputs().size == 2
+  expect totals.add("a", last_moment - 1us, 8) == :handed_back(8, :too_late)
+
+  var overlapping = sums(Options { shape: :hopping(2us, 1us) })
+  expect overlapping.add("a", first_moment, 1) == :handed_back(1, :out_of_range)
+}
 
 test "a session may end at the last Moment, and no later" {
   var totals = sums(Options { shape: :session(10s) })

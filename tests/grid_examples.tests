@@ -1,5 +1,7 @@
+// Examples of tumbling and hopping windows.
+
 import windows { Options, Reason }
-import ./helpers { add, add_too_late, at, first_moment, last_moment, sums, taken, tens }
+import ./helpers { add, add_too_late, at, sums, taken, tens }
 
 test "tumbling windows close in order of their ends, each key apart" {
   var totals = sums(tens)
@@ -81,16 +83,3 @@ test "an event that's both too late and between windows is handed back as too la
 
 expect Reason.too_late.message == "it's behind the watermark by more than the allowed lateness"
 expect Reason.between_windows.message == "it's in a gap between two hopping windows"
-
-test "windows stop at the ends of time" {
-  var totals = sums(Options { shape: :tumbling(1us), allowed_lateness: last_moment - first_moment })
-  expect totals.add("a", first_moment, 1) == :accepted
-  expect totals.add("a", last_moment - 1us, 2) == :accepted
-  expect totals.add("a", last_moment, 4) == :handed_back(4, :out_of_range)
-  totals.finish()
-  expect totals.take_outputs().size == 2
-  expect totals.add("a", last_moment - 1us, 8) == :handed_back(8, :too_late)
-
-  var overlapping = sums(Options { shape: :hopping(2us, 1us) })
-  expect overlapping.add("a", first_moment, 1) == :handed_back(1, :out_of_range)
-}

@@ -1,3 +1,5 @@
+// Examples of session windows.
+
 import windows { Options }
 import ./helpers { add, at, sums, taken }
 

@@ -70,6 +70,29 @@ test "results on the watermark are turned on without one for a window that it ha
   expect taken(edit totals) == ["a 10..20 = 2 on_time"]
 }
 
+test "a window that has no saved count gives its result in its turn" {
+  var totals = sums(Options { shape: :hopping(10s, 5s), trigger: Trigger { every_events: 9 } })
+  add(edit totals, "a", 10, 1)
+  var saved = totals.checkpoint()
+  saved.options.trigger.every_events = 1
+  totals = restore(saved)
+  add(edit totals, "a", 5, 2)
+  expect taken(edit totals) == ["a 0..10 = 2 early", "a 5..15 = 3 early"]
+}
+
+test "a session can still be restored after its trigger was turned off" {
+  var totals = sums(Options { shape: :session(10s), trigger: Trigger { every_events: 5 } })
+  add(edit totals, "a", 5, 1)
+  var saved = totals.checkpoint()
+  saved.options.trigger = Trigger {}
+  totals = restore(saved)
+  add(edit totals, "a", 1, 2)
+
+  totals = restore(totals.checkpoint())
+  totals.finish()
+  expect taken(edit totals) == ["a 1..15 = 3"]
+}
+
 // Restores a checkpoint with an unreported event, as if it had only recorded its period's number.
 fn from_period(period: Int, trigger: Trigger) -> Sums {
   var totals = sums(Options { shape: :tumbling(1h), trigger })

@@ -1,3 +1,5 @@
+// Examples of results before the final one, and of their retractions.
+
 import windows { Options, Trigger }
 import ./helpers { add, at, sums, taken, tens }
 

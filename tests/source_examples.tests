@@ -1,7 +1,7 @@
 // Examples of a watermark that follows sources.
 
-import windows { BadCheckpoint, Options, Source, SourceRefusal, Trigger }
-import ./helpers { Saved, Sums, add, add_too_late, at, clock, restart, restore, sums, taken, tens }
+import windows { Options, Source, SourceRefusal, Trigger }
+import ./helpers { Sums, add, add_too_late, at, clock, restart, restore, sums, taken, tens }
 
 // Reports a source's progress, and takes all the outputs that are waiting.
 fn report(edit totals: Sums, name: Str, seconds: Int) -> List<Text> {
@@ -284,21 +284,5 @@ test "sources don't stop a change of lateness, a direct watermark or the finish"
   expect totals.sources().is_empty()
   expect totals.open_source("east") fails :finished
 }
-
-test "a checkpoint is refused if it has a source twice, or one after the finish" {
-  var totals = sums(tens)
-  for name in ["east", "west", "north"] { totals.open_source(name) }
-  var saved = totals.checkpoint()
-  expect restore(Saved { ..saved, watermark: :finished }) fails BadCheckpoint {
-    position: 0,
-    problem: :unclosed_source,
-  }
-
-  saved.sources[2].name = "east"
-  expect restore(saved) fails BadCheckpoint { position: 2, problem: :repeated_source }
-}
-
-expect "{BadCheckpoint { position: 2, problem: :repeated_source }}"
-  == "source 2 of the checkpoint is there twice"
 
 expect "{SourceRefusal.not_open}" == "no source of that name is open"

@@ -2,7 +2,7 @@
 // with what the triggers call for. The model groups all of the events afresh at every step.
 
 import windows { Output, Result, Timing, Trigger, Window }
-import ./batch { Bounds, Model, bounds_of, group }
+import ./batch_model { Bounds, Model, bounds_of, group }
 import ./scenarios {
   Animal, NearStep, Setup, Step, finished, long_stream, moment, take_step, triggers_of, with_drops,
   with_restarts,

@@ -22,7 +22,7 @@ data Known {
   is_idle: Bool = false,
 }
 
-// The ticket's rules, on a list that's searched from the start.
+// README.md's rules for sources, on a list that's searched from the start.
 data Model { sources: List<Known> = [], is_finished: Bool = false }
 
 fn Model.call(edit self, call: Call) -> SourceRefusal? {
