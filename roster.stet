@@ -1,6 +1,7 @@
 // The open sources, kept so that no call has to visit them all to find the slowest, or those that
 // have timed out or whose silence is canceled.
 
+import ./rewinds { Rewinds }
 import ./schedule { Alarm, Schedule }
 import ./windows { BadCheckpoint, Length, SavedSource, Silence }
 
@@ -27,11 +28,10 @@ fn Status.deadline(self) -> Int? {
   }
 }
 
-// The latest clock time that would cancel its silence. It's negated, since a schedule finds the
-// times that are at or before the one it's given.
+// The latest clock time that would cancel its silence.
 fn Status.rewind(self) -> Int? {
   :since(start) = @silence else return none
-  (try @timeout).micros() - start.micros()
+  start.micros() - (try @timeout).micros()
 }
 
 // An alarm's rank says in which order the sources were opened.
@@ -45,11 +45,7 @@ internal type Roster {
   most_entries: Size,
   holds: Schedule<Text>,
   deadlines: Schedule<Text>,
-
-  // Keeping the rewinds would slow every report, and most clocks never go back far enough for one.
-  // So until one may be due they're left out, and `rewind_floor` is at or before them all.
-  rewinds: Schedule<Text>,
-  rewind_floor: Int?,
+  rewinds: Rewinds,
 }
   // No two sources share a rank.
   claim every _, entry in @entries { entry.deadline.rank == entry.hold.rank < @next_rank }
@@ -62,17 +58,11 @@ internal type Roster {
   claim every _, entry in @entries {
     entry.hold.time == entry.status.hold() and entry.deadline.time == entry.status.deadline()
   }
-  claim every _, entry in @entries {
-    if @rewind_floor is some(floor) {
-      entry.rewind.time is none and floor <= (entry.status.rewind() else floor)
-    } else {
-      entry.rewind.time == entry.status.rewind()
-    }
-  }
+  claim every _, entry in @entries { @rewinds.covers(entry.rewind, entry.status.rewind()) }
   claim every name, entry in @entries {
     @holds.lists(entry.hold, name)
       and @deadlines.lists(entry.deadline, name)
-      and @rewinds.lists(entry.rewind, name)
+      and @rewinds.schedule.lists(entry.rewind, name)
   }
   claim every time: Int {
     every rank: Int {
@@ -92,7 +82,7 @@ internal type Roster {
   }
   claim every time: Int {
     every rank: Int {
-      if @rewinds.key_at(time, rank) is some(name) {
+      if @rewinds.schedule.key_at(time, rank) is some(name) {
         @entries.get(name) is some(entry)
           and entry.rewind.time == time
           and entry.rewind.rank == rank
@@ -109,8 +99,7 @@ internal fn Roster.new() -> Roster {
     most_entries: 0,
     holds: Schedule.new(),
     deadlines: Schedule.new(),
-    rewinds: Schedule.new(),
-    rewind_floor: Int.max_value(),
+    rewinds: Rewinds.new(),
   }
 }
 
@@ -121,7 +110,7 @@ internal fn Roster.get(self, name: Text) -> Status? { @entries.get(name)?.status
 // Sets a source's status. One that wasn't open becomes the newest.
 internal fn Roster.put(edit self, name: Text, status: Status) {
   claim @get(name) == status and @differs_only_at(old self, name)
-  claim if status.silence == :just_heard { @rewind_floor == old @rewind_floor }
+  claim @rewinds.is_scheduled() == (old @rewinds).is_scheduled()
 
   alarm = Alarm.new(@next_rank)
   edit entry =
@@ -130,10 +119,7 @@ internal fn Roster.put(edit self, name: Text, status: Status) {
   entry.status = status
   @holds.move(edit entry.hold, name, status.hold())
   @deadlines.move(edit entry.deadline, name, status.deadline())
-  match @rewind_floor {
-    some(floor) => @rewind_floor = min(floor, status.rewind() else floor)
-    none => @rewinds.move(edit entry.rewind, name, status.rewind())
-  }
+  @rewinds.move(edit entry.rewind, name, status.rewind())
 }
 
 // Returns false if the source wasn't open.
@@ -144,7 +130,7 @@ internal fn Roster.remove(edit self, name: Text) -> Bool {
   var entry = @entries.swap_remove(name) else return false
   @holds.cancel(edit entry.hold)
   @deadlines.cancel(edit entry.deadline)
-  @rewinds.cancel(edit entry.rewind)
+  @rewinds.move(edit entry.rewind, name, none)
   @trim()
   true
 }
@@ -183,9 +169,10 @@ internal fn Roster.advance_clock(edit self, now: Moment) {
 fn Roster.cancel_silences(edit self, now: Moment) {
   claim every name: Text { @get(name) == (old self).after_rewind(name, now) }
 
-  if @rewind_floor is some(floor) and floor <= -now.micros() { @schedule_rewinds() }
-  while @rewinds.first_due(-now.micros()) is some(name) {
-    invariant if @rewind_floor is some(floor) { floor > -now.micros() }
+  if not @rewinds.may_be_due(now.micros()) { return }
+  if not @rewinds.is_scheduled() { @schedule_rewinds() }
+  while @rewinds.schedule.last_from(now.micros()) is some(name) {
+    invariant @rewinds.is_scheduled()
     invariant every other: Text {
       @get(other) == (old self).get(other) or @get(other) == (old self).after_rewind(other, now)
     }
@@ -196,11 +183,11 @@ fn Roster.cancel_silences(edit self, now: Moment) {
 }
 
 fn Roster.schedule_rewinds(edit self) {
-  claim @rewind_floor is none and every name: Text { @get(name) == (old self).get(name) }
+  claim @rewinds.is_scheduled() and every name: Text { @get(name) == (old self).get(name) }
 
-  @rewind_floor = none
+  @rewinds.start_schedule()
   for name, edit entry in @entries {
-    invariant every other, listed in @entries {
+    invariant @rewinds.is_scheduled() and every other, listed in @entries {
       _rest.has(other) or listed.rewind.time == listed.status.rewind()
     }
 
@@ -288,7 +275,7 @@ spec fn Roster.after_clock(self, name: Text, now: Moment) -> Status? {
 
 spec fn Roster.after_rewind(self, name: Text, now: Moment) -> Status? {
   status = try @get(name)
-  is_due = status.rewind() is some(rewind) and rewind <= -now.micros()
+  is_due = status.rewind() is some(rewind) and now.micros() <= rewind
   if is_due { Status { ..status, silence: :just_heard } } else { status }
 }
 

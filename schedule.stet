@@ -104,6 +104,22 @@ internal fn Schedule.first_due(self, now: Int) -> K? {
   if first.key.0 <= now { first.value } else { none }
 }
 
+// Returns the last key whose alarm is at or after this time, and leaves its alarm set.
+internal fn Schedule.last_from(self, start: Int) -> K? {
+  claim if result is none {
+    every time: Int {
+      every rank: Int { time < start or @key_at(time, rank) is none }
+    }
+  } else {
+    any time: Int {
+      any rank: Int { time >= start and identical(@key_at(time, rank), result) }
+    }
+  }
+
+  last = try @keys.last()
+  if last.key.0 >= start { last.value } else { none }
+}
+
 // Removes the first key that's due by this time. The caller then has to set or cancel its alarm.
 internal fn Schedule.pop_due(edit self, now: Int) -> Due<K>? {
   claim if result is some(due) {
