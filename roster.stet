@@ -54,41 +54,16 @@ internal type Roster {
     every other_name, other in @entries { name == other_name or entry.hold.rank != other.hold.rank }
   }
 
-  // The schedules have each source's hold, deadline and rewind, and nothing else.
+  // Each source's alarms are set for the times that its status calls for.
   claim every _, entry in @entries {
     entry.hold.time == entry.status.hold() and entry.deadline.time == entry.status.deadline()
   }
   claim every _, entry in @entries { @rewinds.covers(entry.rewind, entry.status.rewind()) }
-  claim every name, entry in @entries {
-    @holds.lists(entry.hold, name)
-      and @deadlines.lists(entry.deadline, name)
-      and @rewinds.schedule.lists(entry.rewind, name)
-  }
-  claim every time: Int {
-    every rank: Int {
-      if @holds.key_at(time, rank) is some(name) {
-        @entries.get(name) is some(entry) and entry.hold.time == time and entry.hold.rank == rank
-      }
-    }
-  }
-  claim every time: Int {
-    every rank: Int {
-      if @deadlines.key_at(time, rank) is some(name) {
-        @entries.get(name) is some(entry)
-          and entry.deadline.time == time
-          and entry.deadline.rank == rank
-      }
-    }
-  }
-  claim every time: Int {
-    every rank: Int {
-      if @rewinds.schedule.key_at(time, rank) is some(name) {
-        @entries.get(name) is some(entry)
-          and entry.rewind.time == time
-          and entry.rewind.rank == rank
-      }
-    }
-  }
+
+  // Each schedule has just the sources' alarms of its kind.
+  claim has_just(@holds, @entries, entry => entry.hold)
+  claim has_just(@deadlines, @entries, entry => entry.deadline)
+  claim has_just(@rewinds.schedule, @entries, entry => entry.rewind)
 
 internal fn Roster.new() -> Roster {
   claim result.is_empty()
@@ -244,6 +219,23 @@ internal fn Roster.restore(sources: [SavedSource]) -> Roster fails BadCheckpoint
   }
 
   restored
+}
+
+// Whether the schedule has each source's alarm that's set, under its name, and nothing else.
+spec fn has_just(
+  schedule: Schedule<Text>,
+  entries: Map<Text, Entry>,
+  alarm_of: fn(Entry) -> Alarm,
+) -> Bool {
+  (every name, entry in entries { schedule.lists(alarm_of(entry), name) }) and every time: Int {
+    every rank: Int {
+      if schedule.key_at(time, rank) is some(name) {
+        entries.get(name) is some(entry)
+          and alarm_of(entry).time == time
+          and alarm_of(entry).rank == rank
+      }
+    }
+  }
 }
 
 internal spec fn Roster.differs_only_at(self, before: Roster, name: Text) -> Bool {
