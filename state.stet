@@ -1,4 +1,4 @@
-// What a Windows holds, and how events are added to it and windows are closed.
+// What a Windows holds, and how events are added to it, windows are closed and keys are dropped.
 
 part of windows
 
@@ -289,16 +289,6 @@ fn State.drop_key(edit self, key: read K) -> Int {
   @trim_lanes()
   prove every other: K { identical(@lanes.get(other), removed.lanes.get(other)) }
   events
-}
-
-fn State.retract_all(edit self, key: read K, position: Int) {
-  proved require @is_settled() and @lanes.position(key) == position
-  claim @has_only_reported(old self) and @differs_only_at(old self, key)
-  claim has_only_retracted(@outputs, old @outputs, key)
-  claim every start: Int { @reports_of(key).standing_at(start) is none }
-
-  retract(edit @lanes.value_at(position).reports, edit @outputs, all_time)
-  proof lane_keeps_balance(old self, self, key)
 }
 
 // Removes a key whose alarm hasn't rung.

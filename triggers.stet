@@ -1,23 +1,9 @@
-// When results are given before a window is final, and how they're replaced.
+// Decides when a window gives a result before its final one, and counts the events that it has had
+// since its last.
 
 part of windows
 
-// Tells the windows the time, which may be set back. Sources that have timed out all go idle, and
-// the watermark then follows the rest. That's the only way in which the clock closes a window.
-//
-// The trigger `every_period` comes last. Periods are counted from the start of 1970. If this is the
-// stream's first clock time, or the last was in another period of the length that's set now, each
-// window that has had an event since its last result gives one.
-pub inline fn Windows.advance_clock(edit self, now: Moment) {
-  claim @roster.has_seen_clock(old @roster, now) and @has_followed_sources(old @state)
-  claim if @watermark() == (old self).watermark() { @state.has_only_reported(old @state) }
-  claim @state.clock == now
-
-  // This test and `inline` keep the call cheap for a stream that has no sources.
-  if not @roster.is_empty() { @time_out_sources(now) }
-  @state.advance_clock(now)
-}
-
+// Records the time. If it starts a period, each window that has changed gives a result.
 fn State.advance_clock(edit self, now: Moment) {
   proved require @is_settled()
   claim @has_only_reported(old self) and @clock == now
@@ -176,129 +162,4 @@ fn State.report(edit self, position: Int, window: Span, timing: Timing) {
   claim @has_only_reported(old self)
 
   @publish(position, window, @lanes.value_at(position).slices.total(window, @merge), timing)
-}
-
-// Every output is made here: a result, after the retractions of those that it replaces.
-fn State.publish(edit self, position: Int, span: Span, take total: Total<Acc>, timing: Timing) {
-  // A result is never called final while an event could still be accepted in its window.
-  proved require timing != :final or @is_too_late(span.end - 1)
-
-  // Any other is for an open window, and has all of its events so far.
-  proved require 0 <= position < @lanes.size and span.start < span.end
-  proved require timing == :final
-    or (@is_open_at(position, span)
-      and total.count == @slices_of(@lanes.key_at(position)).count_in(span))
-  claim @has_same_events(old self) and @differs_only_at(old self, @lanes.key_at(position))
-  claim @is_balanced(old self)
-  claim @outputs.last() is some(:result(last))
-    and last.key == @lanes.key_at(position)
-    and last.window.span() == span
-    and last.count == old total.count
-    and last.timing == timing
-  claim every start: Int {
-    if @lanes.value_at(position).reports.keeps(start) {
-      if @layout.is_named(span, start) {
-        timing != :final and start == span.start
-      } else {
-        (old @lanes).value_at(position).reports.keeps(start)
-      }
-    }
-  }
-
-  claim has_final_if(
-    @outputs,
-    old @outputs,
-    timing == :final,
-    @lanes.key_at(position),
-    span,
-    old total.count,
-  )
-
-  given = Result {
-    key: copy @lanes.key_at(position),
-    window: Window.from_span(span),
-    count: total.count,
-    value: take total.value,
-    timing,
-  }
-
-  edit reports = @lanes.value_at(position).reports
-  starts = @layout.starts(span)
-  reports.clear_count(starts)
-  retract(edit reports, edit @outputs, starts)
-  give(edit reports, edit @outputs, given)
-  proof lane_keeps_balance(old self, self, @lanes.key_at(position))
-}
-
-// Retracts a window's standing results, earliest first.
-fn retract<K: Key + Owned + Copy, Acc: Owned + Copy>(
-  edit reports: Reports<Result<K, Acc>>,
-  edit outputs: List<Output<K, Acc>>,
-  starts: Span,
-) {
-  proved require stand_at_their_starts(reports)
-  claim identical(reports.unreported, old reports.unreported)
-  claim has_same_finals(outputs, old outputs)
-    and are_in_step(outputs, reports, old outputs, old reports)
-  claim every key: K {
-    if stand_under(old reports, key) { has_only_retracted(outputs, old outputs, key) }
-  }
-
-  claim every start: Int {
-    identical(
-      reports.standing_at(start),
-      if starts.has(start) { none } else { (old reports).standing_at(start) },
-    )
-  }
-
-  while reports.withdraw(starts) is some(replaced) {
-    invariant identical(reports.unreported, old reports.unreported)
-    invariant has_same_finals(outputs, old outputs)
-      and are_in_step(outputs, reports, old outputs, old reports)
-    invariant every key: K {
-      if stand_under(old reports, key) { has_only_retracted(outputs, old outputs, key) }
-    }
-
-    invariant every start: Int {
-      identical(reports.standing_at(start), (old reports).standing_at(start))
-        or (starts.has(start) and reports.standing_at(start) is none)
-    }
-
-    outputs.push(:retraction(replaced))
-  }
-}
-
-// Gives a result, which then stands unless it's final.
-fn give<K: Key + Owned + Copy, Acc: Owned + Copy>(
-  edit reports: Reports<Result<K, Acc>>,
-  edit outputs: List<Output<K, Acc>>,
-  take given: Result<K, Acc>,
-) {
-  spec start = old given.window.start.micros()
-
-  proved require reports.standing_at(given.window.start.micros()) is none
-  claim identical(reports.unreported, old reports.unreported)
-  claim are_in_step(outputs, reports, old outputs, old reports)
-  claim outputs.last() is some(:result(last)) and identical(last, old given)
-  claim has_final_if(
-    outputs,
-    old outputs,
-    old given.timing == :final,
-    old given.key,
-    old given.window.span(),
-    old given.count,
-  )
-  claim every other: Int {
-    identical(
-      reports.standing_at(other),
-      if other == start and old given.timing != :final {
-        some(old given)
-      } else {
-        (old reports).standing_at(other)
-      },
-    )
-  }
-
-  if given.timing != :final { reports.stand(given.window.start.micros(), given) }
-  outputs.push(:result(given))
 }

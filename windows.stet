@@ -13,6 +13,7 @@ part outputs
 part proofs/sessions
 part proofs/state
 part proofs/streams
+part publishing
 part rules
 part sources
 part state
@@ -120,6 +121,22 @@ pub fn Windows.advance_watermark(edit self, time: Moment) {
   claim @state.has_closed(old @state) and @state.is_balanced(old @state)
 
   @state.advance(time.micros())
+}
+
+// Tells the windows the time, which may be set back. Sources that have timed out all go idle, and
+// the watermark then follows the rest. That's the only way in which the clock closes a window.
+//
+// The trigger `every_period` comes last. Periods are counted from the start of 1970. If this is the
+// stream's first clock time, or the last was in another period of the length that's set now, each
+// window that has had an event since its last result gives one.
+pub inline fn Windows.advance_clock(edit self, now: Moment) {
+  claim @roster.has_seen_clock(old @roster, now) and @has_followed_sources(old @state)
+  claim if @watermark() == (old self).watermark() { @state.has_only_reported(old @state) }
+  claim @state.clock == now
+
+  // This test and `inline` keep the call cheap for a stream that has no sources.
+  if not @roster.is_empty() { @time_out_sources(now) }
+  @state.advance_clock(now)
 }
 
 // Ends the stream. Every source is closed, every open window gives its final result, and any
