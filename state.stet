@@ -78,7 +78,7 @@ type State<K: Key + Owned + Copy, Event: Owned + Copy, Acc: Owned + Copy> {
     }
   }
 
-// All that's kept for a key. It's dropped with the key's last open window.
+// All that's kept for a key. It's removed with the key's last open window.
 type Lane<K: Owned + Copy, Acc: Owned + Copy> {
   // Keys that are due together give their outputs in this order, which is the order they came in.
   rank: Int,
@@ -126,7 +126,7 @@ fn State.refusal(self, time: Moment) -> Reason? {
   if Window.checked_from_span(reach) is none { :out_of_range } else { none }
 }
 
-// Returns the position of a key's lane, which lasts until any lane is dropped.
+// Returns the position of a key's lane, which lasts until any lane is removed.
 fn State.open_lane(edit self, key: read K) -> Int {
   claim @lanes.position(key) == result and @rank_of(key) == (old self).rank_of(key)
   claim @differs_only_at(old self, key) and identical(@slices_of(key), (old self).slices_of(key))
@@ -283,21 +283,13 @@ fn State.drop_key(edit self, key: read K) -> Int {
   prove events == @slices_of(key).count_in(all_time)
   @retract_all(key, position)
   spec retracted = self
+  @closing.cancel(edit @lanes.value_at(position).closing)
   @remove_lane(key, position)
   proof removal_keeps_settled(retracted, self, key)
   spec removed = self
   @trim_lanes()
   prove every other: K { identical(@lanes.get(other), removed.lanes.get(other)) }
   events
-}
-
-// Removes a key whose alarm hasn't rung.
-fn State.remove_lane(edit self, key: read K, position: Int) {
-  proved require @lanes.position(key) == position and @are_alarms_listed()
-  claim @are_alarms_listed() and @differs_only_at(old self, key) and not @lanes.has(key)
-
-  @closing.cancel(edit @lanes.value_at(position).closing)
-  @move_alarm(key, position, none)
 }
 
 // A Map keeps its capacity, so a burst of keys would otherwise hold its memory for good.
@@ -328,7 +320,11 @@ fn State.close(edit self, key: read K, end: Time) {
   // Either way, all that the key has left is for windows that end later.
   prove @has_passed(old self, key, end)
   spec passed = self
-  @move_alarm(key, position, next?.end)
+  match next {
+    some(window) => @move_alarm(key, position, window.end)
+    none => @remove_lane(key, position)
+  }
+
   proof alarm_moves_on(old self, passed, self, key, end, next)
   prove every other: K {
     every window: Span {
@@ -365,24 +361,22 @@ fn State.give_final(edit self, key: read K, position: Int, window: Span) {
   @publish(position, window, total, :final)
 }
 
-// Sets the key's alarm for the end of its next window, or drops the key if it has none.
-fn State.move_alarm(edit self, key: read K, position: Int, next_end: Int?) {
-  proved require @lanes.position(key) == position
-    and every other: K { other == key or @is_listed(other) }
-  proved require every time: Int {
-    every rank: Int { not identical(@closing.key_at(time, rank), some(key)) }
-  }
-
+// Sets the alarm of a key that has just been taken from the closing schedule.
+fn State.move_alarm(edit self, key: read K, position: Int, next_end: Int) {
+  proved require @lanes.position(key) == position and @is_only_unlisted(key)
   claim @are_alarms_listed() and @differs_only_at(old self, key) and @alarm_of(key) == next_end
-  claim if next_end is none {
-    not @lanes.has(key)
-  } else {
-    identical(@slices_of(key), (old self).slices_of(key))
-      and identical(@reports_of(key), (old self).reports_of(key))
-  }
+  claim identical(@slices_of(key), (old self).slices_of(key))
+    and identical(@reports_of(key), (old self).reports_of(key))
+
+  @closing.set(edit @lanes.value_at(position).closing, key, next_end)
+}
+
+// Forgets a key that has just been taken from the closing schedule.
+fn State.remove_lane(edit self, key: read K, position: Int) {
+  proved require @lanes.position(key) == position and @is_only_unlisted(key)
+  claim @are_alarms_listed() and @differs_only_at(old self, key) and not @lanes.has(key)
 
   edit lane = @lanes.value_at(position)
-  if next_end is some(end) { return @closing.set(edit lane.closing, key, end) }
   @ending.cancel(edit lane.ending)
   _ = @changed.remove(lane.rank)
   @lanes.swap_remove(key)

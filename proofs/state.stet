@@ -46,6 +46,13 @@ spec fn State.are_alarms_listed(self) -> Bool {
   every key: K { @is_listed(key) }
 }
 
+// Whether this key isn't in the schedule at all, and every other's alarm is.
+spec fn State.is_only_unlisted(self, key: K) -> Bool {
+  (every other: K { other == key or @is_listed(other) }) and every time: Int {
+    every rank: Int { not identical(@closing.key_at(time, rank), some(key)) }
+  }
+}
+
 spec fn State.is_scheduled(self, key: K) -> Bool {
   if @lanes.get(key) is some(lane) {
     lane.closing.time is some(alarm)
