@@ -1,22 +1,36 @@
+// Gives a table's memory back once most of it is spare.
+//
+// A Map keeps its capacity, so a burst of keys or sources would otherwise hold its memory for good.
 // A SortedMap keeps the room of the entries that are removed from it, unless it's emptied or they
 // were hundreds. That's little for one map, but every key has its own.
 
 import sorted { SortedMap }
 
-// The most entries that a map has had since it was last rebuilt, as of its last removal.
+// The most entries that a table has had since it was last shrunk, as of its last removal.
 internal type Peak { entries: Int }
 
 internal fn Peak.new() -> Peak { Peak { entries: 0 } }
 
-// Call this after removing an entry. It frees the map's spare room once that's most of it.
-internal fn Peak.trim<V: Owned>(edit self, edit map: SortedMap<Int, V>) {
+// Call this after removing entries from a Map, with how many they were.
+internal fn Peak.trim<K: Key + Owned, V: Owned>(edit self, edit map: Map<K, V>, removed: Int) {
+  if @record_removal(map.size, removed) { map.shrink_to_fit() }
+}
+
+// The same for a SortedMap.
+internal fn Peak.trim_sorted<V: Owned>(edit self, edit map: SortedMap<Int, V>, removed: Int) {
   proved require map.is_valid()
   claim map.is_valid() and identical(map.entries(), (old map).entries())
 
-  @entries = max(@entries, map.size + 1)
-  if map.size * 4 >= @entries { return }
-  rebuild(edit map)
-  @entries = map.size
+  if @record_removal(map.size, removed) { rebuild(edit map) }
+}
+
+// Records a removal. Returns true if less than a quarter of the peak is left, and then starts again
+// from that, since the caller will shrink the table.
+fn Peak.record_removal(edit self, left: Size, removed: Int) -> Bool {
+  @entries = max(@entries, left + removed)
+  if left * 4 >= @entries { return false }
+  @entries = left
+  true
 }
 
 // The values are moved and not copied, since an accumulator may be large.

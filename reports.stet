@@ -181,9 +181,9 @@ fn first_in<V: Owned>(map: SortedMap<Int, V>, starts: Span) -> Int? {
 fn pop_in<V: Owned>(edit map: SortedMap<Int, V>, edit peak: Peak, starts: Span) -> V? {
   proved require map.is_valid()
 
-  removed = map.remove(try first_in(map, starts))
-  peak.trim(edit map)
-  removed
+  value = map.remove(try first_in(map, starts))
+  peak.trim_sorted(edit map, removed: 1)
+  value
 }
 
 internal spec fn Reports.standing_at(self, start: Int) -> Result? { @standing.value_of(start) }

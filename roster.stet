@@ -1,6 +1,7 @@
 // The open sources, kept so that no call has to visit them all to find the slowest, or those that
 // have timed out or whose silence is canceled.
 
+import ./peak { Peak }
 import ./rewinds { Rewinds }
 import ./schedule { Alarm, Schedule }
 import ./windows { BadCheckpoint, Length, SavedSource, Silence }
@@ -39,10 +40,8 @@ type Entry { status: Status, hold: Alarm, deadline: Alarm, rewind: Alarm }
 
 internal type Roster {
   entries: Map<Text, Entry>,
+  entries_peak: Peak,
   next_rank: Int,
-
-  // The most entries that a removal has found since their table was last shrunk.
-  most_entries: Size,
   holds: Schedule<Text>,
   deadlines: Schedule<Text>,
   rewinds: Rewinds,
@@ -70,8 +69,8 @@ internal fn Roster.new() -> Roster {
 
   Roster {
     entries: Map(),
+    entries_peak: Peak.new(),
     next_rank: 0,
-    most_entries: 0,
     holds: Schedule.new(),
     deadlines: Schedule.new(),
     rewinds: Rewinds.new(),
@@ -106,19 +105,8 @@ internal fn Roster.remove(edit self, name: Text) -> Bool {
   @holds.cancel(edit entry.hold)
   @deadlines.cancel(edit entry.deadline)
   @rewinds.move(edit entry.rewind, name, none)
-  @trim()
+  @entries_peak.trim(edit @entries, removed: 1)
   true
-}
-
-// A Map keeps its capacity, so a burst of sources would otherwise hold its memory for good.
-fn Roster.trim(edit self) {
-  claim every name: Text { @get(name) == (old self).get(name) }
-
-  @most_entries = max(@most_entries, @entries.size + 1)
-  if @entries.size * 4 < @most_entries {
-    @entries.shrink_to_fit()
-    @most_entries = @entries.size
-  }
 }
 
 // Starts the silence of the sources that were just heard from, and idles those that have timed out.

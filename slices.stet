@@ -148,7 +148,7 @@ fn Slices.remove(edit self, start: Int) -> Total<Acc> {
   claim @differs_at(old self, start, -result.count)
 
   slice = @by_start.remove(start) else panic("the slice was just found")
-  @peak.trim(edit @by_start)
+  @peak.trim_sorted(edit @by_start, removed: 1)
   take slice.total
 }
 
@@ -286,6 +286,6 @@ fn Slices.release(edit self, keep_from: Int) {
 
 fn Slices.pop_first(edit self) -> Total<Acc> {
   entry = @by_start.pop_first() else panic("there's a first slice")
-  @peak.trim(edit @by_start)
+  @peak.trim_sorted(edit @by_start, removed: 1)
   take entry.value.total
 }

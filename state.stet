@@ -31,10 +31,8 @@ type State<K: Key + Owned + Copy, Event: Owned + Copy, Acc: Owned + Copy> {
   // are too late, so a window that ends by it can't change.
   cutoff: Time,
   lanes: Map<K, Lane<K, Acc>>,
+  lanes_peak: Peak,
   next_rank: Int,
-
-  // The most lanes that a watermark or a drop has found since their table was last shrunk.
-  most_lanes: Size,
 
   // Each key's alarm is at or before the end of its first open window. It isn't put back when a
   // session grows, since most events would then have to move it.
@@ -103,8 +101,8 @@ fn State.new(
     mark: stream_start,
     cutoff: stream_start,
     lanes: Map(),
+    lanes_peak: Peak.new(),
     next_rank: 0,
-    most_lanes: 0,
     closing: Schedule.new(),
     ending: Schedule.new(),
     clock: none,
@@ -247,7 +245,7 @@ fn State.advance(edit self, mark: Mark) {
   if mark <= @mark and cutoff <= @cutoff { return }
   @mark = max(@mark, mark)
   @cutoff = max(@cutoff, cutoff)
-  @most_lanes = max(@most_lanes, @lanes.size)
+  keys_before = @lanes.size
 
   // Closing comes first, so that a window doesn't give a result only to retract it in this call.
   while @closing.pop_due(@cutoff) is some(due) {
@@ -266,7 +264,8 @@ fn State.advance(edit self, mark: Mark) {
     @report_on_time(due.key, due.time)
   }
 
-  @trim_lanes()
+  // Trimming as each key goes would rebuild the table several times when many finish together.
+  @lanes_peak.trim(edit @lanes, removed: keys_before - @lanes.size)
 }
 
 // Between calls every slice is part of an open window, and an event is in just one slice. So the
@@ -278,7 +277,6 @@ fn State.drop_key(edit self, key: read K) -> Int {
   claim if not (old @lanes).has(key) { identical(self, old self) }
 
   position = @lanes.position(key) else return 0
-  @most_lanes = max(@most_lanes, @lanes.size)
   events = @lanes.value_at(position).slices.event_count()
   prove events == @slices_of(key).count_in(all_time)
   @retract_all(key, position)
@@ -287,17 +285,9 @@ fn State.drop_key(edit self, key: read K) -> Int {
   @remove_lane(key, position)
   proof removal_keeps_settled(retracted, self, key)
   spec removed = self
-  @trim_lanes()
+  @lanes_peak.trim(edit @lanes, removed: 1)
   prove every other: K { identical(@lanes.get(other), removed.lanes.get(other)) }
   events
-}
-
-// A Map keeps its capacity, so a burst of keys would otherwise hold its memory for good.
-fn State.trim_lanes(edit self) {
-  if @lanes.size * 4 < @most_lanes {
-    @lanes.shrink_to_fit()
-    @most_lanes = @lanes.size
-  }
 }
 
 // Gives the final result of the key's window that ends at this time, unless it has grown.

@@ -25,6 +25,7 @@ import sorted { SortedMap }
 import time { Seconds }
 import ./grid { Grid, Span, Time }
 import ./layout as layouts { Layout }
+import ./peak { Peak }
 import ./reports { Reports }
 import ./roster as rosters { Roster, Status }
 import ./schedule { Alarm, Schedule }
