@@ -44,8 +44,9 @@ internal fn Schedule.set(edit self, edit alarm: Alarm, take key: K, time: Int) {
   _ = @keys.put((time, alarm.rank), key)
 }
 
-// Sets an alarm, unless it's already set to ring by then.
-internal fn Schedule.bring_forward(edit self, edit alarm: Alarm, key: read K, time: Int) {
+// Sets an alarm, unless it's already set to ring by then. It usually is, so `inline` spares most
+// events a call.
+internal inline fn Schedule.bring_forward(edit self, edit alarm: Alarm, key: read K, time: Int) {
   if alarm.time is some(current) and current <= time { return }
   @set(edit alarm, key, time)
 }
