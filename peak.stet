@@ -13,6 +13,8 @@ internal fn Peak.new() -> Peak { Peak { entries: 0 } }
 
 // Call this after removing entries from a Map, with how many they were.
 internal fn Peak.trim<K: Key + Owned, V: Owned>(edit self, edit map: Map<K, V>, removed: Int) {
+  claim every key: K { identical(map.get(key), (old map).get(key)) }
+
   if @record_removal(map.size, removed) { map.shrink_to_fit() }
 }
 
