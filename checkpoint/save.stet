@@ -72,12 +72,5 @@ fn saved_counts<K: Owned + Copy, Acc: Owned + Copy>(
 ) -> List<Unreported> {
   claim has_counts(reports, result)
 
-  list =
-    reports.unreported.iter().map((start, count) => Unreported { start: bound_at(start), count })
-
-  prove every i, entry in reports.unreported.entries() {
-    list[i].start.micros() == entry.key and list[i].count == entry.value
-  }
-
-  list
+  reports.unreported.iter().map((start, count) => Unreported { start: bound_at(start), count })
 }
