@@ -279,7 +279,7 @@ each of 30 million events over 1,000 keys, outputs included:
 
 ## What's proved, and what's only tested
 `stet prove --thorough` checks the proofs, whose terms are defined in rules.stet. Your project only
-proves them again if a claim of your own relies on this package, which takes about a minute
+proves them again if a claim of your own relies on this package, which takes a few minutes
 (slow/relying.sh). These limits apply to all of them:
 
 - They're checked with Int keys, events and accumulators, and with the types in the demos and
